@@ -1,0 +1,47 @@
+import unicode
+
+test "case and punctuation are left out of the keys" {
+  expect split("Don't STOP, U.S.A.!").keys == ["dont", "stop", "usa"]
+  expect split(">> “don’t” — stop… (usa)").keys == ["dont", "stop", "usa"]
+  expect split("STRASSE CAFÉ ΟΔΟΣ").keys == split("Straße cafe\u{301} οδος").keys
+  expect split("\u{feff}co\u{ad}operate\u{200f}").keys == ["cooperate"]
+}
+
+test "accents count" { expect split("résumé").keys != split("resume").keys }
+
+test "a hyphen or a dash separates words as a space does" {
+  expect split("well-known—really").keys == ["well", "known", "really"]
+}
+
+test "punctuation stays with the word that it belongs to" {
+  expect split(" - He said,\n“go” — now ! ").spellings == ["- He ", "said,\n", "“go” — ", "now !"]
+}
+
+test "each Chinese character is a word" {
+  expect split("你好，世界").spellings == ["你", "好，", "世", "界"]
+}
+
+test "a run of pictures is one word" {
+  expect split("♪ la ───── 👍👍").keys == ["♪", "la", "─────", "👍👍"]
+}
+
+test "spaces and punctuation alone have no words" {
+  expect split(each("", " \n\u{a0}", "...", ">> —")).keys.is_empty()
+}
+
+fn expect_nothing_lost(piece: Str) {
+  found = split(piece)
+  if found.keys.is_empty() {
+    expect piece.chars.all(c => is_ignored(c))
+  } else {
+    expect found.spellings.join("") == unicode.trim(piece)
+  }
+}
+
+test "the spellings add up to the piece" (piece: Text) { expect_nothing_lost(piece) }
+
+const awkward: List<Char> = "aÉ7 \r\n'.-“好ก👍─\u{301}\u{200d}".char_list()
+
+test "the spellings add up to a piece of awkward characters" (picks: List<u8>) {
+  expect_nothing_lost(picks.map(pick => "{awkward[Int(pick) % awkward.size]}").join(""))
+}
