@@ -1,0 +1,76 @@
+// Chooses the best overlap between the end of a text and the start of a piece.
+
+import ./distance { edit_distance }
+
+pub type WordCount = Int where it >= 1
+pub type Percent = Int where 1 <= it <= 100
+
+// The last text_words of the text and the first piece_words of the piece are the same, apart from
+// `edits` words that were replaced, added or removed.
+pub data Overlap { text_words: Size, piece_words: Size, edits: Size }
+
+// How many words of an overlap have to agree, and what share of its longer side.
+pub data Minimums { words: WordCount, percent: Percent }
+
+pub fn Overlap.meets(self, minimums: Minimums) -> Bool {
+  @agreeing() >= minimums.words and 100 * @agreeing() >= minimums.percent * @longer_side()
+}
+
+fn Overlap.longer_side(self) -> Int { max(@text_words, @piece_words) }
+
+fn Overlap.agreeing(self) -> Int { @longer_side() - @edits }
+
+fn Overlap.score(self) -> Int { @agreeing() - @edits }
+
+// A tie goes to the longer overlap, so that a piece's first word can correct a word of the text,
+// and isn't just added after it.
+pub fn Overlap.beats(self, other: Overlap) -> Bool {
+  (@score(), @text_words, @piece_words) > (other.score(), other.text_words, other.piece_words)
+}
+
+// Whether the overlap is one that this text and this piece really have.
+pub spec fn Overlap.is_between(self, text: [Text], piece: [Text]) -> Bool {
+  @text_words <= text.size
+    and @piece_words <= piece.size
+    and @edits == edit_distance(text[text.size - @text_words..], piece[..@piece_words])
+}
+
+// Returns the best overlap that meets the minimums, or none if there isn't one.
+pub fn find_best(text: [Text], piece: [Text], minimums: Minimums) -> Overlap? {
+  claim if result is some(found) { found.is_between(text, piece) and found.meets(minimums) }
+  claim every other: Overlap {
+    if other.is_between(text, piece) and other.meets(minimums) {
+      result is some(found) and not other.beats(found)
+    }
+  }
+
+  steps = distance.steps_between(text, piece)
+  var best: Overlap? = none
+  for text_words in 0..text.size + 1 {
+    invariant if best is some(found) { found.is_between(text, piece) and found.meets(minimums) }
+    invariant every other: Overlap {
+      if other.text_words < text_words and other.is_between(text, piece) and other.meets(minimums) {
+        best is some(found) and not other.beats(found)
+      }
+    }
+
+    distances = distance.to_beginnings(steps, text, text.size - text_words, piece)
+    for piece_words, edits in distances {
+      invariant if best is some(found) { found.is_between(text, piece) and found.meets(minimums) }
+      invariant every other: Overlap {
+        if (other.text_words, other.piece_words) < (text_words, piece_words)
+            and other.is_between(text, piece)
+            and other.meets(minimums) {
+          best is some(found) and not other.beats(found)
+        }
+      }
+
+      candidate = Overlap { text_words, piece_words, edits }
+      if not candidate.meets(minimums) { continue }
+      if best is some(found) and not candidate.beats(found) { continue }
+      best = candidate
+    }
+  }
+
+  best
+}
