@@ -12,7 +12,7 @@ pub data Overlap { text_words: Size, piece_words: Size, edits: Size }
 // How many words of an overlap have to agree, and what share of its longer side.
 pub data Minimums { words: WordCount, percent: Percent }
 
-pub fn Overlap.meets(self, minimums: Minimums) -> Bool {
+internal fn Overlap.meets(self, minimums: Minimums) -> Bool {
   @agreeing() >= minimums.words and 100 * @agreeing() >= minimums.percent * @longer_side()
 }
 
@@ -24,12 +24,12 @@ fn Overlap.score(self) -> Int { @agreeing() - @edits }
 
 // A tie goes to the longer overlap, so that a piece's first word can correct a word of the text,
 // and isn't just added after it.
-pub fn Overlap.beats(self, other: Overlap) -> Bool {
+internal fn Overlap.beats(self, other: Overlap) -> Bool {
   (@score(), @text_words, @piece_words) > (other.score(), other.text_words, other.piece_words)
 }
 
 // Whether the overlap is one that this text and this piece really have.
-pub spec fn Overlap.is_between(self, text: [Text], piece: [Text]) -> Bool {
+internal spec fn Overlap.is_between(self, text: [Text], piece: [Text]) -> Bool {
   @text_words <= text.size
     and @piece_words <= piece.size
     and @edits == edit_distance(text[text.size - @text_words..], piece[..@piece_words])
