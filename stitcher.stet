@@ -28,6 +28,7 @@ pub type Outcome =
   | started          // It was the first.
   | joined(Overlap)  // It continued the text.
   | after_gap        // No overlap was good enough, so all of it follows a gap marker.
+  | repeated         // It had the same words as the piece before, and added none.
   | no_words         // It was only spaces and punctuation, and nothing changed.
 
 pub type Stitcher {
@@ -40,8 +41,10 @@ pub type Stitcher {
   passage: List<Text> = [],
   // The spellings of the words that are still open.
   open: List<Text> = [],
+  // The keys of the latest piece that had words.
+  latest: List<Text> = [],
 }
-  claim @open.size == @passage.size
+  claim @open.size == @passage.size and @open.size == @latest.size
 
 pub fn Stitcher.new(take options: Options = Options {}) -> Stitcher { Stitcher { options } }
 
@@ -67,7 +70,7 @@ pub fn Stitcher.feed(edit self, piece: Str) -> Outcome {
   // No such overlap is missed, or passed over for a worse one.
   claim every other: Overlap {
     if other.is_between(old @passage, given.keys) and other.meets(@options.minimums()) {
-      result is :joined(used) and not other.beats(used)
+      result is :repeated or (result is :joined(used) and not other.beats(used))
     }
   }
 
@@ -78,12 +81,20 @@ pub fn Stitcher.feed(edit self, piece: Str) -> Outcome {
       and @gaps == old @gaps + [(old self).text().size]
   }
 
-  // A piece is only skipped if it has no words.
+  // A piece is only skipped if it has the latest piece's words, or none.
+  claim (result is :repeated) == (not given.keys.is_empty() and given.keys == old @latest)
+  claim if result is :repeated { @settled == old @settled and @open.size == old @open.size }
   claim (result is :no_words) == given.keys.is_empty()
   claim if result is :no_words { identical(self, old self) }
 
   incoming = words.split(piece)
   if incoming.keys.is_empty() { return :no_words }
+
+  // This comes before the search, since a piece may be too short to overlap even itself.
+  if incoming.keys == @latest {
+    @open = incoming.spellings
+    return :repeated
+  }
 
   if @passage.is_empty() {
     @start_passage(incoming)
@@ -103,6 +114,7 @@ fn Options.minimums(self) -> Minimums { Minimums { words: @min_words, percent: @
 fn Stitcher.start_passage(edit self, take piece: Words) {
   @passage = piece.keys
   @open = piece.spellings
+  @latest = piece.keys
 }
 
 // Settles the words before the overlap, and puts the piece in place of the rest.
@@ -110,6 +122,7 @@ fn Stitcher.join(edit self, take piece: Words, found: Overlap) {
   @settled.add(@open[..@open.size - found.text_words].join(""))
   @passage = piece.keys
   @open = piece.spellings
+  @latest = piece.keys
 }
 
 // Settles the tail, and ends the passage with a gap marker.
@@ -119,4 +132,5 @@ fn Stitcher.mark_gap(edit self) {
   @settled.add(@options.gap_marker)
   @passage.clear()
   @open.clear()
+  @latest.clear()
 }

@@ -74,3 +74,16 @@ test "line breaks are kept, and no spaces are made up" {
     == "line one\nline two\nline three"
   expect stitched(["今天天气很好", "天气很好，我们出去"]).text() == "今天天气很好，我们出去"
 }
+
+test "feeding the latest piece again adds nothing, even if it's too short to overlap" {
+  piece = each("b c d", "x y z", "yes", "b c b c b c")
+  var captions = stitched(["a b c", piece])
+  before = captions.text()
+  expect captions.feed("") == :no_words
+  expect captions.feed(piece) == :repeated
+  expect captions.text() == before
+}
+
+test "a repeat brings its case and punctuation" {
+  expect stitched(["yes", "Yes!"]).text() == "Yes!"
+}

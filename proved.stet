@@ -1,0 +1,26 @@
+// Laws about several calls. This file is only here for its proofs, and users can't import it.
+
+import ./stitcher { Stitcher }
+
+// Feeding the latest piece again changes nothing at all.
+pub fn feed_twice(edit captions: Stitcher, piece: Str) -> ProofOnly<Bool> {
+  claim result
+
+  _ = captions.feed(piece)
+  spec after_once = captions
+  _ = captions.feed(piece)
+  proof_only(identical(captions, after_once))
+}
+
+// Whatever is fed later, the settled text and its gaps stay where they are.
+pub fn feed_all(edit captions: Stitcher, pieces: [Text]) {
+  claim captions.settled.starts_with(old captions.settled)
+  claim (old captions.gaps).is_prefix_of(captions.gaps)
+
+  for piece in pieces {
+    invariant captions.settled.starts_with(old captions.settled)
+    invariant (old captions.gaps).is_prefix_of(captions.gaps)
+
+    _ = captions.feed(piece)
+  }
+}
