@@ -20,7 +20,11 @@ fn Overlap.longer_side(self) -> Int { max(@text_words, @piece_words) }
 
 fn Overlap.agreeing(self) -> Int { @longer_side() - @edits }
 
-fn Overlap.score(self) -> Int { @agreeing() - @edits }
+// The mean length of the runs of agreeing words, in thousandths of a word. A score that grew with
+// length alone would lay one screen of similar lines over another, and lose the first as corrected.
+// One that went by agreement alone would prefer two words that match by chance to a long overlap
+// with one correction.
+fn Overlap.score(self) -> Int { 1000 * @agreeing() / (@edits + 1) }
 
 // A tie goes to the longer overlap, so that a piece's first word can correct a word of the text,
 // and isn't just added after it.

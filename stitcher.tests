@@ -87,3 +87,14 @@ test "feeding the latest piece again adds nothing, even if it's too short to ove
 test "a repeat brings its case and punctuation" {
   expect stitched(["yes", "Yes!"]).text() == "Yes!"
 }
+
+fn log_lines(from: Size, count: Size) -> Text {
+  List
+    .filled_by(count, i => "INFO request {from + i} was served by the main worker pool")
+    .join("\n")
+}
+
+test "a screen of similar lines joins where it scrolled to, and loses no line" {
+  scrolled = each(1..10)
+  expect stitched([log_lines(0, 10), log_lines(scrolled, 10)]).text() == log_lines(0, scrolled + 10)
+}
