@@ -27,9 +27,10 @@ fn Overlap.agreeing(self) -> Int { @longer_side() - @edits }
 fn Overlap.score(self) -> Int { 1000 * @agreeing() / (@edits + 1) }
 
 // A tie goes to the longer overlap, so that a piece's first word can correct a word of the text,
-// and isn't just added after it.
-internal fn Overlap.beats(self, other: Overlap) -> Bool {
-  (@score(), @text_words, @piece_words) > (other.score(), other.text_words, other.piece_words)
+// and isn't just added after it. But one within the last open_words comes first: a settled word
+// can't be corrected, so the piece's word would be dropped on a guess.
+internal fn Overlap.rank(self, open_words: Size) -> (Int, Bool, Int, Int) {
+  (@score(), @text_words <= open_words, @text_words, @piece_words)
 }
 
 // Whether the overlap is one that this text and this piece really have.
@@ -39,12 +40,26 @@ internal spec fn Overlap.is_between(self, text: [Text], piece: [Text]) -> Bool {
     and @edits == edit_distance(text[text.size - @text_words..], piece[..@piece_words])
 }
 
-// Returns the best overlap that meets the minimums, or none if there isn't one.
-pub fn find_best(text: [Text], piece: [Text], minimums: Minimums) -> Overlap? {
+// Returns the best overlap that meets the minimums, or none if there isn't one. The last open_words
+// of the text can still be corrected. The time that it takes doesn't grow with a long text.
+pub fn find_best(text: [Text], open_words: Size, piece: [Text], minimums: Minimums) -> Overlap? {
   claim if result is some(found) { found.is_between(text, piece) and found.meets(minimums) }
   claim every other: Overlap {
     if other.is_between(text, piece) and other.meets(minimums) {
-      result is some(found) and not other.beats(found)
+      result is some(found) and other.rank(open_words) <= found.rank(open_words)
+    }
+  }
+
+  // A longer ending would fall short of the agreement even if the whole piece agreed with it.
+  reach = 100 * piece.size / minimums.percent
+  search(text.last_items(reach), open_words, piece, minimums)
+}
+
+fn search(text: [Text], open_words: Size, piece: [Text], minimums: Minimums) -> Overlap? {
+  claim if result is some(found) { found.is_between(text, piece) and found.meets(minimums) }
+  claim every other: Overlap {
+    if other.is_between(text, piece) and other.meets(minimums) {
+      result is some(found) and other.rank(open_words) <= found.rank(open_words)
     }
   }
 
@@ -54,7 +69,7 @@ pub fn find_best(text: [Text], piece: [Text], minimums: Minimums) -> Overlap? {
     invariant if best is some(found) { found.is_between(text, piece) and found.meets(minimums) }
     invariant every other: Overlap {
       if other.text_words < text_words and other.is_between(text, piece) and other.meets(minimums) {
-        best is some(found) and not other.beats(found)
+        best is some(found) and other.rank(open_words) <= found.rank(open_words)
       }
     }
 
@@ -65,16 +80,45 @@ pub fn find_best(text: [Text], piece: [Text], minimums: Minimums) -> Overlap? {
         if (other.text_words, other.piece_words) < (text_words, piece_words)
             and other.is_between(text, piece)
             and other.meets(minimums) {
-          best is some(found) and not other.beats(found)
+          best is some(found) and other.rank(open_words) <= found.rank(open_words)
         }
       }
 
       candidate = Overlap { text_words, piece_words, edits }
       if not candidate.meets(minimums) { continue }
-      if best is some(found) and not candidate.beats(found) { continue }
+      if best is some(found) and candidate.rank(open_words) <= found.rank(open_words) { continue }
       best = candidate
     }
   }
 
   best
+}
+
+// `revised` is a new wording of `first` followed by `second`. Returns how many of its words stand
+// for `first`. A word that could go with either part goes with `second`.
+pub fn dividing_point(first: [Text], second: [Text], revised: [Text]) -> Size {
+  claim result <= revised.size
+  claim every at in 0..=revised.size {
+    edits_if_divided(first, second, revised, result) <= edits_if_divided(first, second, revised, at)
+  }
+
+  first_edits = distance.to_beginnings(distance.steps_between(first, revised), first, 0, revised)
+  steps = distance.steps_between(revised, second)
+  var best = 0, fewest = 0
+  for at in 0..revised.size + 1 {
+    invariant 0 <= best <= revised.size
+    invariant at == 0 or fewest == edits_if_divided(first, second, revised, best)
+    invariant every earlier in 0..at { fewest <= edits_if_divided(first, second, revised, earlier) }
+
+    edits = first_edits[at] + distance.to_beginnings(steps, revised, at, second)[second.size]
+    if at == 0 or edits < fewest { (best, fewest) = (at, edits) }
+  }
+
+  best
+}
+
+pub spec fn edits_if_divided(first: [Text], second: [Text], revised: [Text], at: Int) -> Int {
+  require 0 <= at <= revised.size
+
+  edit_distance(first, revised[..at]) + edit_distance(revised[at..], second)
 }

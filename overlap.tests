@@ -1,6 +1,6 @@
 // Each letter stands for a word.
 fn best(text: Str, piece: Str, words: WordCount = 2, percent: Percent = 75) -> (Int, Int, Int)? {
-  found = try find_best(letters(text), letters(piece), Minimums { words, percent })
+  found = try find_best(letters(text), text.size, letters(piece), Minimums { words, percent })
   (found.text_words, found.piece_words, found.edits)
 }
 
@@ -43,3 +43,13 @@ test "a long overlap that's refused doesn't hide a short one" {
 }
 
 test "repeated words overlap as far as they can" { expect best("zababab", "abababc") == (6, 6, 0) }
+
+test "an overlap may reach as far back as the agreement allows" {
+  expect best("zzaxbc", "abc", percent: 75) == (4, 3, 1)
+  expect best("zzaxxxxxxb", "ab", percent: 25) == (8, 2, 6)
+}
+
+test "a new wording is divided where its parts meet" {
+  (revised, expected) = each(("abcd", 2), ("axcd", 2), ("axbcd", 3), ("acd", 1), ("abxcd", 2))
+  expect dividing_point(letters("ab"), letters("cd"), letters(revised)) == expected
+}

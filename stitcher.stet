@@ -37,14 +37,15 @@ pub type Stitcher {
   pub readonly settled: Text = "",
   // The byte offset in `settled` of each gap marker, which tells it from text that looks like one.
   pub readonly gaps: List<Size> = [],
-  // The keys of the words that a piece can overlap.
+  // The keys of the words since the last gap, settled or not. A piece can overlap any of them.
   passage: List<Text> = [],
-  // The spellings of the words that are still open.
+  // The spellings of those that are still open.
   open: List<Text> = [],
   // The keys of the latest piece that had words.
   latest: List<Text> = [],
 }
-  claim @open.size == @passage.size and @open.size == @latest.size
+  claim @open.size <= @passage.size and @open.size <= @latest.size
+  claim if @latest.is_empty() { @passage.is_empty() }
 
 pub fn Stitcher.new(take options: Options = Options {}) -> Stitcher { Stitcher { options } }
 
@@ -70,8 +71,21 @@ pub fn Stitcher.feed(edit self, piece: Str) -> Outcome {
   // No such overlap is missed, or passed over for a worse one.
   claim every other: Overlap {
     if other.is_between(old @passage, given.keys) and other.meets(@options.minimums()) {
-      result is :repeated or (result is :joined(used) and not other.beats(used))
+      result is :repeated
+        or (result is :joined(used) and other.rank(old @open.size) <= used.rank(old @open.size))
     }
+  }
+
+  // The open words before the overlap settle, and nothing else does.
+  claim if result is :joined(used) {
+    @settled == old @settled + (old @open)[..max(old @open.size - used.text_words, 0)].join("")
+  }
+
+  // The newer wording wins, and only words that overlap settled text can be left out of it.
+  claim if result is :joined(used) {
+    @open == given.spellings.last_items(@open.size)
+      and @open.size >= given.keys.size - used.piece_words
+      and (used.text_words > old @open.size or @open == given.spellings)
   }
 
   // A gap loses nothing on either side.
@@ -92,14 +106,15 @@ pub fn Stitcher.feed(edit self, piece: Str) -> Outcome {
 
   // This comes before the search, since a piece may be too short to overlap even itself.
   if incoming.keys == @latest {
-    @open = incoming.spellings
+    @open = incoming.spellings.last_items(@open.size)
     return :repeated
   }
 
-  if @passage.is_empty() {
+  if @latest.is_empty() {
     @start_passage(incoming)
     :started
-  } else if overlap.find_best(@passage, incoming.keys, @options.minimums()) is some(found) {
+  } else if overlap.find_best(@passage, @open.size, incoming.keys, @options.minimums())
+      is some(found) {
     @join(incoming, found)
     :joined(found)
   } else {
@@ -117,11 +132,27 @@ fn Stitcher.start_passage(edit self, take piece: Words) {
   @latest = piece.keys
 }
 
-// Settles the words before the overlap, and puts the piece in place of the rest.
+// Settles the words before the overlap, and puts the piece in place of the rest. If the overlap
+// reaches into settled text, that part of the piece comes too late, and is left out.
 fn Stitcher.join(edit self, take piece: Words, found: Overlap) {
-  @settled.add(@open[..@open.size - found.text_words].join(""))
-  @passage = piece.keys
-  @open = piece.spellings
+  require not piece.keys.is_empty()
+
+  overlap_start = @passage.size - found.text_words
+  tail_start = @passage.size - @open.size
+  var late_words = 0
+  if overlap_start >= tail_start {
+    @settled.add(@open[..overlap_start - tail_start].join(""))
+  } else {
+    late_words = overlap.dividing_point(
+      @passage[overlap_start..tail_start],
+      @passage[tail_start..],
+      piece.keys[..found.piece_words],
+    )
+  }
+
+  @passage.truncate(max(overlap_start, tail_start))
+  @passage.extend(piece.keys[late_words..])
+  @open = piece.spellings[late_words..]
   @latest = piece.keys
 }
 

@@ -98,3 +98,30 @@ test "a screen of similar lines joins where it scrolled to, and loses no line" {
   scrolled = each(1..10)
   expect stitched([log_lines(0, 10), log_lines(scrolled, 10)]).text() == log_lines(0, scrolled + 10)
 }
+
+test "a piece may start in settled text, and doesn't repeat it" {
+  captions = stitched(["a b c d e", "d e f", "b c d e f g"])
+  expect captions.settled == "a b c " and captions.tail() == "d e f g"
+}
+
+test "a correction comes too late for settled text, and still applies to the tail" {
+  late = each("A B C D", "a x c d", "a b c x", "a c d", "a b x c d")
+  var captions = stitched(["a b c d e f", "e f g h"])
+  expect captions.feed("{late} E f y h i") is :joined(_)
+  expect captions.settled == "a b c d " and captions.tail() == "E f y h i"
+
+  expect captions.feed("{late} E f y h i") == :repeated
+  expect captions.settled == "a b c d " and captions.tail() == "E f y h i"
+}
+
+test "a word that's added at the front of the tail is kept" {
+  captions = stitched(["go home think it is", "think it is fine", "I think it is fine"])
+  expect captions.text() == "go home I think it is fine"
+}
+
+test "the text continues after the whole tail is taken back" {
+  var captions = stitched(["a b c d e f g h", "g h", "a b c d e f"])
+  expect captions.tail() == ""
+  expect captions.feed("e f x") is :joined(_)
+  expect captions.text() == "a b c d e f x"
+}
