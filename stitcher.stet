@@ -50,7 +50,7 @@ pub type Stitcher {
 pub fn Stitcher.new(take options: Options = Options {}) -> Stitcher { Stitcher { options } }
 
 // The text after `settled`, which a later piece may still correct.
-pub fn Stitcher.tail(self) -> Text { @open.join("") }
+pub fn Stitcher.tail(self) -> Text { @spell_open(@open.size) }
 
 // The settled text and then the tail. After the last piece, this is the finished text.
 pub fn Stitcher.text(self) -> Text { @settled + @tail() }
@@ -78,7 +78,7 @@ pub fn Stitcher.feed(edit self, piece: Str) -> Outcome {
 
   // The open words before the overlap settle, and nothing else does.
   claim if result is :joined(used) {
-    @settled == old @settled + (old @open)[..max(old @open.size - used.text_words, 0)].join("")
+    @settled == old @settled + (old self).spell_open(max(old @open.size - used.text_words, 0))
   }
 
   // The newer wording wins, and only words that overlap settled text can be left out of it.
@@ -126,6 +126,13 @@ pub fn Stitcher.feed(edit self, piece: Str) -> Outcome {
 
 fn Options.minimums(self) -> Minimums { Minimums { words: @min_words, percent: @min_agreement } }
 
+// Writes out the first `count` open words.
+fn Stitcher.spell_open(self, count: Size) -> Text {
+  // A gap marker isn't the text's punctuation, so a piece that starts like one is kept whole.
+  starts_passage = @open.size == @passage.size
+  if starts_passage { @open[..count].join("") } else { words.spell_after(@settled, @open[..count]) }
+}
+
 fn Stitcher.start_passage(edit self, take piece: Words) {
   @passage = piece.keys
   @open = piece.spellings
@@ -141,7 +148,7 @@ fn Stitcher.join(edit self, take piece: Words, found: Overlap) {
   tail_start = @passage.size - @open.size
   var late_words = 0
   if overlap_start >= tail_start {
-    @settled.add(@open[..overlap_start - tail_start].join(""))
+    @settled.add(@spell_open(overlap_start - tail_start))
   } else {
     late_words = overlap.dividing_point(
       @passage[overlap_start..tail_start],

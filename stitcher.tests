@@ -125,3 +125,14 @@ test "the text continues after the whole tail is taken back" {
   expect captions.feed("e f x") is :joined(_)
   expect captions.text() == "a b c d e f x"
 }
+
+test "punctuation that two pieces share isn't doubled" {
+  expect stitched(["wait — go home", "— go home now"]).text() == "wait — go home now"
+  expect stitched(["Hi. >> How are", ">> How are you", "are you well"]).settled == "Hi. >> How "
+  expect stitched(["你好，世界", "，世界很大"]).text() == "你好，世界很大"
+  expect stitched(["said “go home", "“Go home!”"]).text() == "said “Go home!”"
+}
+
+test "a piece that starts like the gap marker is kept whole" {
+  expect stitched(["a b", "[...] c d"]).tail() == "[...] c d"
+}

@@ -41,6 +41,18 @@ pub fn split(piece: Str) -> Words {
   Words { keys, spellings }
 }
 
+// Writes out words that are to follow `preceding`. If they begin with punctuation that it ends
+// with, as when two pieces both include the dash between them, that isn't written again.
+pub fn spell_after(preceding: Str, spellings: [Text]) -> Text {
+  text = spellings.join("")
+  (punctuation, _) = unicode.split_prefix_where(text, c => is_ignored(c))
+  for size in reverse 1..punctuation.size + 1 {
+    if text.is_boundary(size) and preceding.ends_with(text[..size]) { return text[size..] }
+  }
+
+  text
+}
+
 // Divides what's between two words. The second only gets punctuation that follows a space and
 // touches it, such as an opening quote.
 fn divide(between: Str) -> (Str, Str) {
