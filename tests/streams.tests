@@ -1,0 +1,119 @@
+// Feeds generated streams of pieces to the package, as a user would.
+
+import random
+import stitcher { Options, Percent, Stitcher }
+
+type Few = Int where 1 <= it <= 4
+type Word = a | b | c | d  // With only four, random pieces often overlap.
+
+// The model's time grows with the fourth power of the number of words.
+type Piece = List<Word> where it.size <= 12
+type Pieces = List<Piece> where it.size <= 12
+
+// A slow, plain stitcher, which tries every overlap separately and shares no code with the real
+// one.
+type Model {
+  before_gap: Text = "",
+  settled: List<Word> = [],
+  tail: List<Word> = [],
+  latest: List<Word> = [],
+}
+
+fn Model.feed(edit self, piece: [Word], options: Options) {
+  if piece.is_empty() or piece == @latest { return }
+  @latest = piece
+  text = @settled + @tail
+  (i, j) = plain_best(text, @tail.size, piece, options) else {
+    if not text.is_empty() { @before_gap += spelled(text) + options.gap_marker }
+    @settled = []
+    @tail = piece
+    return
+  }
+
+  if i <= @tail.size {
+    @settled = text[..text.size - i]
+    @tail = piece
+  } else {
+    late = @settled[text.size - i..]
+    costs =
+      List.filled_by(j + 1, k => plain_edits(late, piece[..k]) + plain_edits(@tail, piece[k..j]))
+    cut = costs.find_min_by(cost => cost) else panic("there's always a place to cut")
+    @tail = piece[cut..]
+  }
+}
+
+fn plain_best(text: [Word], open: Int, piece: [Word], options: Options) -> (Int, Int)? {
+  var accepted = List<(Int, Bool, Int, Int)>()
+  for i in 1..=text.size {
+    for j in 1..=piece.size {
+      edits = plain_edits(text.last_items(i), piece[..j])
+      agreeing = max(i, j) - edits
+      if agreeing >= options.min_words and agreeing * 100 / max(i, j) >= options.min_agreement {
+        accepted.push((agreeing * 1000 / (edits + 1), i <= open, i, j))
+      }
+    }
+  }
+
+  (_, _, i, j) = try accepted.max()
+  (i, j)
+}
+
+fn plain_edits(from: [Word], to: [Word]) -> Int {
+  var above = List.filled_by(to.size + 1, j => Int(j))
+  for i, x in from {
+    var row: List<Int> = [i + 1]
+    for j, y in to {
+      row.push(min(above[j] + Int(x != y), min(above[j + 1], row[j]) + 1))
+    }
+
+    above = row
+  }
+
+  above[to.size]
+}
+
+fn spelled(words: [Word]) -> Text { words.map(word => "{word.name}/").join("") }
+
+test "it agrees with the model" (pieces: Pieces, min_words: Few, min_agreement: Percent) {
+  options = Options { min_words, min_agreement }
+  var captions = Stitcher.new(options), model = Model {}
+  for piece in pieces {
+    _ = captions.feed(spelled(piece))
+    model.feed(piece, options)
+    expect captions.settled == model.before_gap + spelled(model.settled)
+    expect captions.tail() == spelled(model.tail)
+  }
+}
+
+test "a speech is rebuilt from captions that often mishear their last word" (seed: u64) {
+  var rng = random.new(seed), captions = Stitcher.new()
+  speech = List.filled_by(200, i => "word{i}")
+  var start = 0, end = 8
+  while end < speech.size {
+    var caption = copy speech[start..end]
+    if rng.below(2) == 0 { caption[caption.size - 1] = "misheard" }
+    _ = captions.feed(caption.join(", ").upper_ascii())
+    _ = captions.feed(caption.join(" "))
+
+    // The next caption overlaps by at least four words, and may start before this one did.
+    start = end - 4 - rng.below(5)
+    end += rng.below(6)
+  }
+
+  _ = captions.feed(speech[start..].join(" "))
+  expect captions.text() == speech.join(" ")
+}
+
+test "any text can be fed, and each gap is at a marker" (
+  pieces: List<Text>,
+  min_agreement: Percent,
+  gap_marker: Text,
+) {
+  var captions = Stitcher.new(Options { min_words: 1, min_agreement, gap_marker }), previous = ""
+  for piece in pieces {
+    _ = captions.feed(previous + piece)
+    previous = piece
+  }
+
+  expect captions.gaps.all(at => captions.settled[at..].starts_with(gap_marker))
+}
