@@ -1,44 +1,66 @@
 // Splits a piece of text into words, and says which words count as the same.
 
 import unicode
-import extra/ucd/breaks
 
 // The words of a piece. Two words agree if their keys are equal. A spelling is a word as it was
 // written, with the punctuation around it and the space after it, so the spellings add up to the
 // piece.
 pub data Words { keys: List<Text>, spellings: List<Text> } where keys.size == spellings.size
 
+// `unspaced` is a letter of a script that puts no spaces between its words. Digits are letters.
+type Kind = letter | unspaced | picture
+
 // Whitespace around the piece is dropped. A piece that's all punctuation has no words.
 pub fn split(piece: Str) -> Words {
-  var keys = List<Text>(), spellings = List<Text>()
-  var between = ""  // The spaces and punctuation since the last word.
-  for segment in breaks.split_word_bounds(unicode.trim(piece)) {
-    key = key_of(segment)
-    last = keys.size - 1
-    if key.is_empty() {
-      between.add(segment)
+  var spellings = List<Text>()
+  var previous: Char? = none  // The last character that was part of a word.
+  var between = ""            // The spaces and punctuation since then.
+  for grapheme in unicode.graphemes(unicode.trim(piece)) {
+    current = grapheme.chars.first_where(c => not is_ignored(c)) else {
+      between.add(grapheme)
       continue
     }
 
-    if keys.is_empty() {
-      keys.push(key)
-      spellings.push(between + segment)
-    } else if between.is_empty() and starts_with_picture(key) and starts_with_picture(keys[last]) {
-      // If each stroke of a ruled line were a word, the line would outvote the words beside it.
-      keys[last].add(key)
-      spellings[last].add(segment)
+    if previous is some(before) {
+      edit last = spellings[spellings.size - 1]
+      if is_same_word(before, between, current) {
+        last.add("{between}{grapheme}")
+      } else {
+        (closing, opening) = divide(between)
+        last.add(closing)
+        spellings.push(opening + grapheme)
+      }
     } else {
-      (closing, opening) = divide(between)
-      spellings[last].add(closing)
-      keys.push(key)
-      spellings.push(opening + segment)
+      spellings.push(between + grapheme)
     }
 
+    previous = current
     between.clear()
   }
 
   if not spellings.is_empty() { spellings[spellings.size - 1].add(between) }
-  Words { keys, spellings }
+  Words { keys: spellings.map(spelling => key_of(spelling)), spellings }
+}
+
+fn is_same_word(before: Char, between: Str, after: Char) -> Bool {
+  match (kind_of(before), kind_of(after)) {
+    (:letter, :letter) => match between {
+      "'" | "’" | "." => true
+      "," => before.is_digit() and after.is_digit()
+      else => between.chars.all(c => unicode.is_default_ignorable(c))
+    }
+    // If each stroke of a ruled line were a word, the line would outvote the words beside it.
+    (:picture, :picture) => between.is_empty()
+    else => false
+  }
+}
+
+fn kind_of(c: Char) -> Kind {
+  if is_picture(c) { return :picture }
+  match unicode.script(c) {
+    :han | :hiragana | :katakana | :thai | :lao | :khmer | :myanmar => :unspaced
+    else => :letter
+  }
 }
 
 // Writes out words that are to follow `preceding`. If they begin with punctuation that it ends
@@ -60,9 +82,9 @@ fn divide(between: Str) -> (Str, Str) {
   if closing.is_empty() { (between, "") } else { (closing, opening) }
 }
 
-fn key_of(segment: Str) -> Text {
+fn key_of(spelling: Str) -> Text {
   var kept = ""
-  for c in segment.chars {
+  for c in spelling.chars {
     if not is_ignored(c) { kept.push_char(c) }
   }
 
@@ -78,5 +100,3 @@ fn is_ignored(c: Char) -> Bool {
 
 // Emoji, musical notes, box drawing and the like.
 fn is_picture(c: Char) -> Bool { unicode.category(c) == :other_symbol }
-
-fn starts_with_picture(key: Str) -> Bool { key.chars.first() is some(c) and is_picture(c) }

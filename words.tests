@@ -13,6 +13,10 @@ test "a hyphen or a dash separates words as a space does" {
   expect split("well-known—really").keys == ["well", "known", "really"]
 }
 
+test "a comma separates words, but not digits" {
+  expect split("one,two 1,000").keys == ["one", "two", "1000"]
+}
+
 test "punctuation stays with the word that it belongs to" {
   expect split(" - He said,\n“go” — now ! ").spellings == ["- He ", "said,\n", "“go” — ", "now !"]
 }
