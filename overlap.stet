@@ -24,12 +24,12 @@ fn Overlap.agreeing(self) -> Int { @longer_side() - @edits }
 // length alone would lay one screen of similar lines over another, and lose the first as corrected.
 // One that went by agreement alone would prefer two words that match by chance to a long overlap
 // with one correction.
-fn Overlap.score(self) -> Int { 1000 * @agreeing() / (@edits + 1) }
+fn Overlap.score(self) -> i128 { 1000 * i128(@agreeing()) / (@edits + 1) }
 
 // A tie goes to the longer overlap, so that a piece's first word can correct a word of the text,
 // and isn't just added after it. But one within the last open_words comes first: a settled word
 // can't be corrected, so the piece's word would be dropped on a guess.
-internal fn Overlap.rank(self, open_words: Size) -> (Int, Bool, Int, Int) {
+internal fn Overlap.rank(self, open_words: Size) -> (i128, Bool, Int, Int) {
   (@score(), @text_words <= open_words, @text_words, @piece_words)
 }
 

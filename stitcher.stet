@@ -7,6 +7,9 @@
 
 pub module
 
+// Pieces come from outside, so no text may make an index or a slice fail.
+must only panic explicitly
+
 import ./overlap { Minimums }
 import ./words { Words }
 
@@ -68,7 +71,14 @@ pub fn Stitcher.feed(edit self, piece: Str) -> Outcome {
     used.is_between(old @passage, given.keys) and used.meets(@options.minimums())
   }
 
-  // No such overlap is missed, or passed over for a worse one.
+  // So a join never rests on too few words, or rewrites more of them than the options allow.
+  claim if result is :joined(used) {
+    min(used.text_words, used.piece_words) >= @options.min_words
+      and 100 * used.edits
+        <= (100 - @options.min_agreement) * max(used.text_words, used.piece_words)
+  }
+
+  // No overlap that meets the minimums is missed, or passed over for a worse one.
   claim every other: Overlap {
     if other.is_between(old @passage, given.keys) and other.meets(@options.minimums()) {
       result is :repeated
@@ -128,6 +138,8 @@ fn Options.minimums(self) -> Minimums { Minimums { words: @min_words, percent: @
 
 // Writes out the first `count` open words.
 fn Stitcher.spell_open(self, count: Size) -> Text {
+  require count <= @open.size
+
   // A gap marker isn't the text's punctuation, so a piece that starts like one is kept whole.
   starts_passage = @open.size == @passage.size
   if starts_passage { @open[..count].join("") } else { words.spell_after(@settled, @open[..count]) }
@@ -143,6 +155,7 @@ fn Stitcher.start_passage(edit self, take piece: Words) {
 // reaches into settled text, that part of the piece comes too late, and is left out.
 fn Stitcher.join(edit self, take piece: Words, found: Overlap) {
   require not piece.keys.is_empty()
+  require found.text_words <= @passage.size, found.piece_words <= piece.keys.size
 
   overlap_start = @passage.size - found.text_words
   tail_start = @passage.size - @open.size
