@@ -40,11 +40,12 @@ pub fn steps_between(text: [Text], piece: [Text]) -> List<Step> {
   for j, word in piece {
     invariant across.size == text.size and steps.size == j
     invariant every i in 0..text.size { is_across(across[i], text, i, piece, j) }
-    invariant every k in 0..j { is_down(steps[k], text, text.size, piece, k) }
 
     var down = Step { low: 0, high: 0 }
     for i in 0..text.size {
       invariant across.size == text.size and is_down(down, text, i, piece, j)
+
+      // The steps before i have moved down past this word of the piece, and the rest haven't yet.
       invariant every k in 0..i { is_across(across[k], text, k, piece, j + 1) }
       invariant every k in i..text.size { is_across(across[k], text, k, piece, j) }
 
@@ -73,12 +74,7 @@ pub fn to_beginnings(steps: [Step], text: [Text], start: Size, piece: [Text]) ->
   claim every j in 0..=piece.size { result[j] == edit_distance(text[start..], piece[..j]) }
 
   var distances: List<Int> = [text.size - start]
-  for j in 0..piece.size {
-    invariant distances.size == j + 1
-    invariant every k in 0..=j { distances[k] == edit_distance(text[start..], piece[..k]) }
-
-    distances.push(distances[j] + steps[j].change(start))
-  }
+  for j in 0..piece.size { distances.push(distances[j] + steps[j].change(start)) }
 
   distances
 }

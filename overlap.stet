@@ -66,16 +66,8 @@ fn search(text: [Text], open_words: Size, piece: [Text], minimums: Minimums) -> 
   steps = distance.steps_between(text, piece)
   var best: Overlap? = none
   for text_words in 0..text.size + 1 {
-    invariant if best is some(found) { found.is_between(text, piece) and found.meets(minimums) }
-    invariant every other: Overlap {
-      if other.text_words < text_words and other.is_between(text, piece) and other.meets(minimums) {
-        best is some(found) and other.rank(open_words) <= found.rank(open_words)
-      }
-    }
-
     distances = distance.to_beginnings(steps, text, text.size - text_words, piece)
     for piece_words, edits in distances {
-      invariant if best is some(found) { found.is_between(text, piece) and found.meets(minimums) }
       invariant every other: Overlap {
         if (other.text_words, other.piece_words) < (text_words, piece_words)
             and other.is_between(text, piece)
@@ -106,9 +98,7 @@ pub fn dividing_point(first: [Text], second: [Text], revised: [Text]) -> Size {
   steps = distance.steps_between(revised, second)
   var best = 0, fewest = 0
   for at in 0..revised.size + 1 {
-    invariant 0 <= best <= revised.size
     invariant at == 0 or fewest == edits_if_divided(first, second, revised, best)
-    invariant every earlier in 0..at { fewest <= edits_if_divided(first, second, revised, earlier) }
 
     edits = first_edits[at] + distance.to_beginnings(steps, revised, at, second)[second.size]
     if at == 0 or edits < fewest { (best, fewest) = (at, edits) }

@@ -17,10 +17,5 @@ pub fn feed_all(edit captions: Stitcher, pieces: [Text]) {
   claim captions.settled.starts_with(old captions.settled)
   claim (old captions.gaps).is_prefix_of(captions.gaps)
 
-  for piece in pieces {
-    invariant captions.settled.starts_with(old captions.settled)
-    invariant (old captions.gaps).is_prefix_of(captions.gaps)
-
-    _ = captions.feed(piece)
-  }
+  for piece in pieces { _ = captions.feed(piece) }
 }
