@@ -98,6 +98,10 @@ pub fn Stitcher.feed(edit self, piece: Str) -> Outcome {
       and (used.text_words > old @open.size or @open == given.spellings)
   }
 
+  // Only the first piece with words can start the text without a gap.
+  claim if result is :started { (old @latest).is_empty() and @settled == old @settled }
+  claim if result is not :no_words { @latest == given.keys }
+
   // A gap loses nothing on either side.
   claim if result is :started | :after_gap { @open == given.spellings }
   claim if result is :after_gap {
