@@ -1,11 +1,5 @@
 # Notes
 
-## Open questions
-- **When does text settle?** SPEC.md doesn't say. Here, words settle once a newer piece starts after them, or a gap follows them.
-- **What if the latest piece is fed again, and is shorter than the minimum overlap?** Two rules disagree. Here, it adds nothing, even if its case or punctuation differs. So "No." and then "No!" give "No!".
-- **Should a piece that's shorter than the minimum be continued?** Here, the minimum always applies. So by default "Good" and then "Good evening" have a gap between them.
-- **Does a piece that stops a little before the text's end take those words back?** Here it does, as newer wording, if the overlap still meets the minimums. That suits captions. For a screen that scrolls back, it drops the last words until a later piece brings them again.
-
 ## Rules that must always hold
 1. Text that has settled never changes, and nor does a gap marker.
 2. Feeding the latest piece again adds nothing.
@@ -16,6 +10,10 @@
 7. Case and punctuation don't affect whether two words agree.
 
 ## Other rules
+- Words settle once a newer piece starts after them, or a gap follows them.
+- A repeat of the latest piece adds nothing, even if it's shorter than the minimum overlap, or its case or punctuation differs. So "No." and then "No!" give "No!".
+- The minimum also applies to any other short piece. So by default "Good" and then "Good evening" have a gap between them.
+- A piece that stops a little before the text's end takes those words back, as newer wording, if the overlap still meets the minimums.
 - An overlap's agreeing words are the words of its longer side, less one for each word that's replaced, added or removed. Its length is that number, and its agreement is their share of the longer side.
 - The best overlap has the highest agreeing words ÷ (edits + 1), to a thousandth. A tie goes to one within the tail, and then to the longer. So a phrase that's really said twice at a join may be kept once.
 - An overlap may reach into settled text, where its corrections are ignored, but never across a gap.
