@@ -136,3 +136,76 @@ test "punctuation that two pieces share isn't doubled" {
 test "a piece that starts like the gap marker is kept whole" {
   expect stitched(["a b", "[...] c d"]).tail() == "[...] c d"
 }
+
+test "a piece that starts in mid-word leaves the whole word open, even if it's fed again" {
+  var captions = stitched(["the quick brown fox jumps"])
+  expect captions.feed("ick brown fox jumps over")
+    == :joined(Overlap { text_words: 4, piece_words: 4, edits: 1 })
+  expect captions.settled == "the " and captions.tail() == "quick brown fox jumps over"
+
+  expect captions.feed("ick brown fox jumps over") == :repeated
+  expect captions.settled == "the " and captions.tail() == "quick brown fox jumps over"
+
+  expect captions.feed("ICK, Brown fox jumps over!") == :repeated
+  expect captions.settled == "the " and captions.tail() == "quick Brown fox jumps over!"
+}
+
+test "a word that's cut twice settles whole" {
+  var captions = stitched(["the quick brown fox jumps", "ick brown fox jumps over"])
+  _ = captions.feed("k brown fox jumps over the")
+  _ = captions.feed("jumps over the dog")
+  expect captions.settled == "the quick brown fox " and captions.tail() == "jumps over the dog"
+}
+
+test "a word that was kept whole can still be corrected" {
+  var captions = stitched(["the quick brown fox jumps", "ick brown fox jumps over"])
+  _ = captions.feed("slick brown fox jumps over")
+  expect captions.text() == "the slick brown fox jumps over"
+  expect captions.feed("Slick brown fox jumps over") == :repeated
+  expect captions.text() == "the Slick brown fox jumps over"
+}
+
+test "a sentence is rebuilt from a box that shows 60 characters" {
+  sentence = "Heavy rain is expected across the northern counties tonight, with flooding likely "
+    + "near rivers and on low roads by early morning."
+  var captions = Stitcher.new()
+  for start in 0..=70 by 5 { _ = captions.feed(sentence[start..].first_bytes(60)) }
+  expect captions.text() == sentence and captions.gaps.is_empty()
+}
+
+test "a cut word keeps its own case, punctuation and space" {
+  expect stitched(["She said “Don't go out there", "N'T go out there tonight”"]).text()
+    == "She said “Don't go out there tonight”"
+  expect stitched(["the quick,\nbrown fox jumps", "…ick; Brown fox jumps over"]).text()
+    == "the quick,\nBrown fox jumps over"
+}
+
+test "a correction that looks like a cut is taken for one" {
+  expect stitched(["and she went back home", "he went back home early"]).text()
+    == "and she went back home early"
+}
+
+test "a first word that isn't just the ending of the word it replaces still wins" {
+  piece = "{each("slick", "qui", "uic", "superquick", "QUICK!")} brown fox jumps over"
+  expect stitched(["the quick brown fox jumps", piece]).text() == "the {piece}"
+}
+
+test "a first word isn't a cut of a word that it doesn't replace" {
+  earlier = each("so this is what we need", "this is what we need")
+  expect stitched([earlier, "is this is what we need now"]).text() == "is this is what we need now"
+}
+
+test "only a piece's first word can be a cut" {
+  captions = stitched(["and so she went", "she went back home", "and so he went back home"])
+  expect captions.settled == "and so " and captions.tail() == "he went back home"
+}
+
+test "the ending of the last settled word counts as a new word" {
+  captions = stitched(["the quick brown fox", "brown fox jumps", "ick brown fox jumps over"])
+  expect captions.settled == "the quick " and captions.tail() == "ick brown fox jumps over"
+}
+
+test "a cut word doesn't agree with the whole one, and is kept as given after a gap" {
+  expect stitched(["the quick brown", "ick brown fox"]).text()
+    == "the quick brown [...] ick brown fox"
+}
