@@ -40,6 +40,14 @@ internal spec fn Overlap.is_between(self, text: [Text], piece: [Text]) -> Bool {
     and @edits == edit_distance(text[text.size - @text_words..], piece[..@piece_words])
 }
 
+// Whether one of the edits can be that the piece's first word replaces the overlap's first word in
+// the text. If not, it agrees with that word, or is added in front of it.
+internal spec fn Overlap.replaces_first(self, text: [Text], piece: [Text]) -> Bool {
+  1 <= @text_words <= text.size
+    and 1 <= @piece_words <= piece.size
+    and @edits == 1 + edit_distance(text[text.size - @text_words + 1..], piece[1..@piece_words])
+}
+
 // Returns the best overlap that meets the minimums, or none if there isn't one. The last open_words
 // of the text can still be corrected. The time that it takes doesn't grow with a long text.
 pub fn find_best(text: [Text], open_words: Size, piece: [Text], minimums: Minimums) -> Overlap? {

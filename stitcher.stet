@@ -91,8 +91,15 @@ pub fn Stitcher.feed(edit self, piece: Str) -> Outcome {
     @settled == old @settled + (old self).spell_open(max(old @open.size - used.text_words, 0))
   }
 
-  // The newer wording wins, and only words that overlap settled text can be left out of it.
-  claim if result is :joined(used) {
+  // A whole word is never replaced by its own ending. It stays open, as it was written, and is what
+  // later pieces are compared with. The rest of the piece follows it.
+  claim if result is :joined(used) and (old self).is_cut_by(given.keys, used) {
+    @open == [(old @open)[old @open.size - used.text_words]] + given.spellings[1..]
+      and @passage == (old @passage)[..old @passage.size - used.text_words + 1] + given.keys[1..]
+  }
+
+  // Otherwise the newer wording wins, and only words that overlap settled text can be left out.
+  claim if result is :joined(used) and not (old self).is_cut_by(given.keys, used) {
     @open == given.spellings.last_items(@open.size)
       and @open.size >= given.keys.size - used.piece_words
       and (used.text_words > old @open.size or @open == given.spellings)
@@ -139,6 +146,13 @@ pub fn Stitcher.feed(edit self, piece: Str) -> Outcome {
 }
 
 fn Options.minimums(self) -> Minimums { Minimums { words: @min_words, percent: @min_agreement } }
+
+// Whether, at this overlap, the piece's first word would replace an open word with its own ending.
+spec fn Stitcher.is_cut_by(self, piece: [Text], at: Overlap) -> Bool {
+  at.text_words <= @open.size
+    and at.replaces_first(@passage, piece)
+    and words.is_ending_of(piece[0], @passage[@passage.size - at.text_words])
+}
 
 // Writes out the first `count` open words.
 fn Stitcher.spell_open(self, count: Size) -> Text {

@@ -63,6 +63,12 @@ fn kind_of(c: Char) -> Kind {
   }
 }
 
+// Whether one key is only the ending of another. They're decomposed first, since text can be cut
+// between a letter and its accent.
+pub fn is_ending_of(part: Str, whole: Str) -> Bool {
+  part != whole and unicode.nfd(whole).ends_with(unicode.nfd(part))
+}
+
 // Writes out words that are to follow `preceding`. If they begin with punctuation that it ends
 // with, as when two pieces both include the dash between them, that isn't written again.
 pub fn spell_after(preceding: Str, spellings: [Text]) -> Text {

@@ -9,6 +9,16 @@ test "case and punctuation are left out of the keys" {
 
 test "accents count" { expect split("résumé").keys != split("resume").keys }
 
+test "a word's ending ignores case and punctuation, and may start at an accent" {
+  (part, whole) =
+    each(("N'T", "“Don’t"), (",000", "1,000"), ("ς", "ΟΔΟΣ"), ("\u{301}s", "cafe\u{301}s"))
+  expect is_ending_of(key_of(part), key_of(whole))
+}
+
+test "no other part of a word is its ending, and nor is all of it" {
+  expect not is_ending_of(each("caf", "fé", "es", "cafés", "decafés"), "cafés")
+}
+
 test "a hyphen or a dash separates words as a space does" {
   expect split("well-known—really").keys == ["well", "known", "really"]
 }

@@ -4,7 +4,9 @@ import random
 import stitcher { Options, Percent, Stitcher }
 
 type Few = Int where 1 <= it <= 4
-type Word = a | b | c | d  // With only four, random pieces often overlap.
+
+// With only four words, random pieces often overlap. Some are the start, middle or end of another.
+type Word = a | b | ab | bab
 
 // The model's time grows with the fourth power of the number of words.
 type Piece = List<Word> where it.size <= 12
@@ -33,6 +35,10 @@ fn Model.feed(edit self, piece: [Word], options: Options) {
   if i <= @tail.size {
     @settled = text[..text.size - i]
     @tail = piece
+    earlier = text[text.size - i]
+    is_replaced =
+      plain_edits(text.last_items(i - 1), piece[1..j]) < plain_edits(text.last_items(i), piece[..j])
+    if is_replaced and earlier.name.ends_with(piece[0].name) { @tail[0] = earlier }
   } else {
     late = @settled[text.size - i..]
     costs =
@@ -102,6 +108,28 @@ test "a speech is rebuilt from captions that often mishear their last word" (see
 
   _ = captions.feed(speech[start..].join(" "))
   expect captions.text() == speech.join(" ")
+}
+
+test "a speech is rebuilt from a ticker that starts and stops anywhere in a word" (seed: u64) {
+  var rng = random.new(seed), captions = Stitcher.new(), speech = ""
+  separators = [" ", ", ", ".\n", "-", " -- "]
+  for i in 0..100 {
+    speech.add("Word{i}'s{separators[rng.below(separators.size)]}")
+  }
+
+  speech.add("end")
+
+  var start = 0
+  while start + 120 < speech.size {
+    shown = speech[start..start + 120]
+    _ = captions.feed(shown)
+    if rng.below(2) == 0 { expect captions.feed(shown) == :repeated }
+    expect speech.starts_with(captions.text())
+    start += 1 + rng.below(12)
+  }
+
+  _ = captions.feed(speech[start..])
+  expect captions.text() == speech
 }
 
 test "any text can be fed, and each gap is at a marker" (
