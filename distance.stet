@@ -79,6 +79,13 @@ pub fn to_beginnings(steps: [Step], text: [Text], start: Size, piece: [Text]) ->
   distances
 }
 
+// Returns the distance from the whole text to the whole piece.
+pub fn between(text: [Text], piece: [Text]) -> Int {
+  claim result == edit_distance(text, piece)
+
+  to_beginnings(steps_between(text, piece), text, 0, piece)[piece.size]
+}
+
 // Whether the step is what piece[j] adds, against the text up to i.
 pub spec fn is_down(step: Step, text: [Text], i: Int, piece: [Text], j: Int) -> Bool {
   0 <= i <= text.size and 0 <= j < piece.size and step.high <= i and every start in 0..=i {

@@ -10,6 +10,7 @@ pub module
 // Pieces come from outside, so no text may make an index or a slice fail.
 must only panic explicitly
 
+import ./distance
 import ./overlap { Minimums }
 import ./words { Words }
 
@@ -46,9 +47,12 @@ pub type Stitcher {
   open: List<Text> = [],
   // The keys of the latest piece that had words.
   latest: List<Text> = [],
+  // Whether that piece had only the ending of the first open word, which an earlier one spelled.
+  latest_is_cut: Bool = false,
 }
   claim @open.size <= @passage.size and @open.size <= @latest.size
   claim if @latest.is_empty() { @passage.is_empty() }
+  claim if @latest_is_cut { not @open.is_empty() }
 
 pub fn Stitcher.new(take options: Options = Options {}) -> Stitcher { Stitcher { options } }
 
@@ -98,6 +102,12 @@ pub fn Stitcher.feed(edit self, piece: Str) -> Outcome {
       and @passage == (old @passage)[..old @passage.size - used.text_words + 1] + given.keys[1..]
   }
 
+  // Nor does a repeat of that piece replace it, however the repeat is spelled.
+  claim if result is :joined(used) { @latest_is_cut == (old self).is_cut_by(given.keys, used) }
+  claim if result is :repeated and old @latest_is_cut {
+    @latest_is_cut and @open[0] == (old @open)[0] and @passage == old @passage
+  }
+
   // Otherwise the newer wording wins, and only words that overlap settled text can be left out.
   claim if result is :joined(used) and not (old self).is_cut_by(given.keys, used) {
     @open == given.spellings.last_items(@open.size)
@@ -127,7 +137,8 @@ pub fn Stitcher.feed(edit self, piece: Str) -> Outcome {
 
   // This comes before the search, since a piece may be too short to overlap even itself.
   if incoming.keys == @latest {
-    @open = incoming.spellings.last_items(@open.size)
+    kept = Int(@latest_is_cut)
+    @open = @open[..kept] + incoming.spellings.last_items(@open.size - kept)
     return :repeated
   }
 
@@ -158,28 +169,39 @@ spec fn Stitcher.is_cut_by(self, piece: [Text], at: Overlap) -> Bool {
 fn Stitcher.spell_open(self, count: Size) -> Text {
   require count <= @open.size
 
+  // A word that was kept whole and the next one come from two pieces, which may share punctuation.
+  text = if @latest_is_cut and count > 0 {
+    @open[0] + words.spell_after(@open[0], @open[1..count].join(""))
+  } else {
+    @open[..count].join("")
+  }
+
   // A gap marker isn't the text's punctuation, so a piece that starts like one is kept whole.
   starts_passage = @open.size == @passage.size
-  if starts_passage { @open[..count].join("") } else { words.spell_after(@settled, @open[..count]) }
+  if starts_passage { text } else { words.spell_after(@settled, text) }
 }
 
 fn Stitcher.start_passage(edit self, take piece: Words) {
   @passage = piece.keys
   @open = piece.spellings
   @latest = piece.keys
+  @latest_is_cut = false
 }
 
 // Settles the words before the overlap, and puts the piece in place of the rest. If the overlap
-// reaches into settled text, that part of the piece comes too late, and is left out.
+// reaches into settled text, that part of the piece comes too late, and is left out. If the piece
+// starts in the middle of an open word, that word stays.
 fn Stitcher.join(edit self, take piece: Words, found: Overlap) {
   require not piece.keys.is_empty()
   require found.text_words <= @passage.size, found.piece_words <= piece.keys.size
 
   overlap_start = @passage.size - found.text_words
   tail_start = @passage.size - @open.size
-  var late_words = 0
+  var late_words = 0, is_cut = false
   if overlap_start >= tail_start {
     @settled.add(@spell_open(overlap_start - tail_start))
+    is_cut =
+      starts_in_mid_word(@passage[overlap_start..], piece.keys[..found.piece_words], found.edits)
   } else {
     late_words = overlap.dividing_point(
       @passage[overlap_start..tail_start],
@@ -188,10 +210,27 @@ fn Stitcher.join(edit self, take piece: Words, found: Overlap) {
     )
   }
 
-  @passage.truncate(max(overlap_start, tail_start))
-  @passage.extend(piece.keys[late_words..])
-  @open = piece.spellings[late_words..]
+  if is_cut {
+    @passage.truncate(overlap_start + 1)
+    @passage.extend(piece.keys[1..])
+    @open = [@open[overlap_start - tail_start]] + piece.spellings[1..]
+  } else {
+    @passage.truncate(max(overlap_start, tail_start))
+    @passage.extend(piece.keys[late_words..])
+    @open = piece.spellings[late_words..]
+  }
+
   @latest = piece.keys
+  @latest_is_cut = is_cut
+}
+
+// Takes the two sides of an overlap, and the edits between them. Looking like an ending isn't
+// enough, since the "is" of "is this what" adds a word to "this what", and doesn't replace one.
+fn starts_in_mid_word(earlier: [Text], newer: [Text], edits: Size) -> Bool {
+  earlier.first() is some(whole)
+    and newer.first() is some(part)
+    and words.is_ending_of(part, whole)
+    and distance.between(earlier[1..], newer[1..]) == edits - 1
 }
 
 // Settles the tail, and ends the passage with a gap marker.
@@ -202,4 +241,5 @@ fn Stitcher.mark_gap(edit self) {
   @passage.clear()
   @open.clear()
   @latest.clear()
+  @latest_is_cut = false
 }

@@ -180,6 +180,18 @@ test "a cut word keeps its own case, punctuation and space" {
     == "the quick,\nBrown fox jumps over"
 }
 
+test "punctuation after a cut word isn't doubled if the piece gives it to the next word" {
+  var captions = stitched(["she said:“go home now", "aid: “go home now please”"])
+  expect captions.text() == "she said:“go home now please”"
+  _ = captions.feed("now please” twice")
+  expect captions.settled == "she said:“go home "
+}
+
+test "a cut before a gap doesn't affect a repeat after it" {
+  captions = stitched(["the quick brown fox jumps", "ick brown fox jumps over", "yes", "Yes!"])
+  expect captions.text() == "the quick brown fox jumps over [...] Yes!"
+}
+
 test "a correction that looks like a cut is taken for one" {
   expect stitched(["and she went back home", "he went back home early"]).text()
     == "and she went back home early"

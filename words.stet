@@ -71,8 +71,7 @@ pub fn is_ending_of(part: Str, whole: Str) -> Bool {
 
 // Writes out words that are to follow `preceding`. If they begin with punctuation that it ends
 // with, as when two pieces both include the dash between them, that isn't written again.
-pub fn spell_after(preceding: Str, spellings: [Text]) -> Text {
-  text = spellings.join("")
+pub fn spell_after(preceding: Str, text: Str) -> Text {
   (punctuation, _) = unicode.split_prefix_where(text, c => is_ignored(c))
   for size in reverse 1..punctuation.size + 1 {
     if text.is_boundary(size) and preceding.ends_with(text[..size]) { return text[size..] }
