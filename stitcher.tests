@@ -207,6 +207,17 @@ test "a first word isn't a cut of a word that it doesn't replace" {
   expect stitched([earlier, "is this is what we need now"]).text() == "is this is what we need now"
 }
 
+test "a first word is a cut if it could as well replace the whole word as be added" {
+  captions =
+    stitched(["quick brown fox jumps over the dog", "ick red brown fox jumps over the dog"])
+  expect captions.text() == "quick red brown fox jumps over the dog"
+}
+
+test "a first word that agrees with one word isn't a cut of the next" {
+  expect stitched(["look at that big red bus", "at big red bus go"]).text()
+    == "look at big red bus go"
+}
+
 test "only a piece's first word can be a cut" {
   captions = stitched(["and so she went", "she went back home", "and so he went back home"])
   expect captions.settled == "and so " and captions.tail() == "he went back home"
