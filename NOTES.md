@@ -1,13 +1,18 @@
 # Notes
 
+## Open questions
+- **Should a cut be recognized when what's left of the word matches the word before it?** Here it isn't, since the best overlap has those two agree, and the cut word removed. So "look at that big red bus" and then "at big red bus go" lose "that".
+- **Should the ending of the last settled word be dropped?** Here it counts as a new word, since only an open word can be cut. So if "the quick " has settled and the screen scrolls back to "ick brown fox jumps", the text has "quick ick".
+
 ## Rules that must always hold
 1. Text that has settled never changes, and nor does a gap marker.
-2. Feeding the latest piece again adds nothing.
+2. Feeding the latest piece again changes nothing.
 3. Pieces are only joined where they overlap by the minimum length and agreement.
 4. If such an overlap exists, the best one is used, so its words aren't repeated.
 5. Otherwise the whole piece follows a gap marker, and no word is lost from it or from the text before it.
-6. Where the text is still open, the newer wording wins.
+6. Where the text is still open, the newer wording wins, except as rule 8 says.
 7. Case and punctuation don't affect whether two words agree.
+8. At a join, a whole word is never replaced by its own ending at the start of the piece.
 
 ## Other rules
 - Words settle once a newer piece starts after them, or a gap follows them.
@@ -17,7 +22,9 @@
 - An overlap's agreeing words are the words of its longer side, less one for each word that's replaced, added or removed. Its length is that number, and its agreement is their share of the longer side.
 - The best overlap has the highest agreeing words ÷ (edits + 1), to a thousandth. A tie goes to one within the tail, and then to the longer. So a phrase that's really said twice at a join may be kept once.
 - An overlap may reach into settled text, where its corrections are ignored, but never across a gap.
-- Words agree whole or not at all, and accents count. A word that's cut off at a piece's edge counts as newer wording.
+- Words agree whole or not at all, and accents count. A word that's cut off at a piece's end counts as newer wording, and so does a first word that has only lost its opening punctuation.
+- A piece's first word replaces the first word of the text's side of the overlap, unless it takes fewer edits to count it as added.
+- A repeat brings its case and punctuation to every open word but one that was kept whole.
 - Spaces and punctuation separate words, except an apostrophe or a period inside a word, and a comma between digits. So "well-known" agrees with "well known", but "e-mail" doesn't with "email".
 - Signs such as `>`, `+` and `$` count as punctuation. A run of pictures, such as emoji or `♪`, is one word.
 - In Chinese, Japanese, Thai, Lao, Khmer and Burmese, each character is a word.

@@ -35,6 +35,13 @@ To change the defaults, import `Options` too, and write `Stitcher.new(Options { 
 | `min_agreement` | 75 | What percentage of its words have to agree, from 1 to 100. Raise it for logs and tables, where a different line can look like a correction. |
 | `gap_marker` | `" [...] "` | What's written where continuity was lost. |
 
+## Pieces that start in mid-word
+When a piece is joined, and its first word would replace an open word of which it's only the ending, ignoring case and punctuation, the earlier word stays. It stays as it was written, with its own punctuation and the space after it, and it's still open. The rest of the piece wins as usual. So "the quick brown fox jumps" and then "ick brown fox jumps over" give "the quick brown fox jumps over".
+
+The limit is that a real correction of that shape, such as "she" to "he" as a piece's first word, is taken for a cut.
+
+A cut word doesn't agree with the whole one, so the overlap has to meet the minimums in spite of it. If it doesn't, the piece follows a gap, exactly as it was given.
+
 ## The demo
 demo/main.stet reads a piece from each line of its input, and prints the text as it settles.
 
@@ -42,17 +49,18 @@ demo/main.stet reads a piece from each line of its input, and prints the text as
     tmp/demo < demo/captions.txt
 
 ## Speed
-A feed's time grows with the square of the piece's length, and not with the text so far. A million words in 16-word captions take about 3 seconds, and two pieces of 20,000 words take about 2. Halving `min_agreement` can double the search.
+A feed's time grows with the square of the piece's length, and not with the text so far. A million words in 16-word captions take about 3 seconds, and two pieces of 20,000 words take about 2. A long piece takes up to half as long again if it starts in mid-word. Halving `min_agreement` can double the search.
 
 ## What's proved
 - Settled text only grows at its end, and gaps never move.
 - Feeding the latest piece again changes nothing.
 - A piece is only joined at an overlap that meets both minimums. Unless the piece is a repeat, no such overlap with the words since the last gap is missed, and the best one is used. NOTES.md says how they're ranked.
 - If there's none, all of the earlier text settles, a marker follows it, and all of the piece's words become the open words.
-- When a piece is joined within the tail, the open words before the overlap settle, and the piece's words replace the rest.
+- When a piece is joined within the tail, the open words before the overlap settle, and the piece's words replace the rest. The one exception is an open word that the piece's first word would replace, and is found to be the ending of. That word stays open with its spelling, even if the piece is repeated.
 - No piece makes the package's own code overflow or index out of range.
 
 ## What's only tested
 - Splitting text into words without losing any, and ignoring case and punctuation. The proofs start from the words that were found.
+- Telling whether one word is the ending of another.
 - Writing words out as text, without doubling the punctuation at a join.
 - That the words kept for comparison stay in step with the text, and which of a piece's words are left out when it overlaps settled text. These are compared with a slow, plain model.
