@@ -27,6 +27,16 @@ test "a comma separates words, but not digits" {
   expect split("one,two 1,000").keys == ["one", "two", "1000"]
 }
 
+test "a comma needs a digit on both sides to be inside a word" {
+  expect split("in 2020,five or six,7").keys == ["in", "2020", "five", "or", "six", "7"]
+}
+
+test "only one apostrophe or period, with nothing beside it, is inside a word" {
+  expect split("a{each("'", "’", ".")}b").keys == ["ab"]
+  expect split("a{each("''", "..", ".'", "' ", " '", ". ", "/", ":", "_", "+")}b").keys
+    == ["a", "b"]
+}
+
 test "punctuation stays with the word that it belongs to" {
   expect split(" - He said,\n“go” — now ! ").spellings == ["- He ", "said,\n", "“go” — ", "now !"]
 }
@@ -35,12 +45,44 @@ test "each Chinese character is a word" {
   expect split("你好，世界").spellings == ["你", "好，", "世", "界"]
 }
 
+test "each character is a word in Japanese, Thai, Lao, Khmer and Burmese, with its marks" {
+  (first, second) =
+    each(("ね", "こ"), ("ネ", "コ"), ("ดี", "ก"), ("ດີ", "ກ"), ("កា", "រ"), ("မြ", "န်"))
+  expect split("a{first}{second}b").spellings == ["a", first, second, "b"]
+}
+
+test "other scripts put spaces between their words" {
+  word = each("привет", "שלום", "مرحبا", "नमस्ते", "안녕")
+  expect split("{word} {word}").keys == [word, word]
+}
+
+test "a picture is apart from a letter beside it, and from a picture that it doesn't touch" {
+  expect split("la♪la ♪ ♪-♪").spellings == ["la", "♪", "la ", "♪ ", "♪-", "♪"]
+}
+
 test "a run of pictures is one word" {
   expect split("♪ la ───── 👍👍").keys == ["♪", "la", "─────", "👍👍"]
 }
 
 test "spaces and punctuation alone have no words" {
   expect split(each("", " \n\u{a0}", "...", ">> —")).keys.is_empty()
+}
+
+test "punctuation is only left out if the preceding text ends with it" {
+  expect spell_after("wait — ", "— go") == "go"
+  expect spell_after("wait — now ", "— go") == "— go"
+  expect spell_after("“Stop,” he said. ", "“Go") == "“Go"
+}
+
+test "as much punctuation is left out as is shared, and no more" {
+  expect spell_after("wait...", "...go") == "go"
+  expect spell_after("wait..", "...go") == ".go"
+  expect spell_after("wait — ", "— “go") == "“go"
+}
+
+test "a letter is never left out, even if the preceding text ends with it" {
+  expect spell_after("谢", "谢") == "谢"
+  expect spell_after("- no ", "- no ") == "- no "
 }
 
 fn expect_nothing_lost(piece: Str) {
