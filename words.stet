@@ -46,7 +46,7 @@ fn is_same_word(before: Char, between: Str, after: Char) -> Bool {
   match (kind_of(before), kind_of(after)) {
     (:letter, :letter) => match between {
       "'" | "’" | "." => true
-      "," => before.is_digit() and after.is_digit()
+      "," => unicode.is_digit(before) and unicode.is_digit(after)
       else => between.chars.all(c => unicode.is_default_ignorable(c))
     }
     // If each stroke of a ruled line were a word, the line would outvote the words beside it.
@@ -57,6 +57,9 @@ fn is_same_word(before: Char, between: Str, after: Char) -> Bool {
 
 fn kind_of(c: Char) -> Kind {
   if is_picture(c) { return :picture }
+
+  // These Japanese letters, such as the long vowel in "コーヒー", belong to no one script.
+  if c is 'ー' | 'ｰ' | '〆' | '〱'..='〵' | '〼' { return :unspaced }
   match unicode.script(c) {
     :han | :hiragana | :katakana | :thai | :lao | :khmer | :myanmar => :unspaced
     else => :letter

@@ -31,6 +31,10 @@ test "a comma needs a digit on both sides to be inside a word" {
   expect split("in 2020,five or six,7").keys == ["in", "2020", "five", "or", "six", "7"]
 }
 
+test "the digits around a comma may be of any script" {
+  expect split("१,००० ١,٠٠٠ １,０００").keys == ["१०००", "١٠٠٠", "１０００"]
+}
+
 test "only one apostrophe or period, with nothing beside it, is inside a word" {
   expect split("a{each("'", "’", ".")}b").keys == ["ab"]
   expect split("a{each("''", "..", ".'", "' ", " '", ". ", "/", ":", "_", "+")}b").keys
@@ -49,6 +53,12 @@ test "each character is a word in Japanese, Thai, Lao, Khmer and Burmese, with i
   (first, second) =
     each(("ね", "こ"), ("ネ", "コ"), ("ดี", "ก"), ("ດີ", "ກ"), ("កា", "រ"), ("မြ", "န်"))
   expect split("a{first}{second}b").spellings == ["a", first, second, "b"]
+}
+
+test "the letters that both Japanese syllabaries share are words too" {
+  expect split("コーヒー2杯").keys == ["コ", "ー", "ヒ", "ー", "2", "杯"]
+  letter = each("ー", "ｰ", "〆", "〱", "〵", "〼")
+  expect split("a{letter}{letter}b").keys == ["a", letter, letter, "b"]
 }
 
 test "other scripts put spaces between their words" {
