@@ -15,7 +15,7 @@ pub fn split(piece: Str) -> Words {
   var spellings = List<Text>()
   var previous: Char? = none  // The last character that was part of a word.
   var between = ""            // The spaces and punctuation since then.
-  for grapheme in unicode.graphemes(unicode.trim(piece)) {
+  for grapheme in graphemes_of(unicode.trim(piece)) {
     current = grapheme.chars.first_where(c => not is_ignored(c)) else {
       between.add(grapheme)
       continue
@@ -24,7 +24,8 @@ pub fn split(piece: Str) -> Words {
     if previous is some(before) {
       edit last = spellings[spellings.size - 1]
       if is_same_word(before, between, current) {
-        last.add("{between}{grapheme}")
+        last.add(between)
+        last.add(grapheme)
       } else {
         (closing, opening) = divide(between)
         last.add(closing)
@@ -40,6 +41,27 @@ pub fn split(piece: Str) -> Words {
 
   if not spellings.is_empty() { spellings[spellings.size - 1].add(between) }
   Words { keys: spellings.map(spelling => key_of(spelling)), spellings }
+}
+
+// Unicode lets a mark cling to a space, as when a word is cut just before its accent. Here they're
+// taken apart, or that space wouldn't separate two words.
+fn graphemes_of(text: Str) -> List<Str> {
+  var found = List<Str>()
+  found.reserve(text.size)
+  for grapheme in unicode.graphemes(text) {
+    if not grapheme.chars.any(c => c.is_space()) {
+      found.push(grapheme)
+      continue
+    }
+
+    (before, rest) = unicode.split_prefix_where(grapheme, c => not c.is_space())
+    (space, after) = unicode.split_prefix_where(rest, c => c.is_space())
+    for part in [before, space, after] {
+      if not part.is_empty() { found.push(part) }
+    }
+  }
+
+  found
 }
 
 fn is_same_word(before: Char, between: Str, after: Char) -> Bool {

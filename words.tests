@@ -106,8 +106,24 @@ fn expect_nothing_lost(piece: Str) {
 
 test "the spellings add up to the piece" (piece: Text) { expect_nothing_lost(piece) }
 
-const awkward: List<Char> = "aÉ7 \r\n'.-“好ก👍─\u{301}\u{200d}".char_list()
+const awkward: List<Char> = "aÉ7 \r\n'.-“好ก👍─\u{301}\u{200d},\u{600}".char_list()
+
+fn awkward_text(picks: [u8]) -> Text {
+  picks.map(pick => "{awkward[Int(pick) % awkward.size]}").join("")
+}
 
 test "the spellings add up to a piece of awkward characters" (picks: List<u8>) {
-  expect_nothing_lost(picks.map(pick => "{awkward[Int(pick) % awkward.size]}").join(""))
+  expect_nothing_lost(awkward_text(picks))
+}
+
+test "a space separates words even if a mark follows it, or a number sign precedes it" {
+  expect split("मैं \u{93f}ताब").spellings == ["मैं ", "\u{93f}ताब"]
+  expect split("a\u{600} b").spellings == ["a\u{600} ", "b"]
+}
+
+test "a space separates any two texts" (left_picks: List<u8>, right_picks: List<u8>) {
+  (left, right) = (awkward_text(left_picks), awkward_text(right_picks))
+  for space in [" ", "\n", "\u{a0}", "\u{3000}"] {
+    expect split(left + space + right).keys == split(left).keys + split(right).keys
+  }
 }
