@@ -13,6 +13,7 @@
 6. Where the text is still open, the newer wording wins, except as rule 8 says.
 7. Case and punctuation don't affect whether two words agree.
 8. At a join, a whole word is never replaced by its own ending at the start of the piece.
+9. The text between gaps splits back into the words that were kept, so a join never runs two together.
 
 ## Other rules
 - Words settle once a newer piece starts after them, or a gap follows them.
@@ -30,3 +31,5 @@
 - In Chinese, Japanese, Thai, Lao, Khmer and Burmese, each character is a word.
 - A piece with no words changes nothing, and leaves no gap.
 - Whitespace inside a piece is kept, and whitespace around it is dropped.
+- Punctuation that both sides of a join share is written once.
+- A space is added at a join only if two words would otherwise read as one. So when "5" corrects the "five" of "2020,five", the text has "2020, 5".

@@ -169,16 +169,18 @@ spec fn Stitcher.is_cut_by(self, piece: [Text], at: Overlap) -> Bool {
 fn Stitcher.spell_open(self, count: Size) -> Text {
   require count <= @open.size
 
-  // A word that was kept whole and the next one come from two pieces, which may share punctuation.
-  text = if @latest_is_cut and count > 0 {
-    @open[0] + words.spell_after(@open[0], @open[1..count].join(""))
-  } else {
-    @open[..count].join("")
-  }
+  if count == 0 { return "" }
 
   // A gap marker isn't the text's punctuation, so a piece that starts like one is kept whole.
   starts_passage = @open.size == @passage.size
-  if starts_passage { text } else { words.spell_after(@settled, text) }
+  first = if starts_passage { @open[0] } else { words.spell_after(@settled, @open[0]) }
+
+  // A word that was kept whole and the next one also come from two pieces.
+  if @latest_is_cut and count > 1 {
+    first + words.spell_after(@open[0], @open[1]) + @open[2..count].join("")
+  } else {
+    first + @open[1..count].join("")
+  }
 }
 
 fn Stitcher.start_passage(edit self, take piece: Words) {

@@ -232,3 +232,61 @@ test "a cut word doesn't agree with the whole one, and is kept as given after a 
   expect stitched(["the quick brown", "ick brown fox"]).text()
     == "the quick brown [...] ick brown fox"
 }
+
+test "a correction doesn't run into the word before it" {
+  (earlier, newer, expected) = each(
+    ("In 2020,five people went home", "5 people went home", "In 2020, 5 people went home"),
+    ("sing♪ la di da", "oh la di da", "sing oh la di da"),
+    ("iPhone八很好用", "8很好用", "iPhone 8很好用"),
+    ("so♪oh la di da", "👍 la di da", "so♪ 👍 la di da"),
+    ("quick♪ a b c d e f", "ick brown a b c d e f", "quick brown a b c d e f"),
+  )
+
+  expect stitched([earlier, newer]).text() == expected
+  expect stitched([earlier, newer, newer, "bye"]).settled == "{expected} [...] "
+}
+
+// Few enough that pieces overlap, and put together with or without anything between them.
+const scraps: List<Text> = [
+  "a",
+  "B",
+  "ab ",
+  "7",
+  "好",
+  "ก",
+  "♪",
+  "🇩",
+  "\u{301}",
+  "\u{e35}",
+  "\u{200d}",
+  "\u{600}",
+  " ",
+  " ",
+  "\n",
+  ",",
+  ".",
+  "'",
+  "-",
+  " “",
+  "” ",
+]
+
+type Scrap = Size where it < scraps.size
+
+// The source grows by `back`, and its ending is shown as it is, and then with `front` before it.
+data Scroll { kept: u8, front: Scrap, back: [Scrap; 4] }
+
+test "the written text splits back into the words that were kept" (scrolls: List<Scroll>) {
+  var captions = Stitcher.new(Options { min_words: 1, min_agreement: 50, gap_marker: "|" })
+  var source = List<Char>()
+  for scroll in scrolls {
+    for scrap in scroll.back { source.extend(scraps[scrap].char_list()) }
+    shown = source.last_items(6 + Int(scroll.kept) % 16).map(c => "{c}").join("")
+    for piece in [shown, scraps[scroll.front] + shown] {
+      _ = captions.feed(piece)
+      since_gap = (captions.gaps.last() else -1) + 1
+      expect words.split(captions.text()[since_gap..]).keys == captions.passage
+      expect words.split(captions.tail()).keys == captions.passage.last_items(captions.open.size)
+    }
+  }
+}

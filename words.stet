@@ -94,15 +94,39 @@ pub fn is_ending_of(part: Str, whole: Str) -> Bool {
   part != whole and unicode.nfd(whole).ends_with(unicode.nfd(part))
 }
 
-// Writes out words that are to follow `preceding`. If they begin with punctuation that it ends
-// with, as when two pieces both include the dash between them, that isn't written again.
-pub fn spell_after(preceding: Str, text: Str) -> Text {
-  (punctuation, _) = unicode.split_prefix_where(text, c => is_ignored(c))
+// Writes out a word that's to follow text from another piece. Punctuation that they share, as when
+// both include the dash between them, isn't written again. A space is only added if it would
+// otherwise run into the word before it, as when "5" corrects the "five" of "2020,five".
+pub fn spell_after(preceding: Str, word: Str) -> Text {
+  rest = word[shared_size(preceding, word)..]
+  if runs_into(preceding, rest) { " " + rest } else { rest }
+}
+
+// The most bytes of punctuation that `preceding` ends with and the word begins with.
+fn shared_size(preceding: Str, word: Str) -> Size {
+  (punctuation, _) = unicode.split_prefix_where(word, c => is_ignored(c))
   for size in reverse 1..punctuation.size + 1 {
-    if text.is_boundary(size) and preceding.ends_with(text[..size]) { return text[size..] }
+    if is_shared(preceding, word, size) { return size }
   }
 
-  text
+  0
+}
+
+// Only whole graphemes are shared, so that a sign isn't taken from under a mark, as in a keycap.
+fn is_shared(preceding: Str, word: Str, size: Size) -> Bool {
+  word.is_boundary(size)
+    and preceding.ends_with(word[..size])
+    and unicode.grapheme_start(word, size) == size
+}
+
+// Whether a word that's written straight after `preceding` wouldn't be read as a word of its own.
+fn runs_into(preceding: Str, word: Str) -> Bool {
+  (worded, punctuation) = unicode.split_suffix_where(preceding, c => is_ignored(c))
+  if worded.is_empty() or punctuation.chars.any(c => c.is_space()) { return false }
+
+  // Only the last letter matters, and the text before it may be very long.
+  ending = preceding.last_bytes(preceding.size - unicode.grapheme_start(worded, worded.size - 1))
+  split(ending + word).keys.last() != key_of(word)
 }
 
 // Divides what's between two words. The second only gets punctuation that follows a space and

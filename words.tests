@@ -7,6 +7,23 @@ test "case and punctuation are left out of the keys" {
   expect split("\u{feff}co\u{ad}operate\u{200f}").keys == ["cooperate"]
 }
 
+test "every letter agrees with its other cases" {
+  for pair in unicode.case_pairs().chunks(2) {
+    spelled = pair.map(code => "a{Char.of(u32(code)) else panic("a letter is a character")}b")
+    expect split(spelled[0]).keys == split(spelled[1]).keys
+  }
+}
+
+test "no punctuation mark or sign around a word changes its key" {
+  ranges = unicode.category_ranges(each("P", "Sm", "Sc", "Sk")) else panic("it's a category")
+  for range in ranges.chunks(2) {
+    for code in range[0]..=range[1] {
+      mark = Char.of(u32(code)) else panic("a mark is a character")
+      expect split("{mark}one{mark} {mark}two{mark}").keys == ["one", "two"]
+    }
+  }
+}
+
 test "accents count" { expect split("résumé").keys != split("resume").keys }
 
 test "a word's ending ignores case and punctuation, and may start at an accent" {
@@ -95,6 +112,11 @@ test "a letter is never left out, even if the preceding text ends with it" {
   expect spell_after("- no ", "- no ") == "- no "
 }
 
+test "a sign that carries a mark is never left out" {
+  expect spell_after("好,", ",\u{301}") == ",\u{301}"
+  expect spell_after("press #", "#\u{fe0f}\u{20e3}") == "#\u{fe0f}\u{20e3}"
+}
+
 fn expect_nothing_lost(piece: Str) {
   found = split(piece)
   if found.keys.is_empty() {
@@ -125,5 +147,13 @@ test "a space separates any two texts" (left_picks: List<u8>, right_picks: List<
   (left, right) = (awkward_text(left_picks), awkward_text(right_picks))
   for space in [" ", "\n", "\u{a0}", "\u{3000}"] {
     expect split(left + space + right).keys == split(left).keys + split(right).keys
+  }
+}
+
+test "nothing is added or left out between words that were written together" (picks: List<u8>) {
+  var written = ""
+  for word in split(awkward_text(picks)).spellings {
+    expect spell_after(written, word) == word
+    written.add(word)
   }
 }

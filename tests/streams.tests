@@ -8,43 +8,65 @@ type Few = Int where 1 <= it <= 4
 // With only four words, random pieces often overlap. Some are the start, middle or end of another.
 type Word = a | b | ab | bab
 
+// What's written between a word's letters, and after them. None ends in a space, which a piece's
+// last word would lose.
+table Style | inside: Str | after: Str {
+  slashed   | ""          | "/"
+  listed    | "'"         | ","
+  dotted    | "."         | "..."
+  dashed    | "\u{ad}"    | "—"
+  asked     | "’"         | "?”"
+}
+
+data Spelling { word: Word, style: Style, is_upper: Bool }
+
 // The model's time grows with the fourth power of the number of words.
-type Piece = List<Word> where it.size <= 12
+type Piece = List<Spelling> where it.size <= 12
 type Pieces = List<Piece> where it.size <= 12
 
 // A slow, plain stitcher, which tries every overlap separately and shares no code with the real
-// one.
+// one. It only compares bare words, so case and punctuation can't affect what it chooses.
 type Model {
   before_gap: Text = "",
-  settled: List<Word> = [],
-  tail: List<Word> = [],
+  settled: List<Spelling> = [],
+  tail: List<Spelling> = [],
   latest: List<Word> = [],
+  is_first_kept: Bool = false,
 }
 
-fn Model.feed(edit self, piece: [Word], options: Options) {
-  if piece.is_empty() or piece == @latest { return }
+fn Model.feed(edit self, spellings: [Spelling], options: Options) {
+  piece = bare(spellings)
+  if piece.is_empty() { return }
+  if piece == @latest {
+    for k in Int(@is_first_kept)..@tail.size { @tail[k] = spellings[piece.size - @tail.size + k] }
+    return
+  }
+
   @latest = piece
-  text = @settled + @tail
+  @is_first_kept = false
+  written = @settled + @tail
+  text = bare(written)
   (i, j) = plain_best(text, @tail.size, piece, options) else {
-    if not text.is_empty() { @before_gap += spelled(text) + options.gap_marker }
+    if not text.is_empty() { @before_gap += spelled(written) + options.gap_marker }
     @settled = []
-    @tail = piece
+    @tail = spellings
     return
   }
 
   if i <= @tail.size {
-    @settled = text[..text.size - i]
-    @tail = piece
-    earlier = text[text.size - i]
+    @settled = written[..text.size - i]
+    @tail = spellings
+    earlier = written[text.size - i]
     is_replaced =
       plain_edits(text.last_items(i - 1), piece[1..j]) < plain_edits(text.last_items(i), piece[..j])
-    if is_replaced and earlier.name.ends_with(piece[0].name) { @tail[0] = earlier }
+    @is_first_kept = is_replaced and earlier.word.name.ends_with(piece[0].name)
+    if @is_first_kept { @tail[0] = earlier }
   } else {
-    late = @settled[text.size - i..]
+    (late, open) = (bare(@settled[text.size - i..]), bare(@tail))
     costs =
-      List.filled_by(j + 1, k => plain_edits(late, piece[..k]) + plain_edits(@tail, piece[k..j]))
+      List.filled_by(j + 1, k => plain_edits(late, piece[..k]) + plain_edits(open, piece[k..j]))
     cut = costs.find_min_by(cost => cost) else panic("there's always a place to cut")
-    @tail = piece[cut..]
+    @tail = spellings[cut..]
   }
 }
 
@@ -78,7 +100,18 @@ fn plain_edits(from: [Word], to: [Word]) -> Int {
   above[to.size]
 }
 
-fn spelled(words: [Word]) -> Text { words.map(word => "{word.name}/").join("") }
+fn bare(spellings: [Spelling]) -> List<Word> { spellings.map(spelling => spelling.word) }
+
+fn spelled(spellings: [Spelling]) -> Text {
+  var text = ""
+  for spelling in spellings {
+    letters = spelling.word.name.chars.map(c => "{c}").join(spelling.style.inside)
+    text.add(if spelling.is_upper { letters.upper_ascii() } else { letters })
+    text.add(spelling.style.after)
+  }
+
+  text
+}
 
 test "it agrees with the model" (pieces: Pieces, min_words: Few, min_agreement: Percent) {
   options = Options { min_words, min_agreement }
@@ -90,6 +123,29 @@ test "it agrees with the model" (pieces: Pieces, min_words: Few, min_agreement: 
     expect captions.tail() == spelled(model.tail)
   }
 }
+
+test "case, spaces and punctuation don't change what becomes of a piece" (
+  pieces: Pieces,
+  min_words: Few,
+  min_agreement: Percent,
+  seed: u64,
+) {
+  options = Options { min_words, min_agreement }
+  openings = ["", " ", " “", "\n>> ", " (", "¿", " — ", "\u{a0}$"]
+  var plain = Stitcher.new(options), styled = Stitcher.new(options), rng = random.new(seed)
+  for piece in pieces {
+    var text = ""
+    for spelling in piece {
+      text.add(openings[rng.below(openings.size)] + spelled([spelling]))
+    }
+
+    expect styled.feed(text) == plain.feed(bare(piece).map(word => word.name).join(" "))
+    expect letters(styled.settled) == letters(plain.settled)
+    expect letters(styled.tail()) == letters(plain.tail())
+  }
+}
+
+fn letters(text: Str) -> List<Char> { text.lower_ascii().chars.filter(c => c is 'a'..='z') }
 
 test "a speech is rebuilt from captions that often mishear their last word" (seed: u64) {
   var rng = random.new(seed), captions = Stitcher.new()
