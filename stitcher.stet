@@ -54,6 +54,16 @@ pub type Stitcher {
   claim if @latest.is_empty() { @passage.is_empty() }
   claim if @latest_is_cut { not @open.is_empty() }
 
+  // The words that a piece is compared with end with the ones that are shown in the tail.
+  claim every i, spelling in @open {
+    @passage[@passage.size - @open.size + i] == words.key_of(spelling)
+  }
+
+  // Those are the latest piece's last words, apart from one that was kept whole.
+  claim every i in Int(@latest_is_cut)..@open.size {
+    @passage[@passage.size - @open.size + i] == @latest[@latest.size - @open.size + i]
+  }
+
 pub fn Stitcher.new(take options: Options = Options {}) -> Stitcher { Stitcher { options } }
 
 // The text after `settled`, which a later piece may still correct.
@@ -114,6 +124,16 @@ pub fn Stitcher.feed(edit self, piece: Str) -> Outcome {
       and @open.size >= given.keys.size - used.piece_words
       and (used.text_words > old @open.size or @open == given.spellings)
   }
+
+  // The next piece is compared with the words that settled, and then those that this one left open.
+  claim if result is :joined(used) and not (old self).is_cut_by(given.keys, used) {
+    @passage
+      == (old @passage)[..old @passage.size - min(used.text_words, old @open.size)]
+        + given.keys.last_items(@open.size)
+  }
+
+  claim if result is :started | :after_gap { @passage == given.keys }
+  claim if result is :repeated { @passage == old @passage }
 
   // Only the first piece with words can start the text without a gap.
   claim if result is :started { (old @latest).is_empty() and @settled == old @settled }

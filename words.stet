@@ -5,7 +5,9 @@ import unicode
 // The words of a piece. Two words agree if their keys are equal. A spelling is a word as it was
 // written, with the punctuation around it and the space after it, so the spellings add up to the
 // piece.
-pub data Words { keys: List<Text>, spellings: List<Text> } where keys.size == spellings.size
+pub type Words { pub readonly keys: List<Text>, pub readonly spellings: List<Text> }
+  where keys.size == spellings.size
+  claim every i, spelling in @spellings { @keys[i] == key_of(spelling) }
 
 // `unspaced` is a letter of a script that puts no spaces between its words. Digits are letters.
 type Kind = letter | unspaced | picture
@@ -136,7 +138,7 @@ fn divide(between: Str) -> (Str, Str) {
   if closing.is_empty() { (between, "") } else { (closing, opening) }
 }
 
-fn key_of(spelling: Str) -> Text {
+pub fn key_of(spelling: Str) -> Text {
   var kept = ""
   for c in spelling.chars {
     if not is_ignored(c) { kept.push_char(c) }
