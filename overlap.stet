@@ -98,21 +98,31 @@ fn search(text: [Text], open_words: Size, piece: [Text], minimums: Minimums) -> 
 // for `first`. A word that could go with either part goes with `second`.
 pub fn dividing_point(first: [Text], second: [Text], revised: [Text]) -> Size {
   claim result <= revised.size
-  claim every at in 0..=revised.size {
-    edits_if_divided(first, second, revised, result) <= edits_if_divided(first, second, revised, at)
-  }
+  claim is_dividing_point(first, second, revised, result)
 
   first_edits = distance.to_beginnings(distance.steps_between(first, revised), first, 0, revised)
   steps = distance.steps_between(revised, second)
   var best = 0, fewest = 0
   for at in 0..revised.size + 1 {
     invariant at == 0 or fewest == edits_if_divided(first, second, revised, best)
+    invariant best <= at
+    invariant every k in 0..at { edits_if_divided(first, second, revised, k) >= fewest }
+    invariant every k in 0..best { edits_if_divided(first, second, revised, k) > fewest }
 
     edits = first_edits[at] + distance.to_beginnings(steps, revised, at, second)[second.size]
     if at == 0 or edits < fewest { (best, fewest) = (at, edits) }
   }
 
   best
+}
+
+// Whether no other point takes fewer edits, and every earlier one takes more.
+pub spec fn is_dividing_point(first: [Text], second: [Text], revised: [Text], point: Int) -> Bool {
+  if point < 0 or point > revised.size { return false }
+  fewest = edits_if_divided(first, second, revised, point)
+  every at in 0..=revised.size {
+    edits_if_divided(first, second, revised, at) >= if at < point { fewest + 1 } else { fewest }
+  }
 }
 
 pub spec fn edits_if_divided(first: [Text], second: [Text], revised: [Text], at: Int) -> Int {

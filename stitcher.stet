@@ -54,6 +54,9 @@ pub type Stitcher {
   claim if @latest.is_empty() { @passage.is_empty() }
   claim if @latest_is_cut { not @open.is_empty() }
 
+  // Each gap is at a marker.
+  claim every at in @gaps { appears_at(@settled, @options.gap_marker, at) }
+
   // The words that a piece is compared with end with the ones that are shown in the tail.
   claim every i, spelling in @open {
     @passage[@passage.size - @open.size + i] == words.key_of(spelling)
@@ -64,7 +67,12 @@ pub type Stitcher {
     @passage[@passage.size - @open.size + i] == @latest[@latest.size - @open.size + i]
   }
 
-pub fn Stitcher.new(take options: Options = Options {}) -> Stitcher { Stitcher { options } }
+pub fn Stitcher.new(take options: Options = Options {}) -> Stitcher {
+  claim result.options == options
+  claim result.settled == "" and result.gaps.is_empty() and result.latest.is_empty()
+
+  Stitcher { options }
+}
 
 // The text after `settled`, which a later piece may still correct.
 pub fn Stitcher.tail(self) -> Text { @spell_open(@open.size) }
@@ -75,6 +83,9 @@ pub fn Stitcher.text(self) -> Text { @settled + @tail() }
 // Adds the next piece.
 pub fn Stitcher.feed(edit self, piece: Str) -> Outcome {
   spec given = words.split(piece)
+
+  // The minimums and the marker below are the ones that the user chose.
+  claim @options == old @options
 
   // Nothing that has settled ever changes.
   claim @settled.starts_with(old @settled)
@@ -97,6 +108,16 @@ pub fn Stitcher.feed(edit self, piece: Str) -> Outcome {
     if other.is_between(old @passage, given.keys) and other.meets(@options.minimums()) {
       result is :repeated
         or (result is :joined(used) and other.rank(old @open.size) <= used.rank(old @open.size))
+    }
+  }
+
+  // So words that match exactly are never given twice, however overlaps are scored.
+  claim every exact: Overlap {
+    if exact.is_between(old @passage, given.keys)
+        and exact.edits == 0
+        and exact.piece_words >= @options.min_words {
+      result is :repeated
+        or (result is :joined(used) and min(used.text_words, used.piece_words) >= exact.piece_words)
     }
   }
 
@@ -125,6 +146,16 @@ pub fn Stitcher.feed(edit self, piece: Str) -> Outcome {
       and (used.text_words > old @open.size or @open == given.spellings)
   }
 
+  // Those are left out where that takes the fewest edits, and never on a tie.
+  claim if result is :joined(used) and used.text_words > old @open.size {
+    overlap.is_dividing_point(
+      (old @passage)[old @passage.size - used.text_words..old @passage.size - old @open.size],
+      (old @passage)[old @passage.size - old @open.size..],
+      given.keys[..used.piece_words],
+      given.keys.size - @open.size,
+    )
+  }
+
   // The next piece is compared with the words that settled, and then those that this one left open.
   claim if result is :joined(used) and not (old self).is_cut_by(given.keys, used) {
     @passage
@@ -151,6 +182,13 @@ pub fn Stitcher.feed(edit self, piece: Str) -> Outcome {
   claim if result is :repeated { @settled == old @settled and @open.size == old @open.size }
   claim (result is :no_words) == given.keys.is_empty()
   claim if result is :no_words { identical(self, old self) }
+
+  // A repeat brings its case and punctuation to every open word but one that was kept whole.
+  claim if result is :repeated {
+    @latest_is_cut == old @latest_is_cut
+      and @open[Int(@latest_is_cut)..]
+        == given.spellings.last_items(@open.size - Int(@latest_is_cut))
+  }
 
   incoming = words.split(piece)
   if incoming.keys.is_empty() { return :no_words }
