@@ -8,7 +8,10 @@ pub fn feed_twice(edit captions: Stitcher, piece: Str) -> ProofOnly<Bool> {
 
   _ = captions.feed(piece)
   spec after_once = captions
-  _ = captions.feed(piece)
+  again = captions.feed(piece)
+
+  // This step keeps the search short.
+  prove again is :repeated | :no_words
   proof_only(identical(captions, after_once))
 }
 

@@ -75,10 +75,19 @@ pub fn Stitcher.new(take options: Options = Options {}) -> Stitcher {
 }
 
 // The text after `settled`, which a later piece may still correct.
-pub fn Stitcher.tail(self) -> Text { @spell_open(@open.size) }
+pub fn Stitcher.tail(self) -> Text {
+  claim words.letters(result) == words.letters(@open.join(""))
+
+  @spell_open(@open.size)
+}
 
 // The settled text and then the tail. After the last piece, this is the finished text.
-pub fn Stitcher.text(self) -> Text { @settled + @tail() }
+pub fn Stitcher.text(self) -> Text {
+  claim result.starts_with(@settled)
+  claim words.letters(result.bytes[@settled.size..]) == words.letters(@open.join(""))
+
+  @settled + @tail()
+}
 
 // Adds the next piece.
 pub fn Stitcher.feed(edit self, piece: Str) -> Outcome {
@@ -172,6 +181,10 @@ pub fn Stitcher.feed(edit self, piece: Str) -> Outcome {
 
   // A gap loses nothing on either side.
   claim if result is :started | :after_gap { @open == given.spellings }
+  claim if result is :started | :after_gap and @tail() returns tail {
+    tail == given.spellings.join("")
+  }
+
   claim if result is :after_gap {
     @settled == (old self).text() + @options.gap_marker
       and @gaps == old @gaps + [(old self).text().size]
@@ -227,6 +240,14 @@ spec fn Stitcher.is_cut_by(self, piece: [Text], at: Overlap) -> Bool {
 fn Stitcher.spell_open(self, count: Size) -> Text {
   require count <= @open.size
 
+  // Every letter is written, once and in order, and a piece that starts a passage is as it was
+  // given.
+  claim words.letters(result) == words.letters(@open[..count].join(""))
+  claim if @open.size == @passage.size and not @latest_is_cut { result == @open[..count].join("") }
+
+  // Only a word that follows text from another piece isn't written just as it was spelled.
+  claim result.ends_with(@open[min(1 + Int(@latest_is_cut), count)..count].join(""))
+
   if count == 0 { return "" }
 
   // A gap marker isn't the text's punctuation, so a piece that starts like one is kept whole.
@@ -234,11 +255,17 @@ fn Stitcher.spell_open(self, count: Size) -> Text {
   first = if starts_passage { @open[0] } else { words.spell_after(@settled, @open[0]) }
 
   // A word that was kept whole and the next one also come from two pieces.
-  if @latest_is_cut and count > 1 {
-    first + words.spell_after(@open[0], @open[1]) + @open[2..count].join("")
+  rest = if @latest_is_cut and count > 1 {
+    second = words.spell_after(@open[0], @open[1])
+    proof respelling_keeps_letters(@open[1..count], second)
+    second + @open[2..count].join("")
   } else {
-    first + @open[1..count].join("")
+    @open[1..count].join("")
   }
+
+  proof words.letters_of_join(first, rest)
+  proof respelling_keeps_letters(@open[..count], first)
+  first + rest
 }
 
 fn Stitcher.start_passage(edit self, take piece: Words) {
@@ -302,4 +329,25 @@ fn Stitcher.mark_gap(edit self) {
   @open.clear()
   @latest.clear()
   @latest_is_cut = false
+}
+
+proof fn respelling_keeps_letters(spellings: [Text], first: Text) {
+  require spellings.size > 0, words.letters(first) == words.letters(spellings[0])
+
+  spec rest = spellings[1..].join("")
+  claim spellings.join("") == spellings[0] + rest
+  claim words.letters(first + rest) == words.letters(spellings.join(""))
+  claim words.letters(first) + words.letters(rest) == words.letters(spellings.join(""))
+
+  join_from_front(spellings)
+  words.letters_of_join(first, rest)
+  words.letters_of_join(spellings[0], rest)
+}
+
+proof fn join_from_front(parts: [Text]) {
+  require parts.size > 0
+  claim parts.join("") == parts[0] + parts[1..].join("")
+  decreases parts.size
+
+  if parts.size > 1 { join_from_front(parts[..parts.size - 1]) }
 }

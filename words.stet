@@ -100,18 +100,47 @@ pub fn is_ending_of(part: Str, whole: Str) -> Bool {
 // both include the dash between them, isn't written again. A space is only added if it would
 // otherwise run into the word before it, as when "5" corrects the "five" of "2020,five".
 pub fn spell_after(preceding: Str, word: Str) -> Text {
+  spec unshared = word.bytes[shared_size(preceding, word)..]
+
+  claim result == unshared or result == " " + unshared
+  claim letters(result) == letters(word)
+
   rest = word[shared_size(preceding, word)..]
+  proof letters_of_join(word[..shared_size(preceding, word)], rest)
+  proof letters_of_join(" ", rest)
+  prove letters(" ").is_empty()
   if runs_into(preceding, rest) { " " + rest } else { rest }
 }
 
 // The most bytes of punctuation that `preceding` ends with and the word begins with.
 fn shared_size(preceding: Str, word: Str) -> Size {
-  (punctuation, _) = unicode.split_prefix_where(word, c => is_ignored(c))
+  claim word.is_boundary(result) and preceding.ends_with(word[..result])
+  claim letters(word.bytes[..result]).is_empty()
+
+  punctuation = leading_punctuation(word)
   for size in reverse 1..punctuation.size + 1 {
-    if is_shared(preceding, word, size) { return size }
+    if is_shared(preceding, word, size) {
+      proof utf8_chars_cut(punctuation, size)
+      return size
+    }
   }
 
   0
+}
+
+fn leading_punctuation(word: Str) -> Text {
+  claim word.starts_with(result) and letters(result).is_empty()
+
+  var found = ""
+  for c in word.chars {
+    invariant found + _rest == word and letters(found).is_empty()
+
+    if not is_ignored(c) { break }
+    proof utf8_push(found, Int(c))
+    found.push_char(c)
+  }
+
+  found
 }
 
 // Only whole graphemes are shared, so that a sign isn't taken from under a mark, as in a keycap.
@@ -156,3 +185,17 @@ fn is_ignored(c: Char) -> Bool {
 
 // Emoji, musical notes, box drawing and the like.
 fn is_picture(c: Char) -> Bool { unicode.category(c) == :other_symbol }
+
+// The code points of a text that aren't spaces or punctuation. Digits and pictures are among them.
+pub spec fn letters(text: [u8]) -> [Int] { utf8_chars(text).filter(code => is_letter(code)) }
+
+spec fn is_letter(code: Int) -> Bool {
+  0 <= code < 0x11_0000 and Char.of(u32(code)) is some(c) and not is_ignored(c)
+}
+
+pub proof fn letters_of_join(a: [u8], b: [u8]) {
+  require is_utf8(a)
+  claim letters(a + b) == letters(a) + letters(b)
+
+  utf8_chars_join(a, b)
+}
