@@ -14,11 +14,22 @@ type Kind = letter | unspaced | picture
 
 // Whitespace around the piece is dropped. A piece that's all punctuation has no words.
 pub fn split(piece: Str) -> Words {
+  claim result.spellings.is_empty() or result.spellings.join("") == unicode.trim(piece)
+  claim if result.spellings.is_empty() { letters(unicode.trim(piece)).is_empty() }
+
   var spellings = List<Text>()
   var previous: Char? = none  // The last character that was part of a word.
   var between = ""            // The spaces and punctuation since then.
-  for grapheme in graphemes_of(unicode.trim(piece)) {
-    current = grapheme.chars.first_where(c => not is_ignored(c)) else {
+  graphemes = graphemes_of(unicode.trim(piece))
+  for at, grapheme in graphemes {
+    invariant spellings.join("") + between == graphemes[..at].join("")
+    invariant (previous is none) == spellings.is_empty()
+    invariant letters(between).is_empty()
+
+    spec earlier = spellings
+    prove graphemes[..at + 1].join("") == graphemes[..at].join("") + grapheme
+    current = first_letter(grapheme) else {
+      proof letters_of_join(between, grapheme)
       between.add(grapheme)
       continue
     }
@@ -28,10 +39,14 @@ pub fn split(piece: Str) -> Words {
       if is_same_word(before, between, current) {
         last.add(between)
         last.add(grapheme)
+        proof adding_to_last(earlier, spellings, between.bytes + grapheme)
       } else {
         (closing, opening) = divide(between)
         last.add(closing)
+        proof adding_to_last(earlier, spellings, closing)
+        spec closed = spellings
         spellings.push(opening + grapheme)
+        prove spellings.join("") == closed.join("") + opening + grapheme
       }
     } else {
       spellings.push(between + grapheme)
@@ -41,29 +56,58 @@ pub fn split(piece: Str) -> Words {
     between.clear()
   }
 
-  if not spellings.is_empty() { spellings[spellings.size - 1].add(between) }
+  if not spellings.is_empty() {
+    spec earlier = spellings
+    spellings[spellings.size - 1].add(between)
+    proof adding_to_last(earlier, spellings, between)
+  }
+
   Words { keys: spellings.map(spelling => key_of(spelling)), spellings }
 }
 
 // Unicode lets a mark cling to a space, as when a word is cut just before its accent. Here they're
 // taken apart, or that space wouldn't separate two words.
 fn graphemes_of(text: Str) -> List<Str> {
-  var found = List<Str>()
-  found.reserve(text.size)
-  for grapheme in unicode.graphemes(text) {
-    if not grapheme.chars.any(c => c.is_space()) {
-      found.push(grapheme)
-      continue
-    }
+  claim result.join("") == text
 
-    (before, rest) = unicode.split_prefix_where(grapheme, c => not c.is_space())
-    (space, after) = unicode.split_prefix_where(rest, c => c.is_space())
-    for part in [before, space, after] {
-      if not part.is_empty() { found.push(part) }
-    }
+  var found = List<Str>(), rest = text
+  found.reserve(text.size)
+  while not rest.is_empty() {
+    invariant found.join("") + rest == text
+    decreases rest.size
+
+    grapheme = first_grapheme(rest)
+    found.push(grapheme)
+    rest = rest[grapheme.size..]
   }
 
   found
+}
+
+fn first_grapheme(text: Str) -> Str {
+  claim text.starts_with(result) and text.is_boundary(result.size)
+  claim text.is_empty() or not result.is_empty()
+
+  grapheme = unicode.first_graphemes(text, 1)
+  for (at, c) in unicode.char_indices(grapheme) {
+    if c.is_space() {
+      return grapheme[..if at == 0 { c.utf8_size() } else { at }]
+    }
+  }
+
+  grapheme
+}
+
+fn first_letter(text: Str) -> Char? {
+  claim (result is none) == letters(text).is_empty()
+
+  for c in text.chars {
+    invariant letters(_rest) == letters(text)
+
+    if not is_ignored(c) { return c }
+  }
+
+  none
 }
 
 fn is_same_word(before: Char, between: Str, after: Char) -> Bool {
@@ -163,6 +207,8 @@ fn runs_into(preceding: Str, word: Str) -> Bool {
 // Divides what's between two words. The second only gets punctuation that follows a space and
 // touches it, such as an opening quote.
 fn divide(between: Str) -> (Str, Str) {
+  claim result.0 + result.1 == between
+
   (closing, opening) = unicode.split_suffix_where(between, c => not c.is_space())
   if closing.is_empty() { (between, "") } else { (closing, opening) }
 }
@@ -198,4 +244,13 @@ pub proof fn letters_of_join(a: [u8], b: [u8]) {
   claim letters(a + b) == letters(a) + letters(b)
 
   utf8_chars_join(a, b)
+}
+
+proof fn adding_to_last(before: [Text], after: [Text], added: [u8]) {
+  spec last = before.size - 1
+
+  require before.size > 0, after.size == before.size
+  require after[..last] == before[..last], after[last] == before[last].bytes + added
+
+  claim after.join("") == before.join("") + added
 }
