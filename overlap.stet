@@ -13,6 +13,10 @@ pub data Overlap { text_words: Size, piece_words: Size, edits: Size }
 pub data Minimums { words: WordCount, percent: Percent }
 
 internal fn Overlap.meets(self, minimums: Minimums) -> Bool {
+  // The claims on a join share this test, so it's pinned down here from the side of the edits.
+  spec size = max(@text_words, @piece_words)
+  claim result == (@edits <= min(size - minimums.words, size * (100 - minimums.percent) / 100))
+
   @agreeing() >= minimums.words and 100 * @agreeing() >= minimums.percent * @longer_side()
 }
 

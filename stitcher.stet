@@ -10,6 +10,7 @@ pub module
 // Pieces come from outside, so no text may make an index or a slice fail.
 must only panic explicitly
 
+import unicode
 import ./distance
 import ./overlap { Minimums }
 import ./words { Words }
@@ -181,9 +182,7 @@ pub fn Stitcher.feed(edit self, piece: Str) -> Outcome {
 
   // A gap loses nothing on either side.
   claim if result is :started | :after_gap { @open == given.spellings }
-  claim if result is :started | :after_gap and @tail() returns tail {
-    tail == given.spellings.join("")
-  }
+  claim if result is :started | :after_gap and @tail() returns tail { tail == unicode.trim(piece) }
 
   claim if result is :after_gap {
     @settled == (old self).text() + @options.gap_marker
@@ -194,6 +193,7 @@ pub fn Stitcher.feed(edit self, piece: Str) -> Outcome {
   claim (result is :repeated) == (not given.keys.is_empty() and given.keys == old @latest)
   claim if result is :repeated { @settled == old @settled and @open.size == old @open.size }
   claim (result is :no_words) == given.keys.is_empty()
+  claim if result is :no_words { words.letters(unicode.trim(piece)).is_empty() }
   claim if result is :no_words { identical(self, old self) }
 
   // A repeat brings its case and punctuation to every open word but one that was kept whole.

@@ -213,13 +213,30 @@ fn divide(between: Str) -> (Str, Str) {
   if closing.is_empty() { (between, "") } else { (closing, opening) }
 }
 
-pub fn key_of(spelling: Str) -> Text {
+pub fn key_of(spelling: Str) -> Text { unicode.name_key(without_punctuation(spelling)) }
+
+// Two spellings with the same letters agree, whatever spaces and punctuation they have.
+pub proof fn punctuation_is_ignored(a: Str, b: Str) {
+  require letters(a) == letters(b)
+  claim key_of(a) == key_of(b)
+
+  if without_punctuation(a) returns bare_a and without_punctuation(b) returns bare_b {
+    utf8_back(bare_a, bare_b)
+  }
+}
+
+fn without_punctuation(spelling: Str) -> Text {
+  claim utf8_chars(result) == letters(spelling)
+
   var kept = ""
   for c in spelling.chars {
+    invariant utf8_chars(kept) + letters(_rest) == letters(spelling)
+
+    proof utf8_push(kept, Int(c))
     if not is_ignored(c) { kept.push_char(c) }
   }
 
-  unicode.name_key(kept)
+  kept
 }
 
 // Signs count as punctuation, since captions use them that way, as in ">>" for a new speaker.
