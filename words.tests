@@ -14,14 +14,28 @@ test "every letter agrees with its other cases" {
   }
 }
 
-test "no punctuation mark or sign around a word changes its key" {
-  ranges = unicode.category_ranges(each("P", "Sm", "Sc", "Sk")) else panic("it's a category")
+fn chars_in(category: Str) -> List<Char> {
+  ranges = unicode.category_ranges(category) else panic("it's a category")
+  var found = List<Char>()
   for range in ranges.chunks(2) {
     for code in range[0]..=range[1] {
-      mark = Char.of(u32(code)) else panic("a mark is a character")
-      expect split("{mark}one{mark} {mark}two{mark}").keys == ["one", "two"]
+      found.push(Char.of(u32(code)) else panic("it's a character"))
     }
   }
+
+  found
+}
+
+test "no punctuation mark or sign around a word changes its key" {
+  for mark in chars_in(each("P", "Sm", "Sc", "Sk")) {
+    expect split("{mark}one{mark} {mark}two{mark}").keys == ["one", "two"]
+  }
+}
+
+// The claims that no letter is lost take is_ignored's word for what a letter is.
+test "no letter, mark, number or picture that can be seen is ignored" {
+  ignored = chars_in(each("L", "M", "N", "So")).filter(c => is_ignored(c))
+  expect ignored.all(c => unicode.is_default_ignorable(c))
 }
 
 test "accents count" { expect split("résumé").keys != split("resume").keys }

@@ -1,5 +1,6 @@
 // Runs a long stream of short pieces, and a few long pieces, through the built package.
 
+import random
 import stitcher { Stitcher }
 
 // Every piece but the first lacks its first `cut` letters.
@@ -16,7 +17,22 @@ fn check_rebuilt(total: Size, piece_size: Size, step: Size, cut: Size) {
   if captions.text() != speech.join(" ") { panic("the text wasn't rebuilt from its pieces") }
 }
 
+// With no spaces, each join has to look back at the last letter that settled, and no further.
+fn check_unspaced(total: Size, first_letter: u32, letters: Size, mark: Str) {
+  var rng = random.new(1), captions = Stitcher.new()
+  speech = List.filled_by(total, _ => {
+    letter = Char.of(first_letter + u32(rng.below(letters))) else panic("it isn't a letter")
+    "{letter}{mark}"
+  })
+
+  for start in 0..=total - 16 by 4 { _ = captions.feed(speech[start..start + 16].join("")) }
+
+  if captions.text() != speech.join("") { panic("the unspaced text wasn't rebuilt") }
+}
+
 fn main() {
+  check_unspaced(total: 200_000, first_letter: u32('一'), letters: 3_000, mark: "")
+  check_unspaced(total: 200_000, first_letter: u32('ก'), letters: 46, mark: "\u{e35}")
   for cut in [0, 2] {
     check_rebuilt(total: 200_000, piece_size: 16, step: 4, cut: cut)
     check_rebuilt(total: 8_000, piece_size: 4_000, step: 2_000, cut: cut)
