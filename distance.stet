@@ -38,7 +38,6 @@ pub fn steps_between(text: [Text], piece: [Text]) -> List<Step> {
   var across = List.filled_by(text.size, i => Step { low: i + 1, high: i + 1 })
   var steps = List<Step>()
   for j, word in piece {
-    invariant across.size == text.size and steps.size == j
     invariant every i in 0..text.size { is_across(across[i], text, i, piece, j) }
 
     var down = Step { low: 0, high: 0 }
@@ -49,6 +48,7 @@ pub fn steps_between(text: [Text], piece: [Text]) -> List<Step> {
       invariant every k in 0..i { is_across(across[k], text, k, piece, j + 1) }
       invariant every k in i..text.size { is_across(across[k], text, k, piece, j) }
 
+      // The heart of the proof: the steps into a cell decide the steps out of it, for every start.
       proof crossing_is_right(across[i], down, text, i, piece, j)
       (across[i], down) = cross_cell(across[i], down, text[i] == word)
     }

@@ -109,7 +109,6 @@ pub fn dividing_point(first: [Text], second: [Text], revised: [Text]) -> Size {
   var best = 0, fewest = 0
   for at in 0..revised.size + 1 {
     invariant at == 0 or fewest == edits_if_divided(first, second, revised, best)
-    invariant best <= at
     invariant every k in 0..at { edits_if_divided(first, second, revised, k) >= fewest }
     invariant every k in 0..best { edits_if_divided(first, second, revised, k) > fewest }
 

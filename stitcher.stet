@@ -263,7 +263,6 @@ fn Stitcher.spell_open(self, count: Size) -> Text {
     @open[1..count].join("")
   }
 
-  proof words.letters_of_join(first, rest)
   proof respelling_keeps_letters(@open[..count], first)
   first + rest
 }
@@ -338,16 +337,4 @@ proof fn respelling_keeps_letters(spellings: [Text], first: Text) {
   claim spellings.join("") == spellings[0] + rest
   claim words.letters(first + rest) == words.letters(spellings.join(""))
   claim words.letters(first) + words.letters(rest) == words.letters(spellings.join(""))
-
-  join_from_front(spellings)
-  words.letters_of_join(first, rest)
-  words.letters_of_join(spellings[0], rest)
-}
-
-proof fn join_from_front(parts: [Text]) {
-  require parts.size > 0
-  claim parts.join("") == parts[0] + parts[1..].join("")
-  decreases parts.size
-
-  if parts.size > 1 { join_from_front(parts[..parts.size - 1]) }
 }

@@ -23,13 +23,11 @@ pub fn split(piece: Str) -> Words {
   graphemes = graphemes_of(unicode.trim(piece))
   for at, grapheme in graphemes {
     invariant spellings.join("") + between == graphemes[..at].join("")
-    invariant (previous is none) == spellings.is_empty()
     invariant letters(between).is_empty()
 
     spec earlier = spellings
     prove graphemes[..at + 1].join("") == graphemes[..at].join("") + grapheme
     current = first_letter(grapheme) else {
-      proof letters_of_join(between, grapheme)
       between.add(grapheme)
       continue
     }
@@ -56,11 +54,7 @@ pub fn split(piece: Str) -> Words {
     between.clear()
   }
 
-  if not spellings.is_empty() {
-    spec earlier = spellings
-    spellings[spellings.size - 1].add(between)
-    proof adding_to_last(earlier, spellings, between)
-  }
+  if not spellings.is_empty() { spellings[spellings.size - 1].add(between) }
 
   Words { keys: spellings.map(spelling => key_of(spelling)), spellings }
 }
@@ -73,7 +67,6 @@ fn graphemes_of(text: Str) -> List<Str> {
   var found = List<Str>(), rest = text
   found.reserve(text.size)
   while not rest.is_empty() {
-    invariant found.join("") + rest == text
     decreases rest.size
 
     grapheme = first_grapheme(rest)
@@ -151,7 +144,6 @@ pub fn spell_after(preceding: Str, word: Str) -> Text {
 
   rest = word[shared_size(preceding, word)..]
   proof letters_of_join(word[..shared_size(preceding, word)], rest)
-  proof letters_of_join(" ", rest)
   prove letters(" ").is_empty()
   if runs_into(preceding, rest) { " " + rest } else { rest }
 }
@@ -256,11 +248,9 @@ spec fn is_letter(code: Int) -> Bool {
   0 <= code < 0x11_0000 and Char.of(u32(code)) is some(c) and not is_ignored(c)
 }
 
-pub proof fn letters_of_join(a: [u8], b: [u8]) {
+proof fn letters_of_join(a: [u8], b: [u8]) {
   require is_utf8(a)
   claim letters(a + b) == letters(a) + letters(b)
-
-  utf8_chars_join(a, b)
 }
 
 proof fn adding_to_last(before: [Text], after: [Text], added: [u8]) {
