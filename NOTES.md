@@ -3,6 +3,7 @@
 ## Open questions
 - **Should a cut be recognized when what's left of the word matches the word before it?** Here it isn't, since the best overlap has those two agree, and the cut word removed. So "look at that big red bus" and then "at big red bus go" lose "that".
 - **Should the ending of the last settled word be dropped?** Here it counts as a new word, since only an open word can be cut. So if "the quick " has settled and the screen scrolls back to "ick brown fox jumps", the text has "quick ick".
+- **Should case be ignored by Turkish rules too?** Here it follows Unicode's default, which pairs "I" with "i". So "IŞIK" doesn't agree with "ışık", in spite of rule 7.
 
 ## Rules that must always hold
 1. Text that has settled never changes, and nor does a gap marker.
@@ -26,8 +27,9 @@
 - Words agree whole or not at all, and accents count. A word that's cut off at a piece's end counts as newer wording, and so does a first word that has only lost its opening punctuation.
 - A piece's first word replaces the first word of the text's side of the overlap, unless it takes fewer edits to count it as added.
 - A repeat brings its case and punctuation to every open word but one that was kept whole.
-- Spaces and punctuation separate words, except an apostrophe or a period inside a word, and a comma between digits. So "well-known" agrees with "well known", but "e-mail" doesn't with "email".
+- Spaces and punctuation separate words, except an apostrophe or a period inside a word, and a comma between digits of any script. So "well-known" agrees with "well known", but "e-mail" doesn't with "email".
 - Signs such as `>`, `+` and `$` count as punctuation. A run of pictures, such as emoji or `♪`, is one word.
+- Punctuation that carries a combining mark, as a keycap's `#` does, is part of a word. A space never is.
 - In Chinese, Japanese, Thai, Lao, Khmer and Burmese, each character is a word.
 - A piece with no words changes nothing, and leaves no gap.
 - Whitespace inside a piece is kept, and whitespace around it is dropped.

@@ -52,15 +52,24 @@ demo/main.stet reads a piece from each line of its input, and prints the text as
 A feed's time grows with the square of the piece's length, and not with the text so far. A million words in 16-word captions take about 3 seconds, and two pieces of 20,000 words take about 2. A long piece takes up to half as long again if it starts in mid-word. Halving `min_agreement` can double the search.
 
 ## What's proved
-- Settled text only grows at its end, and gaps never move.
-- Feeding the latest piece again changes nothing.
-- A piece is only joined at an overlap that meets both minimums. Unless the piece is a repeat, no such overlap with the words since the last gap is missed, and the best one is used. NOTES.md says how they're ranked.
-- If there's none, all of the earlier text settles, a marker follows it, and all of the piece's words become the open words.
+Here a letter is any character that isn't ignored as a space or punctuation, so digits and emoji count.
+
+- Settled text only grows at its end. Gaps never move, and each is at a marker.
+- Feeding the latest piece again changes nothing. A repeat that's spelled differently only respells open words.
+- Splitting loses nothing. A piece's words add up to the piece, less the whitespace around it, and only a piece without letters has no words.
+- A piece is only joined at an overlap that meets both minimums. Unless the piece is a repeat, no such overlap with the words since the last gap is missed, and the best one is used. NOTES.md says how they're ranked. The best is never shorter than an exact match.
+- If there's none, all of the earlier text settles, a marker follows it, and the tail is exactly the piece, less the whitespace around it.
 - When a piece is joined within the tail, the open words before the overlap settle, and the piece's words replace the rest. The one exception is an open word that the piece's first word would replace, and is found to be the ending of. That word stays open with its spelling, even if the piece is repeated.
+- When an overlap reaches into settled text, nothing settles. The piece is divided within the overlap, at the first point that takes the fewest edits, and its words from there on replace the tail.
+- A piece is compared with just the words that have settled since the last gap, and then the open ones.
+- Whenever words are written out, in the tail or as they settle, all of their letters are written, once and in order.
+- Two words with the same letters agree, whatever their punctuation. Two pieces whose words agree get the same answer from `feed`, with the same overlap.
 - No piece makes the package's own code overflow or index out of range.
 
 ## What's only tested
-- Splitting text into words without losing any, and ignoring case and punctuation. The proofs start from the words that were found.
+- Which characters are letters, and where one word ends and the next begins. The proofs start from the words that were found.
+- That case is ignored. It's tried on every pair of cases in Unicode.
+- That the written text splits back into the words that were kept. The proofs cover its letters, but not that a space or punctuation still parts two words at a join. It's tried on generated streams that mix scripts, marks and punctuation.
+- That a join doesn't double punctuation, or add a space that isn't needed.
 - Telling whether one word is the ending of another.
-- Writing words out as text, without doubling the punctuation at a join.
-- That the words kept for comparison stay in step with the text, and which of a piece's words are left out when it overlaps settled text. These are compared with a slow, plain model.
+- That the ranking is the one in NOTES.md, since the proofs share its formula with the code. Whole streams, with varied case and punctuation, are compared with a slow, plain model.

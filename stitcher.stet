@@ -121,7 +121,7 @@ pub fn Stitcher.feed(edit self, piece: Str) -> Outcome {
     }
   }
 
-  // So words that match exactly are never given twice, however overlaps are scored.
+  // So a join is never shorter than an exact match, which would leave some of its words doubled.
   claim every exact: Overlap {
     if exact.is_between(old @passage, given.keys)
         and exact.edits == 0
@@ -240,8 +240,7 @@ spec fn Stitcher.is_cut_by(self, piece: [Text], at: Overlap) -> Bool {
 fn Stitcher.spell_open(self, count: Size) -> Text {
   require count <= @open.size
 
-  // Every letter is written, once and in order, and a piece that starts a passage is as it was
-  // given.
+  // Every letter is written, once and in order, and a piece that starts a passage is kept as given.
   claim words.letters(result) == words.letters(@open[..count].join(""))
   claim if @open.size == @passage.size and not @latest_is_cut { result == @open[..count].join("") }
 
