@@ -213,9 +213,32 @@ test "a first word is a cut if it could as well replace the whole word as be add
   expect captions.text() == "quick red brown fox jumps over the dog"
 }
 
-test "a first word that agrees with one word isn't a cut of the next" {
-  expect stitched(["look at that big red bus", "at big red bus go"]).text()
-    == "look at big red bus go"
+test "a word is kept whole even if what's left of it agrees with the word before" {
+  // The second of these lets "at" settle first.
+  earlier = each("at that big red bus", "that big red bus")
+  var captions = stitched(["look at that big red bus", earlier])
+  expect captions.feed("at big red bus go")
+    == :joined(Overlap { text_words: 5, piece_words: 4, edits: 1 })
+  expect captions.settled == "look at " and captions.tail() == "that big red bus go"
+
+  expect captions.feed("at big red bus go") == :repeated
+  _ = captions.feed("t big red bus go by")
+  expect captions.settled == "look at " and captions.tail() == "that big red bus go by"
+}
+
+test "a word is kept whole if a loose overlap pairs what's left of it with one further back" {
+  captions =
+    stitched(["look at all that red paint", "at red paint go"], Options { min_agreement: 60 })
+  expect captions.settled == "look at all " and captions.tail() == "that red paint go"
+}
+
+test "a piece's second word can still be corrected, or removed if the first isn't its ending" {
+  (earlier, piece) = each(
+    ("look at that big red bus", "at this big red bus go"),
+    ("look at this big red bus", "at big red bus go"),
+  )
+
+  expect stitched([earlier, piece]).text() == "look {piece}"
 }
 
 test "only a piece's first word can be a cut" {
