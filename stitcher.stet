@@ -136,6 +136,13 @@ pub fn Stitcher.feed(edit self, piece: Str) -> Outcome {
     @settled == old @settled + (old self).spell_open(max(old @open.size - used.text_words, 0))
   }
 
+  // No word is lost to a cut, wherever in the overlap it is, and nor is any word before it.
+  claim every at in 0..old @passage.size {
+    if result is :joined(used) and (old self).is_cut_at(at, given.keys, used) {
+      (old @passage)[..at + 1].is_prefix_of(@passage)
+    }
+  }
+
   // A whole word is never replaced by its own ending. It stays open, as it was written, and is what
   // later pieces are compared with. The rest of the piece follows it.
   claim if result is :joined(used) and (old self).is_cut_by(given.keys, used) {
@@ -234,6 +241,13 @@ spec fn Stitcher.is_cut_by(self, piece: [Text], at: Overlap) -> Bool {
   at.text_words <= @open.size
     and at.replaces_first(@passage, piece)
     and words.is_ending_of(piece[0], @passage[@passage.size - at.text_words])
+}
+
+// Whether passage[at] is an open word, and this overlap would put its own ending in its place.
+spec fn Stitcher.is_cut_at(self, at: Int, piece: [Text], used: Overlap) -> Bool {
+  at >= @passage.size - @open.size
+    and used.puts_first_at(@passage, piece, at)
+    and words.is_ending_of(piece[0], @passage[at])
 }
 
 // Writes out the first `count` open words.

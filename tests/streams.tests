@@ -188,6 +188,20 @@ test "a speech is rebuilt from a ticker that starts and stops anywhere in a word
   expect captions.text() == speech
 }
 
+test "a speech is rebuilt from a ticker whose words end with their neighbors" (seed: u64) {
+  var rng = random.new(seed), captions = Stitcher.new(), speech = ""
+  rhymes = ["t", "at", "hat", "that"]
+  for i in 0..30 {
+    // The numbers keep a piece from matching in more than one place.
+    speech.add("{i} ")
+    for _ in 0..=rng.below(3) { speech.add("{rhymes[rng.below(rhymes.size)]} ") }
+  }
+
+  speech.add("end")
+  for start in 0..=speech.size - 80 { _ = captions.feed(speech[start..start + 80]) }
+  expect captions.text() == speech
+}
+
 test "any text can be fed, and each gap is at a marker" (
   pieces: List<Text>,
   min_agreement: Percent,
