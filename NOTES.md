@@ -1,7 +1,6 @@
 # Notes
 
 ## Open questions
-- **Should a cut be recognized when what's left of the word matches the word before it?** Here it isn't, since the best overlap has those two agree, and the cut word removed. So "look at that big red bus" and then "at big red bus go" lose "that".
 - **Should the ending of the last settled word be dropped?** Here it counts as a new word, since only an open word can be cut. So if "the quick " has settled and the screen scrolls back to "ick brown fox jumps", the text has "quick ick".
 - **Should case be ignored by Turkish rules too?** Here it follows Unicode's default, which pairs "I" with "i". So "IŞIK" doesn't agree with "ışık", in spite of rule 7.
 
@@ -25,7 +24,7 @@
 - The best overlap has the highest agreeing words ÷ (edits + 1), to a thousandth. A tie goes to one within the tail, and then to the longer. So a phrase that's really said twice at a join may be kept once.
 - An overlap may reach into settled text, where its corrections are ignored, but never across a gap.
 - Words agree whole or not at all, and accents count. A word that's cut off at a piece's end counts as newer wording, and so does a first word that has only lost its opening punctuation.
-- A piece's first word replaces the first word of the text's side of the overlap, unless it takes fewer edits to count it as added.
+- A piece's first word replaces the first word of the text's side of the overlap, unless it takes fewer edits to count it as added. It also replaces any words that are removed straight after that one, so it can be a cut of them. If it's the ending of several, the last stays open and the others settle.
 - A repeat brings its case and punctuation to every open word but one that was kept whole.
 - Spaces and punctuation separate words, except an apostrophe or a period inside a word, and a comma between digits of any script. So "well-known" agrees with "well known", but "e-mail" doesn't with "email".
 - Signs such as `>`, `+` and `$` count as punctuation. A run of pictures, such as emoji or `♪`, is one word.

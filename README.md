@@ -36,7 +36,7 @@ To change the defaults, import `Options` too, and write `Stitcher.new(Options { 
 | `gap_marker` | `" [...] "` | What's written where continuity was lost. |
 
 ## Pieces that start in mid-word
-When a piece is joined, and its first word would replace an open word of which it's only the ending, ignoring case and punctuation, the earlier word stays. It stays as it was written, with its own punctuation and the space after it, and it's still open. The rest of the piece wins as usual. So "the quick brown fox jumps" and then "ick brown fox jumps over" give "the quick brown fox jumps over".
+When a piece is joined, and its first word would replace an open word of which it's only the ending, ignoring case and punctuation, the earlier word stays. It stays as it was written, with its own punctuation and the space after it, and it's still open. The rest of the piece wins as usual. So "the quick brown fox jumps" and then "ick brown fox jumps over" give "the quick brown fox jumps over". That holds even if what's left of the word agrees with the one before it, as when "look at that big red bus" scrolls on to "at big red bus go".
 
 The limit is that a real correction of that shape, such as "she" to "he" as a piece's first word, is taken for a cut.
 
@@ -59,8 +59,9 @@ Here a letter is any character that isn't ignored as a space or punctuation, so 
 - Splitting loses nothing. A piece's words add up to the piece, less the whitespace around it, and only a piece without letters has no words.
 - A piece is only joined at an overlap that meets both minimums. Unless the piece is a repeat, no such overlap with the words since the last gap is missed, and the best one is used. NOTES.md says how they're ranked. The best is never shorter than an exact match.
 - If there's none, all of the earlier text settles, a marker follows it, and the tail is exactly the piece, less the whitespace around it.
-- When a piece is joined within the tail, the open words before the overlap settle, and the piece's words replace the rest. The one exception is an open word that the piece's first word would replace, and is found to be the ending of. That word stays open with its spelling, even if the piece is repeated.
+- When a piece is joined within the tail, the open words before the overlap settle, and the piece's words replace the rest.
 - When an overlap reaches into settled text, nothing settles. The piece is divided within the overlap, at the first point that takes the fewest edits, and its words from there on replace the tail.
+- The one exception to those two is an open word that the piece's first word would take the place of, and is found to be the ending of. The open words before it settle, and it stays open with its spelling, even if the piece is repeated.
 - A piece is compared with just the words that have settled since the last gap, and then the open ones.
 - Whenever words are written out, in the tail or as they settle, all of their letters are written, once and in order.
 - Two words with the same letters agree, whatever their punctuation. Two pieces whose words agree get the same answer from `feed`, with the same overlap.

@@ -44,14 +44,6 @@ internal spec fn Overlap.is_between(self, text: [Text], piece: [Text]) -> Bool {
     and @edits == edit_distance(text[text.size - @text_words..], piece[..@piece_words])
 }
 
-// Whether one of the edits can be that the piece's first word replaces the overlap's first word in
-// the text. If not, it agrees with that word, or is added in front of it.
-internal spec fn Overlap.replaces_first(self, text: [Text], piece: [Text]) -> Bool {
-  1 <= @text_words <= text.size
-    and 1 <= @piece_words <= piece.size
-    and @edits == 1 + edit_distance(text[text.size - @text_words + 1..], piece[1..@piece_words])
-}
-
 // Whether the edits can be made so that the piece's first word is all that's left of the overlap's
 // words up to and including text[at]. It then takes that word's place.
 internal spec fn Overlap.puts_first_at(self, text: [Text], piece: [Text], at: Int) -> Bool {

@@ -131,9 +131,9 @@ pub fn Stitcher.feed(edit self, piece: Str) -> Outcome {
     }
   }
 
-  // The open words before the overlap settle, and nothing else does.
-  claim if result is :joined(used) {
-    @settled == old @settled + (old self).spell_open(max(old @open.size - used.text_words, 0))
+  // The words that leave the tail's front settle, and nothing else does.
+  claim if result is :joined(_) {
+    @settled == old @settled + (old self).spell_open(@tail_start() - (old self).tail_start())
   }
 
   // No word is lost to a cut, wherever in the overlap it is, and nor is any word before it.
@@ -143,28 +143,36 @@ pub fn Stitcher.feed(edit self, piece: Str) -> Outcome {
     }
   }
 
-  // A whole word is never replaced by its own ending. It stays open, as it was written, and is what
-  // later pieces are compared with. The rest of the piece follows it.
-  claim if result is :joined(used) and (old self).is_cut_by(given.keys, used) {
-    @open == [(old @open)[old @open.size - used.text_words]] + given.spellings[1..]
-      and @passage == (old @passage)[..old @passage.size - used.text_words + 1] + given.keys[1..]
+  // So a whole word is never replaced by its own ending, and that's the only reason to keep one.
+  claim every at in 0..old @passage.size {
+    if result is :joined(used) and (old self).is_cut_at(at, given.keys, used) { @latest_is_cut }
+  }
+
+  claim if result is :joined(used) and @latest_is_cut {
+    (old self).is_cut_at(@tail_start(), given.keys, used)
+  }
+
+  // It stays open, as it was written, and is what later pieces are compared with. The rest of the
+  // piece follows it.
+  claim if result is :joined(_) and @latest_is_cut {
+    @open == [(old @open)[@tail_start() - (old self).tail_start()]] + given.spellings[1..]
+      and @passage == (old @passage)[..@tail_start() + 1] + given.keys[1..]
   }
 
   // Nor does a repeat of that piece replace it, however the repeat is spelled.
-  claim if result is :joined(used) { @latest_is_cut == (old self).is_cut_by(given.keys, used) }
   claim if result is :repeated and old @latest_is_cut {
     @latest_is_cut and @open[0] == (old @open)[0] and @passage == old @passage
   }
 
   // Otherwise the newer wording wins, and only words that overlap settled text can be left out.
-  claim if result is :joined(used) and not (old self).is_cut_by(given.keys, used) {
+  claim if result is :joined(used) and not @latest_is_cut {
     @open == given.spellings.last_items(@open.size)
       and @open.size >= given.keys.size - used.piece_words
       and (used.text_words > old @open.size or @open == given.spellings)
   }
 
   // Those are left out where that takes the fewest edits, and never on a tie.
-  claim if result is :joined(used) and used.text_words > old @open.size {
+  claim if result is :joined(used) and not @latest_is_cut and used.text_words > old @open.size {
     overlap.is_dividing_point(
       (old @passage)[old @passage.size - used.text_words..old @passage.size - old @open.size],
       (old @passage)[old @passage.size - old @open.size..],
@@ -174,7 +182,7 @@ pub fn Stitcher.feed(edit self, piece: Str) -> Outcome {
   }
 
   // The next piece is compared with the words that settled, and then those that this one left open.
-  claim if result is :joined(used) and not (old self).is_cut_by(given.keys, used) {
+  claim if result is :joined(used) and not @latest_is_cut {
     @passage
       == (old @passage)[..old @passage.size - min(used.text_words, old @open.size)]
         + given.keys.last_items(@open.size)
@@ -236,16 +244,12 @@ pub fn Stitcher.feed(edit self, piece: Str) -> Outcome {
 
 fn Options.minimums(self) -> Minimums { Minimums { words: @min_words, percent: @min_agreement } }
 
-// Whether, at this overlap, the piece's first word would replace an open word with its own ending.
-spec fn Stitcher.is_cut_by(self, piece: [Text], at: Overlap) -> Bool {
-  at.text_words <= @open.size
-    and at.replaces_first(@passage, piece)
-    and words.is_ending_of(piece[0], @passage[@passage.size - at.text_words])
-}
+// Where the open words start in `passage`.
+fn Stitcher.tail_start(self) -> Int { @passage.size - @open.size }
 
 // Whether passage[at] is an open word, and this overlap would put its own ending in its place.
 spec fn Stitcher.is_cut_at(self, at: Int, piece: [Text], used: Overlap) -> Bool {
-  at >= @passage.size - @open.size
+  at >= @tail_start()
     and used.puts_first_at(@passage, piece, at)
     and words.is_ending_of(piece[0], @passage[at])
 }
@@ -289,47 +293,66 @@ fn Stitcher.start_passage(edit self, take piece: Words) {
 
 // Settles the words before the overlap, and puts the piece in place of the rest. If the overlap
 // reaches into settled text, that part of the piece comes too late, and is left out. If the piece
-// starts in the middle of an open word, that word stays.
+// starts in the middle of an open word, that word stays, and those before it settle.
 fn Stitcher.join(edit self, take piece: Words, found: Overlap) {
-  require not piece.keys.is_empty()
-  require found.text_words <= @passage.size, found.piece_words <= piece.keys.size
+  require found.text_words <= @passage.size, 1 <= found.piece_words <= piece.keys.size
 
   overlap_start = @passage.size - found.text_words
-  tail_start = @passage.size - @open.size
-  var late_words = 0, is_cut = false
-  if overlap_start >= tail_start {
+  tail_start = @tail_start()
+  cut = @find_cut(piece.keys, found)
+  if cut is some(at) {
+    @settled.add(@spell_open(at - tail_start))
+    @passage.truncate(at + 1)
+    @passage.extend(piece.keys[1..])
+    @open = [@open[at - tail_start]] + piece.spellings[1..]
+  } else if overlap_start >= tail_start {
     @settled.add(@spell_open(overlap_start - tail_start))
-    is_cut =
-      starts_in_mid_word(@passage[overlap_start..], piece.keys[..found.piece_words], found.edits)
+    @passage.truncate(overlap_start)
+    @passage.extend(piece.keys)
+    @open = piece.spellings
   } else {
     late_words = overlap.dividing_point(
       @passage[overlap_start..tail_start],
       @passage[tail_start..],
       piece.keys[..found.piece_words],
     )
-  }
 
-  if is_cut {
-    @passage.truncate(overlap_start + 1)
-    @passage.extend(piece.keys[1..])
-    @open = [@open[overlap_start - tail_start]] + piece.spellings[1..]
-  } else {
-    @passage.truncate(max(overlap_start, tail_start))
+    @passage.truncate(tail_start)
     @passage.extend(piece.keys[late_words..])
     @open = piece.spellings[late_words..]
   }
 
   @latest = piece.keys
-  @latest_is_cut = is_cut
+  @latest_is_cut = cut is not none
 }
 
-// Takes the two sides of an overlap, and the edits between them. Looking like an ending isn't
-// enough, since the "is" of "is this what" adds a word to "this what", and doesn't replace one.
-fn starts_in_mid_word(earlier: [Text], newer: [Text], edits: Size) -> Bool {
-  earlier.first() is some(whole)
-    and newer.first() is some(part)
-    and words.is_ending_of(part, whole)
-    and distance.between(earlier[1..], newer[1..]) == edits - 1
+// Finds the open word in `passage` that the piece starts in the middle of. It needn't be the
+// overlap's first, since the "at" that's left of "at that" agrees with the word before. Looking
+// like an ending isn't enough, since the "is" of "is this what" only adds a word to "this what".
+fn Stitcher.find_cut(self, piece: [Text], found: Overlap) -> Size? {
+  require found.text_words <= @passage.size, 1 <= found.piece_words <= piece.size
+
+  claim if result is some(cut) { @is_cut_at(cut, piece, found) }
+  claim every at in 0..@passage.size {
+    if @is_cut_at(at, piece, found) { result is some(cut) and at <= cut }
+  }
+
+  start = @passage.size - found.text_words
+  (earlier, rest) = (@passage[start..], piece[1..found.piece_words])
+
+  // Each word that the overlap has before the cut one takes an edit.
+  candidates = earlier.first_items(found.edits + 1)
+  if not candidates.any(word => words.is_ending_of(piece[0], word)) { return none }
+
+  steps = distance.steps_between(earlier, rest)
+  for at in reverse max(start, @tail_start())..start + candidates.size {
+    if not words.is_ending_of(piece[0], @passage[at]) { continue }
+    first_edits = distance.between(@passage[start..at + 1], piece[..1])
+    rest_edits = distance.to_beginnings(steps, earlier, at + 1 - start, rest)[rest.size]
+    if first_edits + rest_edits == found.edits { return at }
+  }
+
+  none
 }
 
 // Settles the tail, and ends the passage with a gap marker.

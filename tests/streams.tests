@@ -53,14 +53,21 @@ fn Model.feed(edit self, spellings: [Spelling], options: Options) {
     return
   }
 
+  start = text.size - i
+  for k in reverse max(start, @settled.size)..text.size {
+    if text[k] == piece[0] or not text[k].name.ends_with(piece[0].name) { continue }
+    edits = plain_edits(text[start..k + 1], piece[..1]) + plain_edits(text[k + 1..], piece[1..j])
+    if edits == plain_edits(text[start..], piece[..j]) {
+      @settled = written[..k]
+      @tail = [written[k]] + spellings[1..]
+      @is_first_kept = true
+      return
+    }
+  }
+
   if i <= @tail.size {
-    @settled = written[..text.size - i]
+    @settled = written[..start]
     @tail = spellings
-    earlier = written[text.size - i]
-    is_replaced =
-      plain_edits(text.last_items(i - 1), piece[1..j]) < plain_edits(text.last_items(i), piece[..j])
-    @is_first_kept = is_replaced and earlier.word.name.ends_with(piece[0].name)
-    if @is_first_kept { @tail[0] = earlier }
   } else {
     (late, open) = (bare(@settled[text.size - i..]), bare(@tail))
     costs =
