@@ -180,6 +180,20 @@ test "a cut word keeps its own case, punctuation and space" {
     == "the quick,\nBrown fox jumps over"
 }
 
+test "a word is kept whole if it's cut among the parts of one character" {
+  (lost, left) = each(
+    ("ស", "\u{17d2}រ"),  // Khmer and Burmese stack their consonants.
+    ("င", "\u{103a}\u{1039}ဂ"),
+    ("Viê", "\u{323}t "),  // These two have their marks out of Unicode's order.
+    ("محم\u{651}", "\u{64e}د "),
+    ("ｶ", "\u{ff9e}"),  // A voicing mark mustn't run into the digit after it.
+    ("か", "\u{3099}"),
+  )
+
+  expect stitched(["0 {lost}{left}1 2 3 4 5 6 7", "{left}1 2 3 4 5 6 7 8"]).text()
+    == "0 {lost}{left}1 2 3 4 5 6 7 8"
+}
+
 test "punctuation after a cut word isn't doubled if the piece gives it to the next word" {
   var captions = stitched(["she said:“go home now", "aid: “go home now please”"])
   expect captions.text() == "she said:“go home now please”"
