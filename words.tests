@@ -1,3 +1,4 @@
+import random
 import unicode
 
 test "case and punctuation are left out of the keys" {
@@ -44,6 +45,57 @@ test "a word's ending ignores case and punctuation, and may start at an accent" 
   (part, whole) =
     each(("N'T", "“Don’t"), (",000", "1,000"), ("ς", "ΟΔΟΣ"), ("\u{301}s", "cafe\u{301}s"))
   expect is_ending_of(key_of(part), key_of(whole))
+}
+
+// The letters of a script, with the marks that they can carry in any order, and the sign that
+// stacks one on another.
+data Alphabet { letters: Text, marks: Text, stacker: Text = "" }
+
+const alphabets: List<Alphabet> = [
+  Alphabet { letters: "aêIıİß7", marks: "\u{301}\u{307}\u{323}" },
+  Alphabet { letters: "αΣᾳ", marks: "\u{301}\u{313}\u{345}" },
+  Alphabet { letters: "בש", marks: "\u{5b8}\u{5bc}\u{5c1}" },
+  Alphabet { letters: "اد", marks: "\u{64e}\u{651}\u{654}" },
+  Alphabet { letters: "कष", marks: "\u{902}\u{93c}\u{93f}", stacker: "\u{94d}" },
+  Alphabet { letters: "กป", marks: "\u{e35}\u{e39}\u{e48}" },
+  Alphabet { letters: "សរ", marks: "\u{17b8}\u{17c9}", stacker: "\u{17d2}" },
+  Alphabet { letters: "ငဂ", marks: "\u{1037}\u{103a}\u{103d}", stacker: "\u{1039}" },
+  Alphabet { letters: "はｶ", marks: "\u{3099}\u{309a}\u{ff9e}\u{ff9f}" },
+  Alphabet { letters: "👩💻", marks: "\u{fe0f}🏽", stacker: "\u{200d}" },
+]
+
+fn Alphabet.draw(self, edit rng: random.Rng) -> Text {
+  (bases, marks) = (@letters.char_list(), @marks.char_list())
+  var drawn = ""
+  for i in 0..=rng.below(3) {
+    if i > 0 and rng.below(2) == 0 { drawn.add(@stacker) }
+    drawn.push_char(bases[rng.below(bases.size)])
+    for _ in 0..rng.below(3) { drawn.push_char(marks[rng.below(marks.size)]) }
+  }
+
+  drawn
+}
+
+// The claims about cut words rest on this.
+test "wherever a text is cut, one word's ending is left, and the words after it" (seed: u64) {
+  var rng = random.new(seed), text = ""
+  for _ in 0..6 {
+    text.add(alphabets[rng.below(alphabets.size)].draw(edit rng))
+  }
+
+  whole = split(text)
+  for i, spelling in whole.spellings {
+    for (at, _) in unicode.char_indices(spelling) {
+      left = key_of(spelling[at..])
+      after_cut = split(spelling[at..] + whole.spellings[i + 1..].join("")).keys
+      if left.is_empty() {
+        expect after_cut == whole.keys[i + 1..]
+      } else {
+        expect after_cut == [left] + whole.keys[i + 1..]
+        expect left == whole.keys[i] or is_ending_of(left, whole.keys[i])
+      }
+    }
+  }
 }
 
 test "no other part of a word is its ending, and nor is all of it" {
