@@ -25,11 +25,12 @@
 - An overlap may reach into settled text, where its corrections are ignored, but never across a gap.
 - Words agree whole or not at all, and accents count. A word that's cut off at a piece's end counts as newer wording, and so does a first word that has only lost its opening punctuation.
 - A piece's first word replaces the first word of the text's side of the overlap, unless it takes fewer edits to count it as added. It also replaces any words that are removed straight after that one, so it can be a cut of them. If it's the ending of several, the last stays open and the others settle.
+- Accents at the very start of a piece have lost their letter, so they aren't compared when telling whether its first word is an ending.
 - A repeat brings its case and punctuation to every open word but one that was kept whole.
 - Spaces and punctuation separate words, except an apostrophe or a period inside a word, and a comma between digits of any script. So "well-known" agrees with "well known", but "e-mail" doesn't with "email".
 - Signs such as `>`, `+` and `$` count as punctuation. A run of pictures, such as emoji or `♪`, is one word.
 - Punctuation that carries a combining mark, as a keycap's `#` does, is part of a word. A space never is.
-- In Chinese, Japanese, Thai, Lao, Khmer and Burmese, each character is a word.
+- In Chinese, Japanese, Thai, Lao, Khmer and Burmese, each character is a word, along with its marks and any letters that are stacked under it.
 - A piece with no words changes nothing, and leaves no gap.
 - Whitespace inside a piece is kept, and whitespace around it is dropped.
 - Punctuation that both sides of a join share is written once.

@@ -18,7 +18,7 @@ pub fn split(piece: Str) -> Words {
   claim if result.spellings.is_empty() { letters(unicode.trim(piece)).is_empty() }
 
   var spellings = List<Text>()
-  var previous: Char? = none  // The last character that was part of a word.
+  var previous: Char? = none  // The first letter of the last grapheme that had one.
   var between = ""            // The spaces and punctuation since then.
   graphemes = graphemes_of(unicode.trim(piece))
   for at, grapheme in graphemes {
@@ -34,7 +34,7 @@ pub fn split(piece: Str) -> Words {
 
     if previous is some(before) {
       edit last = spellings[spellings.size - 1]
-      if is_same_word(before, between, current) {
+      if is_same_word(before, between, current) or is_stacked(last, between, current) {
         last.add(between)
         last.add(grapheme)
         proof adding_to_last(earlier, spellings, between.bytes + grapheme)
@@ -116,21 +116,33 @@ fn is_same_word(before: Char, between: Str, after: Char) -> Bool {
   }
 }
 
+// Khmer and Burmese have a sign that stacks the next letter under the last. A whole stack is one
+// grapheme, but what's left of it after a cut isn't, and still has to be one word.
+fn is_stacked(word: Str, between: Str, after: Char) -> Bool {
+  between.is_empty()
+    and (word.ends_with("\u{17d2}") or word.ends_with("\u{1039}"))
+    and kind_of(after) == :unspaced
+}
+
 fn kind_of(c: Char) -> Kind {
   if is_picture(c) { return :picture }
 
   // These Japanese letters, such as the long vowel in "コーヒー", belong to no one script.
   if c is 'ー' | 'ｰ' | '〆' | '〱'..='〵' | '〼' { return :unspaced }
+
+  // Nor do the voicing marks, which start a word when it's cut.
+  if c is '\u{3099}' | '\u{309a}' | '\u{ff9e}' | '\u{ff9f}' { return :unspaced }
   match unicode.script(c) {
     :han | :hiragana | :katakana | :thai | :lao | :khmer | :myanmar => :unspaced
     else => :letter
   }
 }
 
-// Whether one key is only the ending of another. They're decomposed first, since text can be cut
-// between a letter and its accent.
+// Whether one key is only the ending of another. Text can be cut among a letter's accents, which a
+// key combines and reorders, so any that the part begins with aren't compared.
 pub fn is_ending_of(part: Str, whole: Str) -> Bool {
-  part != whole and unicode.nfd(whole).ends_with(unicode.nfd(part))
+  (_, rest) = unicode.split_prefix_where(part, c => unicode.category(c) == :nonspacing_mark)
+  part != whole and unicode.nfd(whole).ends_with(unicode.nfd(rest))
 }
 
 // Writes out a word that's to follow text from another piece. Punctuation that they share, as when
