@@ -17,20 +17,54 @@ fn check_rebuilt(total: Size, piece_size: Size, step: Size, cut: Size) {
   if captions.text() != speech.join(" ") { panic("the text wasn't rebuilt from its pieces") }
 }
 
-// With no spaces, each join has to look back at the last letter that settled, and no further.
-fn check_unspaced(total: Size, first_letter: u32, letters: Size, mark: Str) {
-  var rng = random.new(1), captions = Stitcher.new()
-  speech = List.filled_by(total, _ => {
+fn draw_speech(total: Size, first_letter: u32, letters: Size, mark: Str) -> List<Text> {
+  var rng = random.new(1)
+  List.filled_by(total, _ => {
     letter = Char.of(first_letter + u32(rng.below(letters))) else panic("it isn't a letter")
     "{letter}{mark}"
   })
+}
 
+// With no spaces, each join has to look back at the last letter that settled, and no further.
+fn check_unspaced(total: Size, first_letter: u32, letters: Size, mark: Str) {
+  var captions = Stitcher.new()
+  speech = draw_speech(total, first_letter, letters, mark)
   for start in 0..=total - 16 by 4 { _ = captions.feed(speech[start..start + 16].join("")) }
 
   if captions.text() != speech.join("") { panic("the unspaced text wasn't rebuilt") }
 }
 
+// The time that 200 short pieces take after `earlier` words. It's the least of three tries, so that
+// a busy machine doesn't count.
+fn time_after(earlier: Size, speech: [Text]) -> Duration {
+  var captions = Stitcher.new()
+  _ = captions.feed(speech[..earlier + 16].join(""))
+
+  var times = List<Duration>(), start = earlier
+  for _ in 0..3 {
+    began = Clock.monotonic()
+    for _ in 0..200 {
+      start += 4
+      if captions.feed(speech[start..start + 16].join("")) is :after_gap { panic("it left a gap") }
+    }
+
+    times.push(Clock.monotonic() - began)
+  }
+
+  times.min() else panic("there were three tries")
+}
+
+// A feed's time mustn't grow with the text so far.
+fn check_steady(first_letter: Char, mark: Str) {
+  speech = draw_speech(30_000, u32(first_letter), 20, mark)
+  if time_after(25_000, speech) > time_after(0, speech) * 10 {
+    panic("feeds slow down in a long text of words like {first_letter}{mark}")
+  }
+}
+
 fn main() {
+  check_steady('ក', "\u{17b7}")
+  check_steady('က', "\u{103a}")
   check_unspaced(total: 200_000, first_letter: u32('一'), letters: 3_000, mark: "")
   check_unspaced(total: 200_000, first_letter: u32('ก'), letters: 46, mark: "\u{e35}")
   for cut in [0, 2] {
