@@ -2,6 +2,7 @@
 
 import random
 import stitcher { Stitcher }
+import unicode
 
 // Every piece but the first lacks its first `cut` letters.
 fn check_rebuilt(total: Size, piece_size: Size, step: Size, cut: Size) {
@@ -62,9 +63,24 @@ fn check_steady(first_letter: Char, mark: Str) {
   }
 }
 
+// Each mark of the letter's script, some that any script can take, and none at all.
+fn marks_for(letter: Char) -> List<Text> {
+  var marks: List<Text> = ["", "\u{301}", "\u{3099}", "\u{200d}", "\u{fe0f}"]
+  for code in 0..0x1_0000 {
+    c = Char.of(u32(code)) else continue
+    is_mark = unicode.category(c) is :nonspacing_mark | :spacing_mark
+    if is_mark and unicode.script(c) == unicode.script(letter) { marks.push("{c}") }
+  }
+
+  marks
+}
+
 fn main() {
-  check_steady('ក', "\u{17b7}")
-  check_steady('က', "\u{103a}")
+  // Only in these scripts can letters run on from one word to the next.
+  for first_letter in "一あアกກកက".chars {
+    for mark in marks_for(first_letter) { check_steady(first_letter, mark) }
+  }
+
   check_unspaced(total: 200_000, first_letter: u32('一'), letters: 3_000, mark: "")
   check_unspaced(total: 200_000, first_letter: u32('ก'), letters: 46, mark: "\u{e35}")
   for cut in [0, 2] {
