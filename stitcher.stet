@@ -42,6 +42,9 @@ pub type Stitcher {
   pub readonly settled: Text = "",
   // The byte offset in `settled` of each gap marker, which tells it from text that looks like one.
   pub readonly gaps: List<Size> = [],
+  // The words that a join last settled. The tail is written after these, and not after all of
+  // `settled`, since finding the last letter of a Khmer or Burmese text can mean reading all of it.
+  last_settled: Text = "",
   // The keys of the words since the last gap, settled or not. A piece can overlap any of them.
   passage: List<Text> = [],
   // The spellings of those that are still open.
@@ -269,7 +272,7 @@ fn Stitcher.spell_open(self, count: Size) -> Text {
 
   // A gap marker isn't the text's punctuation, so a piece that starts like one is kept whole.
   starts_passage = @open.size == @passage.size
-  first = if starts_passage { @open[0] } else { words.spell_after(@settled, @open[0]) }
+  first = if starts_passage { @open[0] } else { words.spell_after(@last_settled, @open[0]) }
 
   // A word that was kept whole and the next one also come from two pieces.
   rest = if @latest_is_cut and count > 1 {
@@ -301,12 +304,12 @@ fn Stitcher.join(edit self, take piece: Words, found: Overlap) {
   tail_start = @tail_start()
   cut = @find_cut(piece.keys, found)
   if cut is some(at) {
-    @settled.add(@spell_open(at - tail_start))
+    @settle(at - tail_start)
     @passage.truncate(at + 1)
     @passage.extend(piece.keys[1..])
     @open = [@open[at - tail_start]] + piece.spellings[1..]
   } else if overlap_start >= tail_start {
-    @settled.add(@spell_open(overlap_start - tail_start))
+    @settle(overlap_start - tail_start)
     @passage.truncate(overlap_start)
     @passage.extend(piece.keys)
     @open = piece.spellings
@@ -324,6 +327,15 @@ fn Stitcher.join(edit self, take piece: Words, found: Overlap) {
 
   @latest = piece.keys
   @latest_is_cut = cut is not none
+}
+
+// Adds the first `count` open words to the settled text.
+fn Stitcher.settle(edit self, count: Size) {
+  require count <= @open.size
+
+  written = @spell_open(count)
+  @settled.add(written)
+  if count > 0 { @last_settled = written }
 }
 
 // Finds the open word in `passage` that the piece starts in the middle of. It needn't be the

@@ -68,6 +68,9 @@ fn marks_for(letter: Char) -> List<Text> {
   var marks: List<Text> = ["", "\u{301}", "\u{3099}", "\u{200d}", "\u{fe0f}"]
   for code in 0..0x1_0000 {
     c = Char.of(u32(code)) else continue
+
+    // These would stack all of a piece into one word, which can't overlap the next.
+    if c is '\u{17d2}' | '\u{1039}' { continue }
     is_mark = unicode.category(c) is :nonspacing_mark | :spacing_mark
     if is_mark and unicode.script(c) == unicode.script(letter) { marks.push("{c}") }
   }
