@@ -133,6 +133,15 @@ test "punctuation that two pieces share isn't doubled" {
   expect stitched(["said “go home", "“Go home!”"]).text() == "said “Go home!”"
 }
 
+test "shared punctuation isn't doubled when its lines are wrapped differently" {
+  expect stitched(["Hi. >>\nHow are", ">> How are you"]).text() == "Hi. >>\nHow are you"
+  expect stitched(["he said, “go home", ",\r\n“go home now"]).text() == "he said, “go home now"
+}
+
+test "an opening quote isn't shared with a closing one" {
+  expect stitched([`say "stop" go home`, `"go home"`]).text() == `say "stop" "go home"`
+}
+
 test "a piece that starts like the gap marker is kept whole" {
   expect stitched(["a b", "[...] c d"]).tail() == "[...] c d"
 }
