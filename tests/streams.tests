@@ -209,6 +209,22 @@ test "a speech is rebuilt from a ticker whose words end with their neighbors" (s
   expect captions.text() == speech
 }
 
+test "a speech keeps just its own punctuation, however each piece is wrapped" (seed: u64) {
+  var rng = random.new(seed), captions = Stitcher.new(), speech = List<Text>()
+  (signs, spaces) = ([">>", "—", "-", "...", "}"], [" ", "  ", "\n", "\r\n", "\n\t", "\u{a0}"])
+  for i in 0..40 {
+    for _ in 0..rng.below(3) { speech.push(signs[rng.below(signs.size)]) }
+    speech.push(if rng.below(3) == 0 { "\"word{i}\"" } else { "word{i}" })
+  }
+
+  for start in 0..=speech.size - 12 {
+    shown = speech[start..start + 12].map(part => part + spaces[rng.below(spaces.size)])
+    _ = captions.feed(shown.join(""))
+  }
+
+  expect captions.text().replace("\u{a0}", " ").words().list().join(" ") == speech.join(" ")
+}
+
 test "any text can be fed, and each gap is at a marker" (
   pieces: List<Text>,
   min_agreement: Percent,
