@@ -33,5 +33,5 @@
 - In Chinese, Japanese, Thai, Lao, Khmer and Burmese, each character is a word, along with its marks and any letters that are stacked under it.
 - A piece with no words changes nothing, and leaves no gap.
 - Whitespace inside a piece is kept, and whitespace around it is dropped.
-- Punctuation that both sides of a join share is written once.
+- Punctuation that both sides of a join share is written once, even if they wrap it differently. A space still has to match a space, so "wait... go home" and then "...go home" keep both sets of dots.
 - A space is added at a join only if two words would otherwise read as one. So when "5" corrects the "five" of "2020,five", the text has "2020, 5".

@@ -160,20 +160,34 @@ pub fn spell_after(preceding: Str, word: Str) -> Text {
   if runs_into(preceding, rest) { " " + rest } else { rest }
 }
 
-// The most bytes of punctuation that `preceding` ends with and the word begins with.
+// The most bytes of punctuation that the word begins with, and `preceding` ends with. Any run of
+// whitespace matches any other, since two pieces may wrap their lines differently.
 fn shared_size(preceding: Str, word: Str) -> Size {
-  claim word.is_boundary(result) and preceding.ends_with(word[..result])
-  claim letters(word.bytes[..result]).is_empty()
+  claim word.is_boundary(result) and letters(word.bytes[..result]).is_empty()
+
+  var closing = ""
+  for c in unicode.split_suffix_where(preceding, is_ignored).1.chars {
+    push_single_spaced(edit closing, c)
+  }
 
   punctuation = leading_punctuation(word)
-  for size in reverse 1..punctuation.size + 1 {
-    if is_shared(preceding, word, size) {
+  var opening = "", shared = 0
+  for (at, c) in unicode.char_indices(punctuation) {
+    invariant word.is_boundary(shared) and letters(word.bytes[..shared]).is_empty()
+
+    push_single_spaced(edit opening, c)
+    size = at + c.utf8_size()
+    if closing.ends_with(opening) and is_between_graphemes(word, size) {
       proof utf8_chars_cut(punctuation, size)
-      return size
+      shared = size
     }
   }
 
-  0
+  shared
+}
+
+fn push_single_spaced(edit text: Text, c: Char) {
+  if not c.is_space() { text.push_char(c) } else if not text.ends_with(" ") { text.push(' ') }
 }
 
 fn leading_punctuation(word: Str) -> Text {
@@ -192,10 +206,8 @@ fn leading_punctuation(word: Str) -> Text {
 }
 
 // Only whole graphemes are shared, so that a sign isn't taken from under a mark, as in a keycap.
-fn is_shared(preceding: Str, word: Str, size: Size) -> Bool {
-  word.is_boundary(size)
-    and preceding.ends_with(word[..size])
-    and unicode.grapheme_start(word, size) == size
+fn is_between_graphemes(word: Str, at: Size) -> Bool {
+  word.is_boundary(at) and unicode.grapheme_start(word, at) == at
 }
 
 // Whether a word that's written straight after `preceding` wouldn't be read as a word of its own.

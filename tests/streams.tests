@@ -222,7 +222,10 @@ test "a speech keeps just its own punctuation, however each piece is wrapped" (s
     _ = captions.feed(shown.join(""))
   }
 
-  expect captions.text().replace("\u{a0}", " ").words().list().join(" ") == speech.join(" ")
+  // Signs before the very first word are its opening punctuation, so they go when they scroll off.
+  first = speech.find_where(part => part.contains("word")) else panic("the speech has words")
+  written = captions.text().replace("\u{a0}", " ")
+  expect written.words().list().join(" ") == speech[first..].join(" ")
 }
 
 test "any text can be fed, and each gap is at a marker" (
