@@ -25,6 +25,11 @@ test "newer case and punctuation win" {
   expect stitched(["oh hello world", "Hello, World! Hi."]).text() == "oh Hello, World! Hi."
 }
 
+test "case is ignored in Turkish too" {
+  expect stitched(["evet iyi akşamlar", "İyi akşamlar size"]).text() == "evet İyi akşamlar size"
+  expect stitched(["BU IŞIK ÇOK", "ışık çok güzel"]).text() == "BU ışık çok güzel"
+}
+
 test "newer wording wins wherever it is in the overlap" {
   piece = each(
     "their cat sat down here",
