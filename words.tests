@@ -27,6 +27,20 @@ fn chars_in(category: Str) -> List<Char> {
   found
 }
 
+// These conversions don't go through the folding that the keys use.
+test "every letter agrees with what it's converted to" {
+  for c in chars_in(each("Lu", "Ll", "Lt")) {
+    for other in [unicode.lower_char(c), unicode.upper_char(c), unicode.title_char(c)] {
+      expect split("a{other}b").keys == split("a{c}b").keys
+    }
+
+    for word in ["a{c}b", "a{c}"] {
+      expect split(unicode.upper(word)).keys == split(word).keys
+      expect split(unicode.lower(word)).keys == split(word).keys
+    }
+  }
+}
+
 test "no punctuation mark or sign around a word changes its key" {
   for mark in chars_in(each("P", "Sm", "Sc", "Sk")) {
     expect split("{mark}one{mark} {mark}two{mark}").keys == ["one", "two"]
