@@ -2,7 +2,6 @@
 
 ## Open questions
 - **Should the ending of the last settled word be dropped?** Here it counts as a new word, since only an open word can be cut. So if "the quick " has settled and the screen scrolls back to "ick brown fox jumps", the text has "quick ick".
-- **Should case be ignored by Turkish rules too?** Here it follows Unicode's default, which pairs "I" with "i". So "IŞIK" doesn't agree with "ışık", in spite of rule 7.
 
 ## Rules that must always hold
 1. Text that has settled never changes, and nor does a gap marker.
@@ -24,6 +23,7 @@
 - The best overlap has the highest agreeing words ÷ (edits + 1), to a thousandth. A tie goes to one within the tail, and then to the longer. So a phrase that's really said twice at a join may be kept once.
 - An overlap may reach into settled text, where its corrections are ignored, but never across a gap.
 - Words agree whole or not at all, and accents count. A word that's cut off at a piece's end counts as newer wording, and so does a first word that has only lost its opening punctuation.
+- "I", "i", "İ" and "ı" all agree, since Turkish pairs them differently from other languages. So "kır" agrees with "kir".
 - A piece's first word replaces the first word of the text's side of the overlap, unless it takes fewer edits to count it as added. It also replaces any words that are removed straight after that one, so it can be a cut of them. If it's the ending of several, the last stays open and the others settle.
 - Accents at the very start of a piece have lost their letter, so they aren't compared when telling whether its first word is an ending.
 - A repeat brings its case and punctuation to every open word but one that was kept whole.

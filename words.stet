@@ -229,7 +229,15 @@ fn divide(between: Str) -> (Str, Str) {
   if closing.is_empty() { (between, "") } else { (closing, opening) }
 }
 
-pub fn key_of(spelling: Str) -> Text { unicode.name_key(without_punctuation(spelling)) }
+pub fn key_of(spelling: Str) -> Text { without_case(without_punctuation(spelling)) }
+
+// Turkish pairs "I" with "ı" and "İ" with "i", and other languages pair "I" with "i". The language
+// isn't known, so all four agree.
+fn without_case(word: Str) -> Text {
+  key = unicode.name_key(word)
+  if not key.contains("ı") and not key.contains("i\u{307}") { return key }
+  unicode.nfc(key.replace("ı", "i").replace("i\u{307}", "i"))
+}
 
 // Two spellings with the same letters agree, whatever spaces and punctuation they have.
 pub proof fn punctuation_is_ignored(a: Str, b: Str) {
