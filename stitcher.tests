@@ -30,6 +30,10 @@ test "case is ignored in Turkish too" {
   expect stitched(["BU IŞIK ÇOK", "ışık çok güzel"]).text() == "BU ışık çok güzel"
 }
 
+test "an apostrophe that's typed another way doesn't leave a gap" {
+  expect stitched(["I don't know", "don‘t know why"]).text() == "I don‘t know why"
+}
+
 test "newer wording wins wherever it is in the overlap" {
   piece = each(
     "their cat sat down here",
