@@ -133,7 +133,7 @@ test "the digits around a comma may be of any script" {
 }
 
 test "only one apostrophe or period, with nothing beside it, is inside a word" {
-  expect split("a{each("'", "’", ".")}b").keys == ["ab"]
+  expect split("a{each("'", "’", "‘", "´", "`", "＇", ".")}b").keys == ["ab"]
   expect split("a{each("''", "..", ".'", "' ", " '", ". ", "/", ":", "_", "+")}b").keys
     == ["a", "b"]
 }

@@ -16,6 +16,10 @@ table Style | inside: Str | after: Str {
   dotted    | "."         | "..."
   dashed    | "\u{ad}"    | "—"
   asked     | "’"         | "?”"
+  scanned   | "‘"         | "!"
+  acute     | "´"         | ";"
+  grave     | "`"         | ":"
+  wide      | "＇"        | "。"
 }
 
 data Spelling { word: Word, style: Style, is_upper: Bool }
