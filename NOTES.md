@@ -28,6 +28,7 @@
 - Accents at the very start of a piece have lost their letter, so they aren't compared when telling whether its first word is an ending.
 - A repeat brings its case and punctuation to every open word but one that was kept whole.
 - Spaces and punctuation separate words, except an apostrophe or a period inside a word, and a comma between digits of any script. So "well-known" agrees with "well known", but "e-mail" doesn't with "email".
+- An apostrophe may be typed as ', ’, ‘, ´, ＇ or a backtick.
 - Signs such as `>`, `+` and `$` count as punctuation. A run of pictures, such as emoji or `♪`, is one word.
 - Punctuation that carries a combining mark, as a keycap's `#` does, is part of a word. A space never is.
 - In Chinese, Japanese, Thai, Lao, Khmer and Burmese, each character is a word, along with its marks and any letters that are stacked under it.

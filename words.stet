@@ -106,7 +106,7 @@ fn first_letter(text: Str) -> Char? {
 fn is_same_word(before: Char, between: Str, after: Char) -> Bool {
   match (kind_of(before), kind_of(after)) {
     (:letter, :letter) => match between {
-      "'" | "’" | "." => true
+      "'" | "’" | "‘" | "´" | "`" | "＇" | "." => true
       "," => unicode.is_digit(before) and unicode.is_digit(after)
       else => between.chars.all(c => unicode.is_default_ignorable(c))
     }
