@@ -61,6 +61,9 @@ pub type Stitcher {
   // Each gap is at a marker.
   claim every at in @gaps { appears_at(@settled, @options.gap_marker, at) }
 
+  // The tail is written after what really comes before it.
+  claim if @open.size < @passage.size { @settled.ends_with(@last_settled) }
+
   // The words that a piece is compared with end with the ones that are shown in the tail.
   claim every i, spelling in @open {
     @passage[@passage.size - @open.size + i] == words.key_of(spelling)
@@ -194,8 +197,9 @@ pub fn Stitcher.feed(edit self, piece: Str) -> Outcome {
   claim if result is :started | :after_gap { @passage == given.keys }
   claim if result is :repeated { @passage == old @passage }
 
-  // Only the first piece with words can start the text without a gap.
-  claim if result is :started { (old @latest).is_empty() and @settled == old @settled }
+  // The first piece with words starts the text without a gap, and no other does.
+  claim (result is :started) == ((old @latest).is_empty() and not given.keys.is_empty())
+  claim if result is :started { @settled == old @settled }
   claim if result is not :no_words { @latest == given.keys }
 
   // A gap loses nothing on either side.
@@ -245,7 +249,12 @@ pub fn Stitcher.feed(edit self, piece: Str) -> Outcome {
   }
 }
 
-fn Options.minimums(self) -> Minimums { Minimums { words: @min_words, percent: @min_agreement } }
+fn Options.minimums(self) -> Minimums {
+  // The claims on `feed` share this, so they wouldn't notice a stricter minimum than the user's.
+  claim result.words == @min_words and result.percent == @min_agreement
+
+  Minimums { words: @min_words, percent: @min_agreement }
+}
 
 // Where the open words start in `passage`.
 fn Stitcher.tail_start(self) -> Int { @passage.size - @open.size }
