@@ -1,7 +1,9 @@
 # Notes
 
 ## Open questions
-- **Should the ending of the last settled word be dropped?** Here it counts as a new word, since only an open word can be cut. So if "the quick " has settled and the screen scrolls back to "ick brown fox jumps", the text has "quick ick".
+- **Should a first word keep opening punctuation that has scrolled off?** Here the newer piece wins, since the rule for cuts ignores punctuation. So "It was -5 degrees out" and then "5 degrees out there" give "It was 5 degrees out there", and a ticker that moves a character at a time loses every opening quote, bracket and `$`. If it were kept, a piece couldn't correct it away.
+- **Should words agree when punctuation divides them differently?** Here they don't, since overlaps are counted in whole words. So "an e-mail to the office" and then "email to the office" give "an e-email to the office", and in the other order they leave a gap. The alternative is to let one word agree with several that have the same letters.
+- **Should the ending of the last settled word be dropped?** Here it counts as a new word, since only an open word can be cut. So if "the quick " has settled and the screen scrolls back to "ick brown fox jumps", the text has "quick ick". Dropping it would also drop a word that was really added, such as "is" after "this".
 
 ## Rules that must always hold
 1. Text that has settled never changes, and nor does a gap marker.

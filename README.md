@@ -38,9 +38,9 @@ To change the defaults, import `Options` too, and write `Stitcher.new(Options { 
 ## Pieces that start in mid-word
 When a piece is joined, and its first word would replace an open word of which it's only the ending, ignoring case and punctuation, the earlier word stays. It stays as it was written, with its own punctuation and the space after it, and it's still open. The rest of the piece wins as usual. So "the quick brown fox jumps" and then "ick brown fox jumps over" give "the quick brown fox jumps over". That holds even if what's left of the word agrees with the one before it, as when "look at that big red bus" scrolls on to "at big red bus go".
 
-The limit is that a real correction of that shape, such as "she" to "he" as a piece's first word, is taken for a cut.
+The limit is that a real correction of that shape, such as "she" to "he" as a piece's first word, is taken for a cut. And a word that has lost only its opening punctuation isn't taken for one, so "-5" and then "5" give "5".
 
-A cut word doesn't agree with the whole one, so the overlap has to meet the minimums in spite of it. If it doesn't, the piece follows a gap, exactly as it was given.
+A cut word doesn't agree with the whole one, so the overlap has to meet the minimums in spite of it. If it doesn't, the piece follows a gap, exactly as it was given. By default, an overlap with a cut word at each end needs eight words, so lower `min_agreement` for a narrow box.
 
 ## The demo
 demo/main.stet reads a piece from each line of its input, and prints the text as it settles.
@@ -58,7 +58,7 @@ Here a letter is any character that isn't ignored as a space or punctuation, so 
 - Feeding the latest piece again changes nothing. A repeat that's spelled differently only respells open words.
 - Splitting loses nothing. A piece's words add up to the piece, less the whitespace around it, and only a piece without letters has no words.
 - A piece is only joined at an overlap that meets both minimums. Unless the piece is a repeat, no such overlap with the words since the last gap is missed, and the best one is used. NOTES.md says how they're ranked. The best is never shorter than an exact match.
-- If there's none, all of the earlier text settles, a marker follows it, and the tail is exactly the piece, less the whitespace around it.
+- The first piece has no gap before it. If a later one has no such overlap, all of the earlier text settles, a marker follows it, and the tail is exactly the piece, less the whitespace around it.
 - When a piece is joined within the tail, the open words before the overlap settle, and the piece's words replace the rest.
 - When an overlap reaches into settled text, nothing settles. The piece is divided within the overlap, at the first point that takes the fewest edits, and its words from there on replace the tail.
 - The one exception to those two is an open word that the piece's first word would take the place of, and is found to be the ending of. The open words before it settle, and it stays open with its spelling, even if the piece is repeated.
@@ -69,8 +69,9 @@ Here a letter is any character that isn't ignored as a space or punctuation, so 
 
 ## What's only tested
 - Which characters are letters, and where one word ends and the next begins. The proofs start from the words that were found.
-- That case is ignored. It's tried on every pair of cases in Unicode.
+- That case is ignored, which is tried on every case of each letter in Unicode, and that words with different letters don't agree.
 - That the written text splits back into the words that were kept. The proofs cover its letters, but not that a space or punctuation still parts two words at a join. It's tried on generated streams that mix scripts, marks and punctuation.
 - That a join doesn't double punctuation, or add a space that isn't needed.
-- Telling whether one word is the ending of another.
+- Telling whether one word is the ending of another. It's tried at every cut of generated text in ten scripts.
+- That a feed's time doesn't grow with the text so far.
 - That the ranking is the one in NOTES.md, since the proofs share its formula with the code. Whole streams, with varied case and punctuation, are compared with a slow, plain model.
