@@ -38,14 +38,18 @@ pub fn steps_between(text: [Text], piece: [Text]) -> List<Step> {
   var across = List.filled_by(text.size, i => Step { low: i + 1, high: i + 1 })
   var steps = List<Step>()
   for j, word in piece {
+    // `across` is the row of the table that's above this word of the piece.
     invariant every i in 0..text.size { is_across(across[i], text, i, piece, j) }
 
     var down = Step { low: 0, high: 0 }
     for i in 0..text.size {
+      // `down` is the left side of the cell that's crossed next.
       invariant across.size == text.size and is_down(down, text, i, piece, j)
 
-      // The steps before i have moved down past this word of the piece, and the rest haven't yet.
+      // The steps before i have moved down past this word of the piece.
       invariant every k in 0..i { is_across(across[k], text, k, piece, j + 1) }
+
+      // The rest haven't yet.
       invariant every k in i..text.size { is_across(across[k], text, k, piece, j) }
 
       // The heart of the proof: the steps into a cell decide the steps out of it, for every start.

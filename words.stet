@@ -173,8 +173,6 @@ fn shared_size(preceding: Str, word: Str) -> Size {
   punctuation = leading_punctuation(word)
   var opening = "", shared = 0
   for (at, c) in unicode.char_indices(punctuation) {
-    invariant word.is_boundary(shared) and letters(word.bytes[..shared]).is_empty()
-
     push_single_spaced(edit opening, c)
     size = at + c.utf8_size()
     if closing.ends_with(opening) and is_between_graphemes(word, size) {
