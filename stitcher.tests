@@ -155,6 +155,55 @@ test "a piece that starts like the gap marker is kept whole" {
   expect stitched(["a b", "[...] c d"]).tail() == "[...] c d"
 }
 
+test "a word keeps the opening signs that have scrolled off, through any number of pieces" {
+  var captions = stitched(["It was -5 degrees out", "5 degrees out there"])
+  expect captions.feed("5 degrees out there") == :repeated
+  _ = captions.feed("5 degrees out there today")
+  expect captions.settled == "It was " and captions.tail() == "-5 degrees out there today"
+}
+
+test "a word that keeps its opening signs takes the newer case and closing punctuation" {
+  captions = stitched([`she said ("go home now`, `"go home now") and`, `Go, home now") and left`])
+  expect captions.text() == `she said ("Go, home now") and left`
+}
+
+test "a repeat keeps the opening signs too" {
+  var captions = stitched(["-5 degrees out"])
+  expect captions.feed("5 degrees out.") == :repeated
+  expect captions.text() == "-5 degrees out."
+}
+
+test "opening signs may have spaces in them, and be wrapped differently" {
+  (piece, expected) = each(
+    (`"How are you`, `>> "How are you`),
+    (`> "How are you`, `>> "How are you`),
+    (">\n\"How are you", `>> "How are you`),
+    (">>\n\"How are you", ">>\n\"How are you"),
+  )
+
+  expect stitched([`>> "How are`, piece]).text() == expected
+}
+
+test "different opening signs win, and a later word or a corrected one can lose its signs" {
+  (piece, expected) = each(
+    ("+5 degrees out there", "It was +5 degrees out there"),
+    ("(-5 degrees out there", "It was (-5 degrees out there"),
+    ("was 5 degrees out there", "It was 5 degrees out there"),
+    ("It was 5 degrees out there", "It was 5 degrees out there"),
+  )
+
+  expect stitched(["It was -5 degrees out", piece]).text() == expected
+  expect stitched(["It was -5 degrees out there", "6 degrees out there"]).text()
+    == "It was 6 degrees out there"
+}
+
+test "a repeat doesn't keep the signs of a later word, even if it's the first that's open" {
+  var captions =
+    stitched(["It was -5 degrees out", "-5 degrees out there", "was -5 degrees out there"])
+  expect captions.feed("was 5 degrees out there") == :repeated
+  expect captions.settled == "It was " and captions.tail() == "5 degrees out there"
+}
+
 test "a piece that starts in mid-word leaves the whole word open, even if it's fed again" {
   var captions = stitched(["the quick brown fox jumps"])
   expect captions.feed("ick brown fox jumps over")
