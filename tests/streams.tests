@@ -22,7 +22,19 @@ table Style | inside: Str | after: Str {
   wide      | "＇"        | "。"
 }
 
-data Spelling { word: Word, style: Style, is_upper: Bool }
+// Some are the start or the end of another. None is in a Style, so a join never shares them.
+table Opening | signs: Str {
+  unsigned    | ""
+  bracket     | "("
+  quote       | "“"
+  both        | "(“"
+  minus       | "-"
+}
+
+data Spelling { word: Word, opening: Opening, style: Style, is_upper: Bool }
+
+// A word as a piece has it. `rest` is its letters and what follows them.
+data Written { word: Word, signs: Text, rest: Text }
 
 // The model's time grows with the fourth power of the number of words.
 type Piece = List<Spelling> where it.size <= 12
@@ -32,17 +44,21 @@ type Pieces = List<Piece> where it.size <= 12
 // one. It only compares bare words, so case and punctuation can't affect what it chooses.
 type Model {
   before_gap: Text = "",
-  settled: List<Spelling> = [],
-  tail: List<Spelling> = [],
+  settled: List<Written> = [],
+  tail: List<Written> = [],
   latest: List<Word> = [],
   is_first_kept: Bool = false,
 }
 
-fn Model.feed(edit self, spellings: [Spelling], options: Options) {
+fn Model.feed(edit self, spellings: [Written], options: Options) {
   piece = bare(spellings)
   if piece.is_empty() { return }
   if piece == @latest {
-    for k in Int(@is_first_kept)..@tail.size { @tail[k] = spellings[piece.size - @tail.size + k] }
+    for k in Int(@is_first_kept)..@tail.size {
+      at = piece.size - @tail.size + k
+      @tail[k] = if at == 0 { signed_like(@tail[k], spellings[0]) } else { spellings[at] }
+    }
+
     return
   }
 
@@ -58,10 +74,17 @@ fn Model.feed(edit self, spellings: [Spelling], options: Options) {
   }
 
   start = text.size - i
-  for k in reverse max(start, @settled.size)..text.size {
-    if text[k] == piece[0] or not text[k].name.ends_with(piece[0].name) { continue }
-    edits = plain_edits(text[start..k + 1], piece[..1]) + plain_edits(text[k + 1..], piece[1..j])
-    if edits == plain_edits(text[start..], piece[..j]) {
+  edits = plain_edits(text[start..], piece[..j])
+
+  // The open words that the piece's first word would replace.
+  var replaced = List<Int>()
+  for k in max(start, @settled.size)..text.size {
+    first_edits = plain_edits(text[start..k + 1], piece[..1])
+    if first_edits + plain_edits(text[k + 1..], piece[1..j]) == edits { replaced.push(k) }
+  }
+
+  for k in reverse replaced {
+    if is_only_ending(piece[0], text[k]) {
       @settled = written[..k]
       @tail = [written[k]] + spellings[1..]
       @is_first_kept = true
@@ -72,12 +95,27 @@ fn Model.feed(edit self, spellings: [Spelling], options: Options) {
   if i <= @tail.size {
     @settled = written[..start]
     @tail = spellings
+    if replaced.first_where(k => text[k] == piece[0]) is some(k) {
+      @tail[0] = signed_like(written[k], spellings[0])
+    }
   } else {
     (late, open) = (bare(@settled[text.size - i..]), bare(@tail))
     costs =
       List.filled_by(j + 1, k => plain_edits(late, piece[..k]) + plain_edits(open, piece[k..j]))
     cut = costs.find_min_by(cost => cost) else panic("there's always a place to cut")
     @tail = spellings[cut..]
+  }
+}
+
+fn is_only_ending(part: Word, whole: Word) -> Bool {
+  part != whole and whole.name.ends_with(part.name)
+}
+
+fn signed_like(earlier: Written, newer: Written) -> Written {
+  if earlier.signs.ends_with(newer.signs) {
+    Written { ..newer, signs: earlier.signs }
+  } else {
+    newer
   }
 }
 
@@ -111,25 +149,31 @@ fn plain_edits(from: [Word], to: [Word]) -> Int {
   above[to.size]
 }
 
-fn bare(spellings: [Spelling]) -> List<Word> { spellings.map(spelling => spelling.word) }
+fn bare(words: [Written]) -> List<Word> { words.map(written => written.word) }
 
-fn spelled(spellings: [Spelling]) -> Text {
-  var text = ""
-  for spelling in spellings {
+fn write(piece: [Spelling]) -> List<Written> {
+  var words = List<Written>()
+  for i, spelling in piece {
     letters = spelling.word.name.chars.map(c => "{c}").join(spelling.style.inside)
-    text.add(if spelling.is_upper { letters.upper_ascii() } else { letters })
-    text.add(spelling.style.after)
+    var rest = if spelling.is_upper { letters.upper_ascii() } else { letters }
+    rest.add(spelling.style.after)
+
+    // Without a space, the next word's signs would close this one.
+    if piece.get(i + 1) is some(next) and next.opening != :unsigned { rest.add(" ") }
+    words.push(Written { word: spelling.word, signs: spelling.opening.signs, rest })
   }
 
-  text
+  words
 }
+
+fn spelled(words: [Written]) -> Text { words.map(word => word.signs + word.rest).join("") }
 
 test "it agrees with the model" (pieces: Pieces, min_words: Few, min_agreement: Percent) {
   options = Options { min_words, min_agreement }
   var captions = Stitcher.new(options), model = Model {}
   for piece in pieces {
-    _ = captions.feed(spelled(piece))
-    model.feed(piece, options)
+    _ = captions.feed(spelled(write(piece)))
+    model.feed(write(piece), options)
     expect captions.settled == model.before_gap + spelled(model.settled)
     expect captions.tail() == spelled(model.tail)
   }
@@ -146,11 +190,11 @@ test "case, spaces and punctuation don't change what becomes of a piece" (
   var plain = Stitcher.new(options), styled = Stitcher.new(options), rng = random.new(seed)
   for piece in pieces {
     var text = ""
-    for spelling in piece {
-      text.add(openings[rng.below(openings.size)] + spelled([spelling]))
+    for word in write(piece) {
+      text.add(openings[rng.below(openings.size)] + spelled([word]))
     }
 
-    expect styled.feed(text) == plain.feed(bare(piece).map(word => word.name).join(" "))
+    expect styled.feed(text) == plain.feed(piece.map(each => each.word.name).join(" "))
     expect letters(styled.settled) == letters(plain.settled)
     expect letters(styled.tail()) == letters(plain.tail())
   }
@@ -213,6 +257,35 @@ test "a speech is rebuilt from a ticker whose words end with their neighbors" (s
   expect captions.text() == speech
 }
 
+// Each word has up to three signs at each end, and some have a sign that stands alone before them.
+fn draw_signed_speech(edit rng: random.Rng) -> List<Char> {
+  signs = `"'([*-+$#<>“«¿…—.,`.char_list()
+  var speech = List<Char>()
+  for i in 0..40 {
+    if rng.below(4) == 0 { speech.extend([signs[rng.below(signs.size)], ' ']) }
+    for _ in 0..rng.below(4) { speech.push(signs[rng.below(signs.size)]) }
+    speech.extend("w{i}x".char_list())
+    for _ in 0..rng.below(4) { speech.push(signs[rng.below(signs.size)]) }
+    speech.push(' ')
+  }
+
+  speech + "end".char_list()
+}
+
+fn text_of(chars: [Char]) -> Text { chars.map(c => "{c}").join("") }
+
+test "a speech keeps every sign on a ticker that moves a few characters at a time" (seed: u64) {
+  var rng = random.new(seed), captions = Stitcher.new(), start = 0
+  speech = draw_signed_speech(edit rng)
+  while start + 120 < speech.size {
+    _ = captions.feed(text_of(speech[start..start + 120]))
+    start += rng.below(4)
+  }
+
+  _ = captions.feed(text_of(speech[start..]))
+  expect captions.text() == text_of(speech)
+}
+
 test "a speech keeps just its own punctuation, however each piece is wrapped" (seed: u64) {
   var rng = random.new(seed), captions = Stitcher.new(), speech = List<Text>()
   (signs, spaces) = ([">>", "—", "-", "...", "}"], [" ", "  ", "\n", "\r\n", "\n\t", "\u{a0}"])
@@ -226,10 +299,8 @@ test "a speech keeps just its own punctuation, however each piece is wrapped" (s
     _ = captions.feed(shown.join(""))
   }
 
-  // Signs before the very first word are its opening punctuation, so they go when they scroll off.
-  first = speech.find_where(part => part.contains("word")) else panic("the speech has words")
   written = captions.text().replace("\u{a0}", " ")
-  expect written.words().list().join(" ") == speech[first..].join(" ")
+  expect written.words().list().join(" ") == speech.join(" ")
 }
 
 test "any text can be fed, and each gap is at a marker" (
