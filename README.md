@@ -38,9 +38,14 @@ To change the defaults, import `Options` too, and write `Stitcher.new(Options { 
 ## Pieces that start in mid-word
 When a piece is joined, and its first word would replace an open word of which it's only the ending, ignoring case and punctuation, the earlier word stays. It stays as it was written, with its own punctuation and the space after it, and it's still open. The rest of the piece wins as usual. So "the quick brown fox jumps" and then "ick brown fox jumps over" give "the quick brown fox jumps over". That holds even if what's left of the word agrees with the one before it, as when "look at that big red bus" scrolls on to "at big red bus go".
 
-The limit is that a real correction of that shape, such as "she" to "he" as a piece's first word, is taken for a cut. And a word that has lost only its opening punctuation isn't taken for one, so "-5" and then "5" give "5".
+The limit is that a real correction of that shape, such as "she" to "he" as a piece's first word, is taken for a cut.
 
 A cut word doesn't agree with the whole one, so the overlap has to meet the minimums in spite of it. If it doesn't, the piece follows a gap, exactly as it was given. By default, an overlap with a cut word at each end needs eight words, so lower `min_agreement` for a narrow box.
+
+## Signs that scroll off
+A word's opening signs are the punctuation, with any spaces in it, that it was written with before its first letter. When a piece's first word agrees with the open word that it replaces, and its opening signs are missing or are only the ending of that word's, the earlier ones stay. So "It was -5 degrees out" and then "5 degrees out there" give "It was -5 degrees out there". The word's case and closing punctuation are still the newer piece's. This holds for a repeat as for a join, and through any number of pieces.
+
+Different opening signs win, as "+5" would there, and any later word of a piece can lose its signs. The limit is that a real correction that only removes a first word's opening signs is taken for a cut.
 
 ## The demo
 demo/main.stet reads a piece from each line of its input, and prints the text as it settles.

@@ -230,8 +230,7 @@ pub fn Stitcher.feed(edit self, piece: Str) -> Outcome {
 
   // This comes before the search, since a piece may be too short to overlap even itself.
   if incoming.keys == @latest {
-    kept = Int(@latest_is_cut)
-    @open = @open[..kept] + incoming.spellings.last_items(@open.size - kept)
+    @respell(incoming.spellings)
     return :repeated
   }
 
@@ -303,6 +302,19 @@ fn Stitcher.start_passage(edit self, take piece: Words) {
   @latest_is_cut = false
 }
 
+// Gives the open words the spellings that a repeat of the latest piece has for them.
+fn Stitcher.respell(edit self, spellings: [Text]) {
+  require 1 <= spellings.size, @open.size <= spellings.size
+
+  @open = if @latest_is_cut {
+    @open[..1] + spellings.last_items(@open.size - 1)
+  } else if @open.size == spellings.size {
+    [words.keep_opening(@open[0], spellings[0])] + spellings[1..]
+  } else {
+    spellings.last_items(@open.size)
+  }
+}
+
 // Settles the words before the overlap, and puts the piece in place of the rest. If the overlap
 // reaches into settled text, that part of the piece comes too late, and is left out. If the piece
 // starts in the middle of an open word, that word stays, and those before it settle.
@@ -318,10 +330,16 @@ fn Stitcher.join(edit self, take piece: Words, found: Overlap) {
     @passage.extend(piece.keys[1..])
     @open = [@open[at - tail_start]] + piece.spellings[1..]
   } else if overlap_start >= tail_start {
+    first = if @passage.get(overlap_start) == piece.keys[0] {
+      words.keep_opening(@open[overlap_start - tail_start], piece.spellings[0])
+    } else {
+      piece.spellings[0]
+    }
+
     @settle(overlap_start - tail_start)
     @passage.truncate(overlap_start)
     @passage.extend(piece.keys)
-    @open = piece.spellings
+    @open = [first] + piece.spellings[1..]
   } else {
     late_words = overlap.dividing_point(
       @passage[overlap_start..tail_start],

@@ -145,6 +145,14 @@ pub fn is_ending_of(part: Str, whole: Str) -> Bool {
   part != whole and unicode.nfd(whole).ends_with(unicode.nfd(rest))
 }
 
+// Spells a word as a newer piece that starts with it does. If that piece has none of the word's
+// opening signs, or only their ending, the rest have scrolled off, and the earlier ones stay.
+pub fn keep_opening(earlier: Str, newer: Str) -> Text {
+  (opening, left) = (leading_punctuation(earlier), leading_punctuation(newer))
+  (whole, part) = (single_spaced(opening), single_spaced(left))
+  if part != whole and whole.ends_with(part) { opening + newer[left.size..] } else { newer }
+}
+
 // Writes out a word that's to follow text from another piece. Punctuation that they share, as when
 // both include the dash between them, isn't written again. A space is only added if it would
 // otherwise run into the word before it, as when "5" corrects the "five" of "2020,five".
@@ -165,11 +173,7 @@ pub fn spell_after(preceding: Str, word: Str) -> Text {
 fn shared_size(preceding: Str, word: Str) -> Size {
   claim word.is_boundary(result) and letters(word.bytes[..result]).is_empty()
 
-  var closing = ""
-  for c in unicode.split_suffix_where(preceding, is_ignored).1.chars {
-    push_single_spaced(edit closing, c)
-  }
-
+  closing = single_spaced(unicode.split_suffix_where(preceding, is_ignored).1)
   punctuation = leading_punctuation(word)
   var opening = "", shared = 0
   for (at, c) in unicode.char_indices(punctuation) {
@@ -182,6 +186,13 @@ fn shared_size(preceding: Str, word: Str) -> Size {
   }
 
   shared
+}
+
+fn single_spaced(text: Str) -> Text {
+  var spaced = ""
+  for c in text.chars { push_single_spaced(edit spaced, c) }
+
+  spaced
 }
 
 fn push_single_spaced(edit text: Text, c: Char) {
