@@ -327,9 +327,46 @@ test "only a piece's first word can be a cut" {
   expect captions.settled == "and so " and captions.tail() == "he went back home"
 }
 
-test "the ending of the last settled word counts as a new word" {
-  captions = stitched(["the quick brown fox", "brown fox jumps", "ick brown fox jumps over"])
-  expect captions.settled == "the quick " and captions.tail() == "ick brown fox jumps over"
+test "the ending of the last settled word is left out, even if it's fed again" {
+  var captions = stitched(["the quick brown fox", "brown fox jumps", "ick brown fox jumps over"])
+  expect captions.settled == "the quick " and captions.tail() == "brown fox jumps over"
+
+  expect captions.feed("ick brown fox jumps over") == :repeated
+  expect captions.settled == "the quick " and captions.tail() == "brown fox jumps over"
+
+  _ = captions.feed("…UICK, Brown fox jumps over it")
+  expect captions.settled == "the quick " and captions.tail() == "Brown fox jumps over it"
+}
+
+test "that ending is left out if it could as well be added as replace the first open word" {
+  (piece, tail) = each(
+    ("is is what we all need now", "is what we all need now"),
+    ("his was what we all need now", "was what we all need now"),
+  )
+
+  captions = stitched(["so this is what", "is what we all need now please", "{piece} please"])
+  expect captions.settled == "so this " and captions.tail() == "{tail} please"
+}
+
+test "a first word that isn't only the ending of the last settled word is still added" {
+  piece = "{each("grey", "qui", "he", "superquick")} brown fox jumps over"
+  expect stitched(["the quick brown fox", "brown fox jumps", piece]).text() == "the quick {piece}"
+}
+
+test "an ending of the last settled word is kept if it agrees with an open word, or corrects one" {
+  open = "{each("is", "was")} what we need"
+  captions = stitched(["so this {open}", open, "is what we need now"])
+  expect captions.settled == "so this " and captions.tail() == "is what we need now"
+}
+
+test "a word that's really added is dropped if it looks like the last settled word's ending" {
+  expect stitched(["so this what we", "what we need", "is what we need now"]).text()
+    == "so this what we need now"
+}
+
+test "a first word is never the ending of a word before a gap" {
+  expect stitched(["the quick", "brown fox jumps", "ick brown fox jumps over"]).text()
+    == "the quick [...] ick brown fox jumps over"
 }
 
 test "a cut word doesn't agree with the whole one, and is kept as given after a gap" {
