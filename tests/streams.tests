@@ -92,7 +92,14 @@ fn Model.feed(edit self, spellings: [Written], options: Options) {
     }
   }
 
-  if i <= @tail.size {
+  could_be_added = 1 + plain_edits(text[start..], piece[1..j]) == edits
+  if i <= @tail.size
+      and could_be_added
+      and start > 0
+      and is_only_ending(piece[0], text[start - 1]) {
+    @settled = written[..start]
+    @tail = spellings[1..]
+  } else if i <= @tail.size {
     @settled = written[..start]
     @tail = spellings
     if replaced.first_where(k => text[k] == piece[0]) is some(k) {
@@ -243,8 +250,8 @@ test "a speech is rebuilt from a ticker that starts and stops anywhere in a word
   expect captions.text() == speech
 }
 
-test "a speech is rebuilt from a ticker whose words end with their neighbors" (seed: u64) {
-  var rng = random.new(seed), captions = Stitcher.new(), speech = ""
+fn draw_rhyming_speech(edit rng: random.Rng) -> Text {
+  var speech = ""
   rhymes = ["t", "at", "hat", "that"]
   for i in 0..30 {
     // The numbers keep a piece from matching in more than one place.
@@ -252,8 +259,25 @@ test "a speech is rebuilt from a ticker whose words end with their neighbors" (s
     for _ in 0..=rng.below(3) { speech.add("{rhymes[rng.below(rhymes.size)]} ") }
   }
 
-  speech.add("end")
+  speech + "end"
+}
+
+test "a speech is rebuilt from a ticker whose words end with their neighbors" (seed: u64) {
+  var rng = random.new(seed), captions = Stitcher.new()
+  speech = draw_rhyming_speech(edit rng)
   for start in 0..=speech.size - 80 { _ = captions.feed(speech[start..start + 80]) }
+  expect captions.text() == speech
+}
+
+test "no word is made up when a piece scrolls back, to wherever in a word" (seed: u64) {
+  var rng = random.new(seed), captions = Stitcher.new()
+  speech = draw_rhyming_speech(edit rng)
+  for start in 0..=speech.size - 80 {
+    _ = captions.feed(speech[start..start + 80])
+    _ = captions.feed(speech[max(0, start - rng.below(12))..start + 80])
+    expect speech.starts_with(captions.text())
+  }
+
   expect captions.text() == speech
 }
 
