@@ -2,7 +2,6 @@
 
 ## Open questions
 - **Should words agree when punctuation divides them differently?** Here they don't, since overlaps are counted in whole words. So "an e-mail to the office" and then "email to the office" give "an e-email to the office", and in the other order they leave a gap. The alternative is to let one word agree with several that have the same letters.
-- **Should the ending of the last settled word be dropped?** Here it counts as a new word, since only an open word can be cut. So if "the quick " has settled and the screen scrolls back to "ick brown fox jumps", the text has "quick ick". Dropping it would also drop a word that was really added, such as "is" after "this".
 
 ## Rules that must always hold
 1. Text that has settled never changes, and nor does a gap marker.
@@ -10,11 +9,12 @@
 3. Pieces are only joined where they overlap by the minimum length and agreement.
 4. If such an overlap exists, the best one is used, so its words aren't repeated.
 5. Otherwise the whole piece follows a gap marker, and no word is lost from it or from the text before it.
-6. Where the text is still open, the newer wording wins, except as rules 8 and 10 say.
+6. Where the text is still open, the newer wording wins, except as rules 8, 10 and 11 say.
 7. Case and punctuation don't affect whether two words agree.
 8. At a join, a whole word is never replaced by its own ending at the start of the piece.
 9. The text between gaps splits back into the words that were kept, so a join never runs two together.
 10. A word never loses its opening signs only because a piece starts after them.
+11. At a join, the ending of the last settled word is never added after it as a new word.
 
 ## Other rules
 - Words settle once a newer piece starts after them, or a gap follows them.
@@ -27,6 +27,7 @@
 - Words agree whole or not at all, and accents count. A word that's cut off at a piece's end counts as newer wording.
 - "I", "i", "İ" and "ı" all agree, since Turkish pairs them differently from other languages. So "kır" agrees with "kir".
 - A piece's first word replaces the first word of the text's side of the overlap, unless it takes fewer edits to count it as added. It also replaces any words that are removed straight after that one, so it can be a cut of them. If it's the ending of several, the last stays open and the others settle.
+- The ending of the last settled word counts as added, and so is left out with its punctuation, unless it takes fewer edits for it to replace an open word. So after a settled "this", the tail "is what" and then "is is what" give "this is what", and "is" can still correct "was".
 - Accents at the very start of a piece have lost their letter, so they aren't compared when telling whether its first word is an ending.
 - When telling whether opening signs are only the ending of the earlier ones, any run of whitespace matches any other. If that's their only difference, the newer ones win.
 - A repeat brings its case and punctuation to every open word, except a word that was kept whole and opening signs that have scrolled off.

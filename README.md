@@ -40,6 +40,8 @@ When a piece is joined, and its first word would replace an open word of which i
 
 The limit is that a real correction of that shape, such as "she" to "he" as a piece's first word, is taken for a cut.
 
+A piece may also scroll back into the last settled word. When it's joined, and its first word would be written as a new word straight after that one, of which it's only the ending, it's left out. So "the quick brown fox", "brown fox jumps" and "ick brown fox jumps over" give "the quick brown fox jumps over". This never looks across a gap. The limit is that an "is" that was really added after a settled "this" is dropped too.
+
 A cut word doesn't agree with the whole one, so the overlap has to meet the minimums in spite of it. If it doesn't, the piece follows a gap, exactly as it was given. By default, an overlap with a cut word at each end needs eight words, so lower `min_agreement` for a narrow box.
 
 ## Signs that scroll off

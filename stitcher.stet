@@ -316,8 +316,9 @@ fn Stitcher.respell(edit self, spellings: [Text]) {
 }
 
 // Settles the words before the overlap, and puts the piece in place of the rest. If the overlap
-// reaches into settled text, that part of the piece comes too late, and is left out. If the piece
-// starts in the middle of an open word, that word stays, and those before it settle.
+// reaches into settled text, that part of the piece comes too late, and is left out, as is a scrap
+// of the last settled word. If the piece starts in the middle of an open word, that word stays, and
+// those before it settle.
 fn Stitcher.join(edit self, take piece: Words, found: Overlap) {
   require found.text_words <= @passage.size, 1 <= found.piece_words <= piece.keys.size
 
@@ -329,6 +330,10 @@ fn Stitcher.join(edit self, take piece: Words, found: Overlap) {
     @passage.truncate(at + 1)
     @passage.extend(piece.keys[1..])
     @open = [@open[at - tail_start]] + piece.spellings[1..]
+  } else if @starts_with_scrap(piece.keys, found) {
+    @passage.truncate(tail_start)
+    @passage.extend(piece.keys[1..])
+    @open = piece.spellings[1..]
   } else if overlap_start >= tail_start {
     first = if @passage.get(overlap_start) == piece.keys[0] {
       words.keep_opening(@open[overlap_start - tail_start], piece.spellings[0])
@@ -392,6 +397,20 @@ fn Stitcher.find_cut(self, piece: [Text], found: Overlap) -> Size? {
   }
 
   none
+}
+
+// Whether the piece's first word is only the ending of the last settled word, and can be counted as
+// added before the tail. That includes a tie, since the "is" that's left of "this is" agrees with
+// the word after. An overlap that starts anywhere else pairs such an ending with its word.
+fn Stitcher.starts_with_scrap(self, piece: [Text], found: Overlap) -> Bool {
+  require 1 <= found.piece_words <= piece.size
+
+  start = @tail_start()
+  found.text_words == @open.size
+    and start > 0
+    and found.edits > 0
+    and words.is_ending_of(piece[0], @passage[start - 1])
+    and found.edits == 1 + distance.between(@passage[start..], piece[1..found.piece_words])
 }
 
 // Settles the tail, and ends the passage with a gap marker.
