@@ -369,6 +369,50 @@ test "a first word is never the ending of a word before a gap" {
     == "the quick [...] ick brown fox jumps over"
 }
 
+test "a first word that closes up several open words replaces them all, even if it's fed again" {
+  var captions = stitched(["send an e-mail to the office"])
+  expect captions.feed("email to the office today")
+    == :joined(Overlap { text_words: 4, piece_words: 4, edits: 1 })
+  expect captions.settled == "send an " and captions.tail() == "email to the office today"
+
+  expect captions.feed("email to the office today") == :repeated
+  expect captions.settled == "send an " and captions.tail() == "email to the office today"
+}
+
+test "words are closed up whatever their number, case and punctuation" {
+  (apart, closed) = each(
+    ("U. S. A.", "USA"),
+    ("u s a", "U.S.A."),
+    ("HAUPT-STRASSE", "Hauptstraße"),
+    ("cafe \u{301}", "café"),
+  )
+
+  expect stitched(["the {apart} is a big place", "{closed} is a big place now"]).text()
+    == "the {closed} is a big place now"
+}
+
+test "a word that's closed up keeps its opening signs, unless the piece has different ones" {
+  (opening, expected) = each(("", "(“"), ("“", "(“"), ("[", "["))
+  expect stitched(["an (“e-mail to the office", "{opening}email to the office today"]).text()
+    == "an {expected}email to the office today"
+}
+
+test "a first word doesn't close up words that have other letters" {
+  first = each("gmail", "remail", "emails", "émail")
+  expect stitched(["send an e-mail to the office", "{first} to the office today"]).text()
+    == "send an e-{first} to the office today"
+}
+
+test "words aren't closed up if one of them has settled" {
+  captions = stitched(["the U. S. A. is a big", "S. A. is a big place", "USA is a big place now"])
+  expect captions.settled == "the U. S. " and captions.tail() == "USA is a big place now"
+}
+
+test "a word that's opened up doesn't agree with the closed one" {
+  expect stitched(["send an email to the office", "e-mail to the office today"]).text()
+    == "send an email to the office [...] e-mail to the office today"
+}
+
 test "a cut word doesn't agree with the whole one, and is kept as given after a gap" {
   expect stitched(["the quick brown", "ick brown fox"]).text()
     == "the quick brown [...] ick brown fox"
