@@ -100,11 +100,20 @@ fn Model.feed(edit self, spellings: [Written], options: Options) {
     @settled = written[..start]
     @tail = spellings[1..]
   } else if i <= @tail.size {
-    @settled = written[..start]
-    @tail = spellings
-    if replaced.first_where(k => text[k] == piece[0]) is some(k) {
-      @tail[0] = signed_like(written[k], spellings[0])
+    // Where each row of open words starts that has the first word's letters, and ends with one that
+    // it replaces.
+    var rows = List<Int>()
+    for last in replaced {
+      for first in @settled.size..=last {
+        if text[first..last + 1].map(word => word.name).join("") == piece[0].name {
+          rows.push(first)
+        }
+      }
     }
+
+    @settled = written[..min(start, rows.min() else start)]
+    @tail = spellings
+    if rows.min() is some(first) { @tail[0] = signed_like(written[first], spellings[0]) }
   } else {
     (late, open) = (bare(@settled[text.size - i..]), bare(@tail))
     costs =
@@ -308,6 +317,23 @@ test "a speech keeps every sign on a ticker that moves a few characters at a tim
 
   _ = captions.feed(text_of(speech[start..]))
   expect captions.text() == text_of(speech)
+}
+
+test "no letter is doubled or lost when each piece closes up its first word" (seed: u64) {
+  var rng = random.new(seed), captions = Stitcher.new()
+  breaks = ["", "", "-", " ", ". ", "/"]
+  closed = List.filled_by(40, i => "wörd{i}")
+  var apart = List<Text>()
+  for i in 0..closed.size {
+    parts = "ÖRD{i}".chars.map(c => "{breaks[rng.below(breaks.size)]}{c}")
+    apart.push("W" + parts.join(""))
+  }
+
+  for start in 0..30 {
+    _ = captions.feed("{closed[start]} {apart[start + 1..start + 11].join(" ")}")
+  }
+
+  expect captions.text() == (closed[..30] + apart[30..]).join(" ")
 }
 
 test "a speech keeps just its own punctuation, however each piece is wrapped" (seed: u64) {
