@@ -1,7 +1,7 @@
 # Notes
 
 ## Open questions
-- **Should words agree when punctuation divides them differently?** Here they don't, since overlaps are counted in whole words. So "an e-mail to the office" and then "email to the office" give "an e-email to the office", and in the other order they leave a gap. The alternative is to let one word agree with several that have the same letters.
+None.
 
 ## Rules that must always hold
 1. Text that has settled never changes, and nor does a gap marker.
@@ -30,8 +30,9 @@
 - The ending of the last settled word counts as added, and so is left out with its punctuation, unless it takes fewer edits for it to replace an open word. So after a settled "this", the tail "is what" and then "is is what" give "this is what", and "is" can still correct "was".
 - Accents at the very start of a piece have lost their letter, so they aren't compared when telling whether its first word is an ending.
 - When telling whether opening signs are only the ending of the earlier ones, any run of whitespace matches any other. If that's their only difference, the newer ones win.
+- A first word that closes up several words keeps the opening signs of the first of them, just as if it agreed with that one.
 - A repeat brings its case and punctuation to every open word, except a word that was kept whole and opening signs that have scrolled off.
-- Spaces and punctuation separate words, except an apostrophe or a period inside a word, and a comma between digits of any script. So "well-known" agrees with "well known", but "e-mail" doesn't with "email".
+- Spaces and punctuation separate words, except an apostrophe or a period inside a word, and a comma between digits of any script. So "well-known" agrees with "well known", but "e-mail" doesn't with "email", even where that closes it up.
 - An apostrophe may be typed as ', ’, ‘, ´, ＇ or a backtick.
 - Signs such as `>`, `+` and `$` count as punctuation. A run of pictures, such as emoji or `♪`, is one word.
 - Punctuation that carries a combining mark, as a keycap's `#` does, is part of a word. A space never is.

@@ -49,6 +49,11 @@ A word's opening signs are the punctuation, with any spaces in it, that it was w
 
 Different opening signs win, as "+5" would there, and any later word of a piece can lose its signs. The limit is that a real correction that only removes a first word's opening signs is taken for a cut.
 
+## Words that are closed up
+When a piece is joined, and its first word has the same letters as several open words in a row, ignoring case, and would replace the last of them, it replaces them all. So "send an e-mail to the office" and then "email to the office today" give "send an email to the office today". The rule for cuts comes first.
+
+There are two limits. If one of those words has settled, they aren't closed up, so a settled "e-" gives "e-email". And otherwise words still agree whole or not at all, so "email" and then "e-mail" may leave a gap.
+
 ## The demo
 demo/main.stet reads a piece from each line of its input, and prints the text as it settles.
 

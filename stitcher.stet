@@ -320,7 +320,7 @@ fn Stitcher.respell(edit self, spellings: [Text]) {
 // of the last settled word. If the piece starts in the middle of an open word, that word stays, and
 // those before it settle.
 fn Stitcher.join(edit self, take piece: Words, found: Overlap) {
-  require found.text_words <= @passage.size, 1 <= found.piece_words <= piece.keys.size
+  require 1 <= found.text_words <= @passage.size, 1 <= found.piece_words <= piece.keys.size
 
   overlap_start = @passage.size - found.text_words
   tail_start = @tail_start()
@@ -335,14 +335,13 @@ fn Stitcher.join(edit self, take piece: Words, found: Overlap) {
     @passage.extend(piece.keys[1..])
     @open = piece.spellings[1..]
   } else if overlap_start >= tail_start {
-    first = if @passage.get(overlap_start) == piece.keys[0] {
-      words.keep_opening(@open[overlap_start - tail_start], piece.spellings[0])
-    } else {
-      piece.spellings[0]
+    (start, first) = match @find_respelled(piece.keys[0], overlap_start) {
+      some(at) => (at, words.keep_opening(@open[at - tail_start], piece.spellings[0]))
+      none => (overlap_start, piece.spellings[0])
     }
 
-    @settle(overlap_start - tail_start)
-    @passage.truncate(overlap_start)
+    @settle(start - tail_start)
+    @passage.truncate(start)
     @passage.extend(piece.keys)
     @open = [first] + piece.spellings[1..]
   } else {
@@ -397,6 +396,17 @@ fn Stitcher.find_cut(self, piece: [Text], found: Overlap) -> Size? {
   }
 
   none
+}
+
+// Finds the open word in `passage` that the piece's first word spells again, or the first of
+// several that it closes up. They end with the overlap's first word. If an open word comes before
+// that one, it's always replaced, since an overlap that added the piece's word would lose to a
+// longer one.
+fn Stitcher.find_respelled(self, first: Str, overlap_start: Size) -> Size? {
+  require @tail_start() <= overlap_start < @passage.size
+
+  if @passage[overlap_start] == first { return overlap_start }
+  @tail_start() + try words.find_parts(@passage[@tail_start()..overlap_start + 1], first)
 }
 
 // Whether the piece's first word is only the ending of the last settled word, and can be counted as

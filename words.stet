@@ -145,6 +145,19 @@ pub fn is_ending_of(part: Str, whole: Str) -> Bool {
   part != whole and unicode.nfd(whole).ends_with(unicode.nfd(rest))
 }
 
+// Finds where the last keys start that together have just the letters of `whole`, as "e" and "mail"
+// do of "email". Accents are taken off their letters, since a key may begin with one.
+pub fn find_parts(keys: [Text], whole: Str) -> Size? {
+  decomposed = unicode.nfd(whole)
+  var rest = decomposed.bytes
+  for at, key in reverse keys {
+    rest = try rest.strip_suffix(unicode.nfd(key))
+    if rest.is_empty() { return at }
+  }
+
+  none
+}
+
 // Spells a word as a newer piece that starts with it does. If that piece has none of the word's
 // opening signs, or only their ending, the rest have scrolled off, and the earlier ones stay.
 pub fn keep_opening(earlier: Str, newer: Str) -> Text {
