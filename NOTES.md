@@ -15,6 +15,7 @@ None.
 9. The text between gaps splits back into the words that were kept, so a join never runs two together.
 10. A word never loses its opening signs only because a piece starts after them.
 11. At a join, the ending of the last settled word is never added after it as a new word.
+12. A join leaves out no punctuation as shared that the text doesn't already have there.
 
 ## Other rules
 - Words settle once a newer piece starts after them, or a gap follows them.

@@ -76,6 +76,7 @@ Here a letter is any character that isn't ignored as a space or punctuation, so 
 - The one exception to those two is an open word that the piece's first word would take the place of, and is found to be the ending of. The open words before it settle, and it stays open with its spelling, even if the piece is repeated.
 - A piece is compared with just the words that have settled since the last gap, and then the open ones.
 - Whenever words are written out, in the tail or as they settle, all of their letters are written, once and in order.
+- When a word is written after other text, its opening punctuation is only left out as far as that text already ends with it, taking any run of whitespace as any other.
 - Two words with the same letters agree, whatever their punctuation. Two pieces whose words agree get the same answer from `feed`, with the same overlap.
 - No piece makes the package's own code overflow or index out of range.
 

@@ -147,6 +147,11 @@ test "shared punctuation isn't doubled when its lines are wrapped differently" {
   expect stitched(["he said, “go home", ",\r\n“go home now"]).text() == "he said, “go home now"
 }
 
+test "a sign isn't left out as shared if the text doesn't have it there" {
+  expect stitched(["it costs $40 a month", "$40 a month or more"]).text()
+    == "it costs $40 a month or more"
+}
+
 test "an opening quote isn't shared with a closing one" {
   expect stitched([`say "stop" go home`, `"go home"`]).text() == `say "stop" "go home"`
 }

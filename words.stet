@@ -186,12 +186,28 @@ pub fn spell_after(preceding: Str, word: Str) -> Text {
 fn shared_size(preceding: Str, word: Str) -> Size {
   claim word.is_boundary(result) and letters(word.bytes[..result]).is_empty()
 
-  closing = single_spaced(unicode.split_suffix_where(preceding, is_ignored).1)
+  // Nothing is left out that the text doesn't already have there.
+  claim unwrapped(utf8_chars(preceding)).ends_with(unwrapped(utf8_chars(word.bytes[..result])))
+
+  (worded, ending) = unicode.split_suffix_where(preceding, is_ignored)
+  prove preceding == worded.bytes + ending
+  proof utf8_chars_join(worded, ending)
+  proof unwrapping_keeps_the_end(utf8_chars(worded), utf8_chars(ending))
+  closing = single_spaced(ending)
   punctuation = leading_punctuation(word)
   var opening = "", shared = 0
-  for (at, c) in unicode.char_indices(punctuation) {
+  var size = 0
+  for c in punctuation.chars {
+    invariant size + _rest.size == punctuation.size and punctuation.bytes[size..] == _rest
+    invariant is_utf8(word.bytes[..size])
+    invariant opening == unwrapped(utf8_chars(word.bytes[..size]))
+    invariant word.is_boundary(shared) and letters(word.bytes[..shared]).is_empty()
+    invariant closing.ends_with(unwrapped(utf8_chars(word.bytes[..shared])))
+
+    proof utf8_push(word.bytes[..size], Int(c))
+    prove word.bytes[..size + c.utf8_size()] == word.bytes[..size] + utf8_of(Int(c))
     push_single_spaced(edit opening, c)
-    size = at + c.utf8_size()
+    size += c.utf8_size()
     if closing.ends_with(opening) and is_between_graphemes(word, size) {
       proof utf8_chars_cut(punctuation, size)
       shared = size
@@ -202,8 +218,16 @@ fn shared_size(preceding: Str, word: Str) -> Size {
 }
 
 fn single_spaced(text: Str) -> Text {
+  claim result == unwrapped(utf8_chars(text))
+
   var spaced = ""
-  for c in text.chars { push_single_spaced(edit spaced, c) }
+  spec var done = List<Int>()
+  for c in text.chars {
+    invariant done + utf8_chars(_rest) == utf8_chars(text) and spaced == unwrapped(done)
+
+    spec done += [Int(c)]
+    push_single_spaced(edit spaced, c)
+  }
 
   spaced
 }
@@ -298,8 +322,28 @@ fn is_picture(c: Char) -> Bool { unicode.category(c) == :other_symbol }
 // The code points of a text that aren't spaces or punctuation. Digits and pictures are among them.
 pub spec fn letters(text: [u8]) -> [Int] { utf8_chars(text).filter(code => is_letter(code)) }
 
-spec fn is_letter(code: Int) -> Bool {
-  0 <= code < 0x11_0000 and Char.of(u32(code)) is some(c) and not is_ignored(c)
+spec fn is_letter(code: Int) -> Bool { char_of(code) is some(c) and not is_ignored(c) }
+
+// The text of these code points, with one space for each run of whitespace.
+pub spec fn unwrapped(codes: [Int]) -> [u8] {
+  last = codes.last() else return []
+  before = unwrapped(codes[..codes.size - 1])
+  c = char_of(last) else return before
+  if not c.is_space() { return before + utf8_of(last) }
+  if before.ends_with(" ") { before } else { before + " " }
+}
+
+spec fn char_of(code: Int) -> Char? {
+  if 0 <= code < 0x11_0000 { Char.of(u32(code)) } else { none }
+}
+
+proof fn unwrapping_keeps_the_end(front: [Int], end: [Int]) {
+  claim unwrapped(front + end).ends_with(unwrapped(end))
+
+  if end.size > 0 {
+    unwrapping_keeps_the_end(front, end[..end.size - 1])
+    prove (front + end)[..front.size + end.size - 1] == front + end[..end.size - 1]
+  }
 }
 
 proof fn letters_of_join(a: [u8], b: [u8]) {

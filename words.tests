@@ -181,6 +181,14 @@ test "punctuation is only left out if the preceding text ends with it" {
   expect spell_after("“Stop,” he said. ", "“Go") == "“Go"
 }
 
+test "no punctuation mark or sign is left out unless the preceding text ends with it" {
+  for mark in chars_in(each("P", "Sm", "Sc", "Sk")) {
+    expect spell_after("one ", "{mark}two") == "{mark}two"
+    expect spell_after("one{mark} ", "{mark}two") == "{mark}two"
+    expect spell_after("one {mark}\n", "{mark} two") == "two"
+  }
+}
+
 test "as much punctuation is left out as is shared, and no more" {
   expect spell_after("wait...", "...go") == "go"
   expect spell_after("wait..", "...go") == ".go"
