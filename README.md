@@ -73,7 +73,11 @@ Here a letter is any character that isn't ignored as a space or punctuation, so 
 - The first piece has no gap before it. If a later one has no such overlap, all of the earlier text settles, a marker follows it, and the tail is exactly the piece, less the whitespace around it.
 - When a piece is joined within the tail, the open words before the overlap settle, and the piece's words replace the rest.
 - When an overlap reaches into settled text, nothing settles. The piece is divided within the overlap, at the first point that takes the fewest edits, and its words from there on replace the tail.
-- The one exception to those two is an open word that the piece's first word would take the place of, and is found to be the ending of. The open words before it settle, and it stays open with its spelling, even if the piece is repeated.
+- Those two have just these exceptions, of which the first that fits applies:
+  - An open word that the piece's first word would take the place of, and is found to be the ending of, stays open with its spelling, even if the piece is repeated. The open words before it settle.
+  - A first word that's found to be the ending of the last settled word is left out, if the overlap starts where the tail does, and the word can be counted as added. Nothing settles, and the rest of the piece replaces the tail.
+  - Within the tail, if the first word agrees with the overlap's first, or has just the letters of a row of open words that ends there, it replaces them all. If its opening signs are missing, or only the ending of the first one's, it has that one's signs. The rest of its spelling is the piece's.
+- A repeat keeps its first word's opening signs in the same way.
 - A piece is compared with just the words that have settled since the last gap, and then the open ones.
 - Whenever words are written out, in the tail or as they settle, all of their letters are written, once and in order.
 - When a word is written after other text, its opening punctuation is only left out as far as that text already ends with it, taking any run of whitespace as any other.
@@ -85,6 +89,7 @@ Here a letter is any character that isn't ignored as a space or punctuation, so 
 - That case is ignored, which is tried on every case of each letter in Unicode, and that words with different letters don't agree.
 - That the written text splits back into the words that were kept. The proofs cover its letters, but not that a space or punctuation still parts two words at a join. It's tried on generated streams that mix scripts, marks and punctuation.
 - That a join doesn't double punctuation, or add a space that isn't needed.
+- That the best overlap never puts a first word anywhere but where those exceptions look for it. So the proofs alone don't rule out every lost sign or made-up word. It's tried on tickers that scroll both ways, and against the model below, which looks everywhere.
 - Telling whether one word is the ending of another. It's tried at every cut of generated text in ten scripts.
 - That a feed's time doesn't grow with the text so far.
 - That the ranking is the one in NOTES.md, since the proofs share its formula with the code. Whole streams, with varied case and punctuation, are compared with a slow, plain model.

@@ -54,6 +54,13 @@ internal spec fn Overlap.puts_first_at(self, text: [Text], piece: [Text], at: In
         + edit_distance(text[at + 1..], piece[1..@piece_words])
 }
 
+// Whether the edits can be made so that the piece's first word is added before the overlap's words.
+internal spec fn Overlap.adds_first(self, text: [Text], piece: [Text]) -> Bool {
+  @text_words <= text.size
+    and 1 <= @piece_words <= piece.size
+    and @edits == 1 + edit_distance(text[text.size - @text_words..], piece[1..@piece_words])
+}
+
 // Returns the best overlap that meets the minimums, or none if there isn't one. The last open_words
 // of the text can still be corrected. The time that it takes doesn't grow with a long text.
 pub fn find_best(text: [Text], open_words: Size, piece: [Text], minimums: Minimums) -> Overlap? {

@@ -170,11 +170,43 @@ pub fn Stitcher.feed(edit self, piece: Str) -> Outcome {
     @latest_is_cut and @open[0] == (old @open)[0] and @passage == old @passage
   }
 
-  // Otherwise the newer wording wins, and only words that overlap settled text can be left out.
-  claim if result is :joined(used) and not @latest_is_cut {
+  // A scrap of the last settled word is left out, and the rest of the piece replaces the tail.
+  claim if result is :joined(used)
+      and not @latest_is_cut
+      and (old self).is_scrap(given.keys, used) {
+    @open == given.spellings[1..] and @tail_start() == (old self).tail_start()
+  }
+
+  // Otherwise all of a piece that's joined within the tail is written, from the overlap's start or
+  // from the first of the words that it closes up. Only its first word's opening signs can differ.
+  claim if result is :joined(used)
+      and not @latest_is_cut
+      and (old self).takes_all(given.keys, used) {
+    start = old @passage.size - used.text_words
+    @open.size == given.keys.size
+      and @open[1..] == given.spellings[1..]
+      and match (old self).find_respelled(given.keys[0], start) {
+        some(at) => @tail_start() == at
+          and @open[0] == words.keep_opening((old self).spelling_at(at), given.spellings[0])
+        none => @tail_start() == start and @open[0] == given.spellings[0]
+      }
+  }
+
+  // So a word never loses its opening signs only because the piece starts after them.
+  claim if result is :joined(used)
+      and not @latest_is_cut
+      and (old self).takes_all(given.keys, used) {
+    start = old @passage.size - used.text_words
+    if (old @passage)[start] == given.keys[0] or @tail_start() < start {
+      words.keeps_signs((old self).spelling_at(@tail_start()), given.spellings[0], @open[0])
+    }
+  }
+
+  // If the overlap reaches into settled text, only words that are in it can be left out.
+  claim if result is :joined(used) and not @latest_is_cut and used.text_words > old @open.size {
     @open == given.spellings.last_items(@open.size)
       and @open.size >= given.keys.size - used.piece_words
-      and (used.text_words > old @open.size or @open == given.spellings)
+      and @tail_start() == (old self).tail_start()
   }
 
   // Those are left out where that takes the fewest edits, and never on a tie.
@@ -188,10 +220,8 @@ pub fn Stitcher.feed(edit self, piece: Str) -> Outcome {
   }
 
   // The next piece is compared with the words that settled, and then those that this one left open.
-  claim if result is :joined(used) and not @latest_is_cut {
-    @passage
-      == (old @passage)[..old @passage.size - min(used.text_words, old @open.size)]
-        + given.keys.last_items(@open.size)
+  claim if result is :joined(_) and not @latest_is_cut {
+    @passage == (old @passage)[..@tail_start()] + given.keys.last_items(@open.size)
   }
 
   claim if result is :started | :after_gap { @passage == given.keys }
@@ -218,11 +248,22 @@ pub fn Stitcher.feed(edit self, piece: Str) -> Outcome {
   claim if result is :no_words { words.letters(unicode.trim(piece)).is_empty() }
   claim if result is :no_words { identical(self, old self) }
 
-  // A repeat brings its case and punctuation to every open word but one that was kept whole.
+  // A repeat brings its case and punctuation to every open word but the piece's first.
   claim if result is :repeated {
+    first = Int(@latest_is_cut or @open.size == given.keys.size)
     @latest_is_cut == old @latest_is_cut
-      and @open[Int(@latest_is_cut)..]
-        == given.spellings.last_items(@open.size - Int(@latest_is_cut))
+      and @open[first..] == given.spellings.last_items(@open.size - first)
+  }
+
+  // Unless that one was kept whole, it's respelled too, and keeps the signs that have scrolled off.
+  claim if result is :repeated and not @latest_is_cut and @open.size == given.keys.size {
+    @open[0] == words.keep_opening((old @open)[0], given.spellings[0])
+      and words.keeps_signs((old @open)[0], given.spellings[0], @open[0])
+  }
+
+  // Whatever became of the piece, its first word can only have gained opening signs.
+  claim if result is not :no_words and not @latest_is_cut and @open.size == given.keys.size {
+    words.is_spelled_as(@open[0], given.spellings[0])
   }
 
   incoming = words.split(piece)
@@ -230,7 +271,7 @@ pub fn Stitcher.feed(edit self, piece: Str) -> Outcome {
 
   // This comes before the search, since a piece may be too short to overlap even itself.
   if incoming.keys == @latest {
-    @respell(incoming.spellings)
+    @respell(incoming)
     return :repeated
   }
 
@@ -265,6 +306,26 @@ spec fn Stitcher.is_cut_at(self, at: Int, piece: [Text], used: Overlap) -> Bool 
     and words.is_ending_of(piece[0], @passage[at])
 }
 
+// Whether this overlap could add the ending of the last settled word straight after that word.
+spec fn Stitcher.is_scrap(self, piece: [Text], used: Overlap) -> Bool {
+  used.text_words == @open.size
+    and @tail_start() > 0
+    and used.adds_first(@passage, piece)
+    and words.is_ending_of(piece[0], @passage[@tail_start() - 1])
+}
+
+// Whether this overlap leaves out none of the piece's words for the sake of settled text.
+spec fn Stitcher.takes_all(self, piece: [Text], used: Overlap) -> Bool {
+  used.text_words <= @open.size and not @is_scrap(piece, used)
+}
+
+// The spelling of the open word whose key is passage[at].
+spec fn Stitcher.spelling_at(self, at: Int) -> Str {
+  require @tail_start() <= at < @passage.size
+
+  @open[at - @tail_start()]
+}
+
 // Writes out the first `count` open words.
 fn Stitcher.spell_open(self, count: Size) -> Text {
   require count <= @open.size
@@ -275,6 +336,21 @@ fn Stitcher.spell_open(self, count: Size) -> Text {
 
   // Only a word that follows text from another piece isn't written just as it was spelled.
   claim result.ends_with(@open[min(1 + Int(@latest_is_cut), count)..count].join(""))
+
+  // Those lose no punctuation but what they share with the text that really comes before them.
+  claim if count > 0 {
+    result.starts_with(
+      if @open.size == @passage.size {
+        @open[0]
+      } else {
+        words.spell_after(@last_settled, @open[0])
+      }
+    )
+  }
+
+  claim if @latest_is_cut and count > 1 {
+    result.ends_with(words.spell_after(@open[0], @open[1]).bytes + @open[2..count].join(""))
+  }
 
   if count == 0 { return "" }
 
@@ -303,15 +379,19 @@ fn Stitcher.start_passage(edit self, take piece: Words) {
 }
 
 // Gives the open words the spellings that a repeat of the latest piece has for them.
-fn Stitcher.respell(edit self, spellings: [Text]) {
-  require 1 <= spellings.size, @open.size <= spellings.size
+fn Stitcher.respell(edit self, piece: Words) {
+  proved require piece.keys == @latest and not @latest.is_empty()
 
   @open = if @latest_is_cut {
-    @open[..1] + spellings.last_items(@open.size - 1)
-  } else if @open.size == spellings.size {
-    [words.keep_opening(@open[0], spellings[0])] + spellings[1..]
+    @open[..1] + piece.spellings.last_items(@open.size - 1)
+  } else if @open.size == piece.keys.size {
+    first = words.keep_opening(@open[0], piece.spellings[0])
+    proof words.punctuation_is_ignored(first, piece.spellings[0])
+    proof words.punctuation_is_ignored(piece.spellings[0], first)
+    prove words.key_of(first) == piece.keys[0]
+    [first] + piece.spellings[1..]
   } else {
-    spellings.last_items(@open.size)
+    piece.spellings.last_items(@open.size)
   }
 }
 
@@ -340,6 +420,9 @@ fn Stitcher.join(edit self, take piece: Words, found: Overlap) {
       none => (overlap_start, piece.spellings[0])
     }
 
+    proof words.punctuation_is_ignored(first, piece.spellings[0])
+    proof words.punctuation_is_ignored(piece.spellings[0], first)
+    prove words.key_of(first) == piece.keys[0]
     @settle(start - tail_start)
     @passage.truncate(start)
     @passage.extend(piece.keys)
@@ -400,10 +483,25 @@ fn Stitcher.find_cut(self, piece: [Text], found: Overlap) -> Size? {
 
 // Finds the open word in `passage` that the piece's first word spells again, or the first of
 // several that it closes up. They end with the overlap's first word. If an open word comes before
-// that one, it's always replaced, since an overlap that added the piece's word would lose to a
-// longer one.
+// that one, the piece's word is never just added, since that overlap would lose to a longer one.
 fn Stitcher.find_respelled(self, first: Str, overlap_start: Size) -> Size? {
   require @tail_start() <= overlap_start < @passage.size
+
+  spec parts = words.decomposed(@passage[@tail_start()..overlap_start + 1])
+
+  // Words are only closed up if they're open, and have just the first word's letters.
+  claim if @passage[overlap_start] == first { result == overlap_start }
+  claim if result is some(at) { @tail_start() <= at <= overlap_start }
+  claim if result is some(at) and @passage[overlap_start] != first {
+    parts[at - @tail_start()..].join("") == unicode.nfd(first)
+  }
+
+  // No such words are missed.
+  claim every from in 0..parts.size {
+    if parts[from..].join("") == unicode.nfd(first) {
+      result is some(at) and @tail_start() + from <= at
+    }
+  }
 
   if @passage[overlap_start] == first { return overlap_start }
   @tail_start() + try words.find_parts(@passage[@tail_start()..overlap_start + 1], first)
@@ -414,6 +512,8 @@ fn Stitcher.find_respelled(self, first: Str, overlap_start: Size) -> Size? {
 // the word after. An overlap that starts anywhere else pairs such an ending with its word.
 fn Stitcher.starts_with_scrap(self, piece: [Text], found: Overlap) -> Bool {
   require 1 <= found.piece_words <= piece.size
+
+  claim result == @is_scrap(piece, found)
 
   start = @tail_start()
   found.text_words == @open.size

@@ -146,24 +146,68 @@ pub fn is_ending_of(part: Str, whole: Str) -> Bool {
 }
 
 // Finds where the last keys start that together have just the letters of `whole`, as "e" and "mail"
-// do of "email". Accents are taken off their letters, since a key may begin with one.
+// do of "email".
 pub fn find_parts(keys: [Text], whole: Str) -> Size? {
-  decomposed = unicode.nfd(whole)
-  var rest = decomposed.bytes
-  for at, key in reverse keys {
-    rest = try rest.strip_suffix(unicode.nfd(key))
+  claim if result is some(from) {
+    from < keys.size and decomposed(keys)[from..].join("") == unicode.nfd(whole)
+  }
+
+  claim every from in 0..keys.size {
+    if decomposed(keys)[from..].join("") == unicode.nfd(whole) {
+      result is some(found) and from <= found
+    }
+  }
+
+  (parts, target) = (decomposed(keys), unicode.nfd(whole))
+  var rest = target.bytes
+  for at, part in reverse parts {
+    invariant rest + parts[at..].join("") == target
+    invariant every from in at..parts.size { parts[from..].join("") != target }
+
+    prove parts[at..].join("") == part + parts[at + 1..].join("")
+    prove every from in 0..=at {
+      parts[from..].join("") == parts[from..at].join("") + parts[at..].join("")
+    }
+
+    rest = try rest.strip_suffix(part)
     if rest.is_empty() { return at }
   }
 
   none
 }
 
+// The keys, with each accent taken off its letter, since the next key may begin with one.
+pub fn decomposed(keys: [Text]) -> List<Text> { keys.map(key => unicode.nfd(key)) }
+
 // Spells a word as a newer piece that starts with it does. If that piece has none of the word's
 // opening signs, or only their ending, the rest have scrolled off, and the earlier ones stay.
 pub fn keep_opening(earlier: Str, newer: Str) -> Text {
+  claim if has_fewer_signs(newer, earlier) {
+    opening_signs(result) == opening_signs(earlier) and after_signs(result) == after_signs(newer)
+  } else {
+    result == newer
+  }
+
+  claim letters(result) == letters(newer)
+  claim keeps_signs(earlier, newer, result)
+
+  // Doing it twice changes nothing more.
+  claim is_spelled_as(result, newer)
+  claim if is_spelled_as(earlier, newer) { result == earlier } by { utf8_back(result, earlier) }
+
   (opening, left) = (leading_punctuation(earlier), leading_punctuation(newer))
   (whole, part) = (single_spaced(opening), single_spaced(left))
-  if part != whole and whole.ends_with(part) { opening + newer[left.size..] } else { newer }
+  if part == whole or not whole.ends_with(part) { return newer }
+
+  rest = newer[left.size..]
+  prove newer == left.bytes + rest
+  proof utf8_chars_join(left, rest)
+  proof utf8_chars_join(opening, rest)
+  proof letters_of_join(left, rest)
+  proof letters_of_join(opening, rest)
+  prove rest.is_empty() or is_letter(utf8_chars(rest)[0])
+  proof opening_signs_are(opening.bytes + rest, utf8_chars(opening), utf8_chars(rest))
+  opening + rest
 }
 
 // Writes out a word that's to follow text from another piece. Punctuation that they share, as when
@@ -195,8 +239,7 @@ fn shared_size(preceding: Str, word: Str) -> Size {
   proof unwrapping_keeps_the_end(utf8_chars(worded), utf8_chars(ending))
   closing = single_spaced(ending)
   punctuation = leading_punctuation(word)
-  var opening = "", shared = 0
-  var size = 0
+  var opening = "", size = 0, shared = 0
   for c in punctuation.chars {
     invariant size + _rest.size == punctuation.size and punctuation.bytes[size..] == _rest
     invariant is_utf8(word.bytes[..size])
@@ -238,6 +281,7 @@ fn push_single_spaced(edit text: Text, c: Char) {
 
 fn leading_punctuation(word: Str) -> Text {
   claim word.starts_with(result) and letters(result).is_empty()
+  claim utf8_chars(result) == opening_signs(word)
 
   var found = ""
   for c in word.chars {
@@ -248,6 +292,8 @@ fn leading_punctuation(word: Str) -> Text {
     found.push_char(c)
   }
 
+  proof utf8_chars_join(found, word.bytes[found.size..])
+  proof opening_signs_are(word, utf8_chars(found), utf8_chars(word.bytes[found.size..]))
   found
 }
 
@@ -289,6 +335,7 @@ fn without_case(word: Str) -> Text {
 pub proof fn punctuation_is_ignored(a: Str, b: Str) {
   require letters(a) == letters(b)
   claim key_of(a) == key_of(b)
+  claim if key_of(a) returns _ { key_of(b) returns _ }
 
   if without_punctuation(a) returns bare_a and without_punctuation(b) returns bare_b {
     utf8_back(bare_a, bare_b)
@@ -296,11 +343,13 @@ pub proof fn punctuation_is_ignored(a: Str, b: Str) {
 }
 
 fn without_punctuation(spelling: Str) -> Text {
+  claim never panics
   claim utf8_chars(result) == letters(spelling)
 
   var kept = ""
   for c in spelling.chars {
     invariant utf8_chars(kept) + letters(_rest) == letters(spelling)
+    invariant kept.size + _rest.size <= spelling.size
 
     proof utf8_push(kept, Int(c))
     if not is_ignored(c) { kept.push_char(c) }
@@ -323,6 +372,39 @@ fn is_picture(c: Char) -> Bool { unicode.category(c) == :other_symbol }
 pub spec fn letters(text: [u8]) -> [Int] { utf8_chars(text).filter(code => is_letter(code)) }
 
 spec fn is_letter(code: Int) -> Bool { char_of(code) is some(c) and not is_ignored(c) }
+
+// The code points before a word's first letter.
+pub spec fn opening_signs(word: [u8]) -> [Int] {
+  codes = utf8_chars(word)
+  codes[..codes.find_where(code => is_letter(code)) else codes.size]
+}
+
+spec fn after_signs(word: [u8]) -> [Int] { utf8_chars(word)[opening_signs(word).size..] }
+
+// Whether a word's opening signs are only the ending of another's, if it has any.
+spec fn has_fewer_signs(word: [u8], other: [u8]) -> Bool {
+  (part, whole) = (unwrapped(opening_signs(word)), unwrapped(opening_signs(other)))
+  part != whole and whole.ends_with(part)
+}
+
+// Whether a word is just as a piece has it, apart from opening signs that have scrolled off.
+pub spec fn is_spelled_as(word: [u8], newer: [u8]) -> Bool {
+  word == newer or (has_fewer_signs(newer, word) and after_signs(word) == after_signs(newer))
+}
+
+// Whether a word still has its earlier opening signs, if a newer piece only starts among or after
+// them.
+pub spec fn keeps_signs(earlier: [u8], newer: [u8], kept: [u8]) -> Bool {
+  had = unwrapped(opening_signs(earlier))
+  not had.ends_with(unwrapped(opening_signs(newer))) or unwrapped(opening_signs(kept)) == had
+}
+
+proof fn opening_signs_are(word: [u8], signs: [Int], rest: [Int]) {
+  require utf8_chars(word) == signs + rest, signs.filter(code => is_letter(code)).is_empty()
+  require rest.is_empty() or is_letter(rest[0])
+
+  claim opening_signs(word) == signs
+}
 
 // The text of these code points, with one space for each run of whitespace.
 pub spec fn unwrapped(codes: [Int]) -> [u8] {
