@@ -387,7 +387,6 @@ fn Stitcher.respell(edit self, piece: Words) {
   } else if @open.size == piece.keys.size {
     first = words.keep_opening(@open[0], piece.spellings[0])
     proof words.punctuation_is_ignored(first, piece.spellings[0])
-    proof words.punctuation_is_ignored(piece.spellings[0], first)
     prove words.key_of(first) == piece.keys[0]
     [first] + piece.spellings[1..]
   } else {
@@ -421,7 +420,6 @@ fn Stitcher.join(edit self, take piece: Words, found: Overlap) {
     }
 
     proof words.punctuation_is_ignored(first, piece.spellings[0])
-    proof words.punctuation_is_ignored(piece.spellings[0], first)
     prove words.key_of(first) == piece.keys[0]
     @settle(start - tail_start)
     @passage.truncate(start)

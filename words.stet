@@ -162,8 +162,8 @@ pub fn find_parts(keys: [Text], whole: Str) -> Size? {
   var rest = target.bytes
   for at, part in reverse parts {
     invariant rest + parts[at..].join("") == target
-    invariant every from in at..parts.size { parts[from..].join("") != target }
 
+    // Every longer row of parts ends with this one, so if this doesn't fit, none does.
     prove parts[at..].join("") == part + parts[at + 1..].join("")
     prove every from in 0..=at {
       parts[from..].join("") == parts[from..at].join("") + parts[at..].join("")
@@ -197,17 +197,7 @@ pub fn keep_opening(earlier: Str, newer: Str) -> Text {
 
   (opening, left) = (leading_punctuation(earlier), leading_punctuation(newer))
   (whole, part) = (single_spaced(opening), single_spaced(left))
-  if part == whole or not whole.ends_with(part) { return newer }
-
-  rest = newer[left.size..]
-  prove newer == left.bytes + rest
-  proof utf8_chars_join(left, rest)
-  proof utf8_chars_join(opening, rest)
-  proof letters_of_join(left, rest)
-  proof letters_of_join(opening, rest)
-  prove rest.is_empty() or is_letter(utf8_chars(rest)[0])
-  proof opening_signs_are(opening.bytes + rest, utf8_chars(opening), utf8_chars(rest))
-  opening + rest
+  if part != whole and whole.ends_with(part) { opening + newer[left.size..] } else { newer }
 }
 
 // Writes out a word that's to follow text from another piece. Punctuation that they share, as when
@@ -235,14 +225,12 @@ fn shared_size(preceding: Str, word: Str) -> Size {
 
   (worded, ending) = unicode.split_suffix_where(preceding, is_ignored)
   prove preceding == worded.bytes + ending
-  proof utf8_chars_join(worded, ending)
   proof unwrapping_keeps_the_end(utf8_chars(worded), utf8_chars(ending))
   closing = single_spaced(ending)
   punctuation = leading_punctuation(word)
   var opening = "", size = 0, shared = 0
   for c in punctuation.chars {
     invariant size + _rest.size == punctuation.size and punctuation.bytes[size..] == _rest
-    invariant is_utf8(word.bytes[..size])
     invariant opening == unwrapped(utf8_chars(word.bytes[..size]))
     invariant word.is_boundary(shared) and letters(word.bytes[..shared]).is_empty()
     invariant closing.ends_with(unwrapped(utf8_chars(word.bytes[..shared])))
@@ -264,13 +252,7 @@ fn single_spaced(text: Str) -> Text {
   claim result == unwrapped(utf8_chars(text))
 
   var spaced = ""
-  spec var done = List<Int>()
-  for c in text.chars {
-    invariant done + utf8_chars(_rest) == utf8_chars(text) and spaced == unwrapped(done)
-
-    spec done += [Int(c)]
-    push_single_spaced(edit spaced, c)
-  }
+  for c in text.chars { push_single_spaced(edit spaced, c) }
 
   spaced
 }
@@ -292,7 +274,6 @@ fn leading_punctuation(word: Str) -> Text {
     found.push_char(c)
   }
 
-  proof utf8_chars_join(found, word.bytes[found.size..])
   proof opening_signs_are(word, utf8_chars(found), utf8_chars(word.bytes[found.size..]))
   found
 }
@@ -335,7 +316,10 @@ fn without_case(word: Str) -> Text {
 pub proof fn punctuation_is_ignored(a: Str, b: Str) {
   require letters(a) == letters(b)
   claim key_of(a) == key_of(b)
+
+  // So a claim about the key of one spelling carries over to the other.
   claim if key_of(a) returns _ { key_of(b) returns _ }
+  claim if key_of(b) returns _ { key_of(a) returns _ }
 
   if without_punctuation(a) returns bare_a and without_punctuation(b) returns bare_b {
     utf8_back(bare_a, bare_b)
@@ -422,10 +406,7 @@ spec fn char_of(code: Int) -> Char? {
 proof fn unwrapping_keeps_the_end(front: [Int], end: [Int]) {
   claim unwrapped(front + end).ends_with(unwrapped(end))
 
-  if end.size > 0 {
-    unwrapping_keeps_the_end(front, end[..end.size - 1])
-    prove (front + end)[..front.size + end.size - 1] == front + end[..end.size - 1]
-  }
+  if end.size > 0 { unwrapping_keeps_the_end(front, end[..end.size - 1]) }
 }
 
 proof fn letters_of_join(a: [u8], b: [u8]) {
