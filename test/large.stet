@@ -18,6 +18,19 @@ fn check_rebuilt(total: Size, piece_size: Size, step: Size, cut: Size) {
   if captions.text() != speech.join(" ") { panic("the text wasn't rebuilt from its pieces") }
 }
 
+// A long piece scrolls back into the last settled word, and the next closes up a great many words.
+fn check_first_words(piece_size: Size, parts: Size) {
+  speech = List.filled_by(piece_size, i => "word{i}").join(" ")
+  var captions = Stitcher.new()
+  for piece in ["quick {speech}", speech, "ick {speech}"] { _ = captions.feed(piece) }
+  if captions.text() != "quick {speech}" { panic("scrolling back left a scrap") }
+
+  closed = "a".repeat(parts)
+  captions = Stitcher.new()
+  for piece in ["({"a-".repeat(parts)}b c d", "{closed} b c d e"] { _ = captions.feed(piece) }
+  if captions.text() != "({closed} b c d e" { panic("the word wasn't closed up") }
+}
+
 fn draw_speech(total: Size, first_letter: u32, letters: Size, mark: Str) -> List<Text> {
   var rng = random.new(1)
   List.filled_by(total, _ => {
@@ -86,6 +99,7 @@ fn main() {
 
   check_unspaced(total: 200_000, first_letter: u32('一'), letters: 3_000, mark: "")
   check_unspaced(total: 200_000, first_letter: u32('ก'), letters: 46, mark: "\u{e35}")
+  check_first_words(piece_size: 4_000, parts: 200_000)
   for cut in [0, 2] {
     check_rebuilt(total: 200_000, piece_size: 16, step: 4, cut: cut)
     check_rebuilt(total: 8_000, piece_size: 4_000, step: 2_000, cut: cut)
