@@ -1,7 +1,8 @@
 # Notes
 
 ## Open questions
-None.
+- **Is the ending of the last settled word new, if it could as well replace the first open word?** Here it is, so it's left out. Otherwise scrolling back into "this is" would give "this is is". The cost is that after a settled "this", a piece that corrects "was" to "is not" loses its "is".
+- **Should a word be closed up when the piece also adds a word straight after it?** Here it isn't, since the added word is what replaces the last part. So "the U. S. A. is a big place for us all" and then "USA really is a big place for us all now" give "the U. USA really is a big place for us all now". The alternative is to close up a row of open words if the first word would replace any one of them.
 
 ## Rules that must always hold
 1. Text that has settled never changes, and nor does a gap marker.
@@ -28,13 +29,13 @@ None.
 - Words agree whole or not at all, and accents count. A word that's cut off at a piece's end counts as newer wording.
 - "I", "i", "İ" and "ı" all agree, since Turkish pairs them differently from other languages. So "kır" agrees with "kir".
 - A piece's first word replaces the first word of the text's side of the overlap, unless it takes fewer edits to count it as added. It also replaces any words that are removed straight after that one, so it can be a cut of them. If it's the ending of several, the last stays open and the others settle.
-- The ending of the last settled word counts as added, and so is left out with its punctuation, unless it takes fewer edits for it to replace an open word. So after a settled "this", the tail "is what" and then "is is what" give "this is what", and "is" can still correct "was".
+- But a first word that's the ending of the last settled word counts as added on a tie too, and is left out with its punctuation. It's kept if it takes fewer edits to replace an open word, so after a settled "this", "is" can still correct "was".
 - Accents at the very start of a piece have lost their letter, so they aren't compared when telling whether its first word is an ending.
 - When telling whether opening signs are only the ending of the earlier ones, any run of whitespace matches any other. If that's their only difference, the newer ones win.
 - A first word that closes up several words keeps the opening signs of the first of them, just as if it agreed with that one.
 - A repeat brings its case and punctuation to every open word, except a word that was kept whole and opening signs that have scrolled off.
 - Spaces and punctuation separate words, except an apostrophe or a period inside a word, and a comma between digits of any script. So "well-known" agrees with "well known", but "e-mail" doesn't with "email", even where that closes it up.
-- An apostrophe may be typed as ', ’, ‘, ´, ＇ or a backtick.
+- An apostrophe may be typed as ', ’, ‘, ´, ＇ or a backtick. "ʼ" (U+02BC) is a letter.
 - Signs such as `>`, `+` and `$` count as punctuation. A run of pictures, such as emoji or `♪`, is one word.
 - Punctuation that carries a combining mark, as a keycap's `#` does, is part of a word. A space never is.
 - In Chinese, Japanese, Thai, Lao, Khmer and Burmese, each character is a word, along with its marks and any letters that are stacked under it.

@@ -89,7 +89,7 @@ Here a letter is any character that isn't ignored as a space or punctuation, so 
 - That case is ignored, which is tried on every case of each letter in Unicode, and that words with different letters don't agree.
 - That the written text splits back into the words that were kept. The proofs cover its letters, but not that a space or punctuation still parts two words at a join. It's tried on generated streams that mix scripts, marks and punctuation.
 - That a join doesn't double punctuation, or add a space that isn't needed.
-- That the best overlap never puts a first word anywhere but where those exceptions look for it. So the proofs alone don't rule out every lost sign or made-up word. It's tried on tickers that scroll both ways, and against the model below, which looks everywhere.
+- That signs, scraps and closed-up words only need looking for at the overlap's first word, which is all that the proofs cover. It's tried on tickers that scroll both ways, and against a model that looks at every word that the piece's first could replace.
 - Telling whether one word is the ending of another. It's tried at every cut of generated text in ten scripts.
 - That a feed's time doesn't grow with the text so far.
 - That the ranking is the one in NOTES.md, since the proofs share its formula with the code. Whole streams, with varied case and punctuation, are compared with a slow, plain model.
