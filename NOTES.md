@@ -1,38 +1,44 @@
 # Notes
 
 ## Open questions
-- **Is the ending of the last settled word new, if it could as well replace the first open word?** Here it is, so it's left out. Otherwise scrolling back into "this is" would give "this is is". The cost is that after a settled "this", a piece that corrects "was" to "is not" loses its "is".
-- **Should a word be closed up when the piece also adds a word straight after it?** Here it isn't, since the added word is what replaces the last part. So "the U. S. A. is a big place for us all" and then "USA really is a big place for us all now" give "the U. USA really is a big place for us all now". The alternative is to close up a row of open words if the first word would replace any one of them.
+None.
 
 ## Rules that must always hold
 1. Text that has settled never changes, and nor does a gap marker.
 2. Feeding the latest piece again changes nothing.
 3. Pieces are only joined where they overlap by the minimum length and agreement.
-4. If such an overlap exists, the best one is used, so its words aren't repeated.
-5. Otherwise the whole piece follows a gap marker, and no word is lost from it or from the text before it.
+4. If such an overlap exists within the utterance, the best one is used, so its words aren't repeated. Drafts are only dropped to make one if there's none with them, and then as few as will do.
+5. Otherwise, unless it starts an utterance or redrafts its first guesses, the whole piece follows a gap marker, and no word is lost from it or from the text before it.
 6. Where the text is still open, the newer wording wins, except as rules 8, 10 and 11 say.
 7. Case and punctuation don't affect whether two words agree.
 8. At a join, a whole word is never replaced by its own ending at the start of the piece.
-9. The text between gaps splits back into the words that were kept, so a join never runs two together.
-10. A word never loses its opening signs only because a piece starts after them.
+9. The text between gaps and separators splits back into the words that were kept, so a join never runs two together.
+10. A word never loses its opening signs only because a piece starts after them. A redraft never does, since nothing has scrolled off.
 11. At a join, the ending of the last settled word is never added after it as a new word.
 12. A join leaves out no punctuation as shared that the text doesn't already have there.
+13. Beyond what a join may change without drafts, only drafts are ever dropped, and never at a gap or an end. A settled word is never a draft.
+14. An ended utterance never changes, and no later piece is joined to it.
+15. With no drafts and no ends, no piece drops a draft, is a redraft or follows a separator.
 
 ## Other rules
-- Words settle once a newer piece starts after them, or a gap follows them.
-- A repeat of the latest piece adds nothing, even if it's shorter than the minimum overlap, or its case or punctuation differs. So "No." and then "No!" give "No!".
-- The minimum also applies to any other short piece. So by default "Good" and then "Good evening" have a gap between them.
+- Words settle once a newer piece starts after them, a gap follows them, or their utterance ends.
+- A repeat of the latest piece adds nothing, even if it's shorter than the minimum overlap, or its case or punctuation differs. So "No." and then "No!" give "No!". After an end, it changes nothing at all.
+- The minimum also applies to any other short piece. So by default "Good" and then "Good evening" have a gap between them. With drafts, the second is a redraft.
+- A redraft can replace the first guesses after a gap too, and the marker stays.
+- A word that was kept whole at a cut is open, so it can be a draft.
+- An end settles the text just as it's written. If the whole tail was taken back, the space after the last settled word stays before the separator.
 - A piece that stops a little before the text's end takes those words back, as newer wording, if the overlap still meets the minimums.
 - An overlap's agreeing words are the words of its longer side, less one for each word that's replaced, added or removed. Its length is that number, and its agreement is their share of the longer side.
 - The best overlap has the highest agreeing words ÷ (edits + 1), to a thousandth. A tie goes to one within the tail, and then to the longer. So a phrase that's really said twice at a join may be kept once.
-- An overlap may reach into settled text, where its corrections are ignored, but never across a gap.
+- An overlap may reach into settled text, where its corrections are ignored, but never across a gap or an end.
 - Words agree whole or not at all, and accents count. A word that's cut off at a piece's end counts as newer wording.
 - "I", "i", "İ" and "ı" all agree, since Turkish pairs them differently from other languages. So "kır" agrees with "kir".
 - A piece's first word replaces the first word of the text's side of the overlap, unless it takes fewer edits to count it as added. It also replaces any words that are removed straight after that one, so it can be a cut of them. If it's the ending of several, the last stays open and the others settle.
-- But a first word that's the ending of the last settled word counts as added on a tie too, and is left out with its punctuation. It's kept if it takes fewer edits to replace an open word, so after a settled "this", "is" can still correct "was".
+- But a first word that's the ending of the last settled word counts as added on a tie too, and is left out with its punctuation. It's kept if it takes fewer edits to replace an open word, so after a settled "this", "is" can still correct "was". On a tie, a piece that corrects that "was" to "is not" loses its "is".
 - Accents at the very start of a piece have lost their letter, so they aren't compared when telling whether its first word is an ending.
 - When telling whether opening signs are only the ending of the earlier ones, any run of whitespace matches any other. If that's their only difference, the newer ones win.
 - A first word that closes up several words keeps the opening signs of the first of them, just as if it agreed with that one.
+- Words aren't closed up if the piece also adds a word straight after them, since that's what replaces the last part. So "the U. S. A. is a big place for us all" and then "USA really is a big place for us all now" give "the U. USA really is a big place for us all now".
 - A repeat brings its case and punctuation to every open word, except a word that was kept whole and opening signs that have scrolled off.
 - Spaces and punctuation separate words, except an apostrophe or a period inside a word, and a comma between digits of any script. So "well-known" agrees with "well known", but "e-mail" doesn't with "email", even where that closes it up.
 - An apostrophe may be typed as ', ’, ‘, ´, ＇ or a backtick. "ʼ" (U+02BC) is a letter.
