@@ -26,11 +26,13 @@ pub data Options {
   min_agreement: Percent = 75,
   // What's written where continuity was lost. No spaces are added around it.
   gap_marker: Text = " [...] ",
+  // What's written between one utterance and the next. No spaces are added around it.
+  separator: Text = "\n",
 }
 
 // What became of a piece.
 pub type Outcome =
-  | started          // It was the first.
+  | started          // It was the first of the text, or of a new utterance.
   | joined(Overlap)  // It continued the text.
   | after_gap        // No overlap was good enough, so all of it follows a gap marker.
   | repeated         // It had the same words as the piece before, and added none.
@@ -38,18 +40,19 @@ pub type Outcome =
 
 pub type Stitcher {
   pub readonly options: Options,
-  // The text that will never change, with its gap markers. It only grows at the end.
+  // The text that will never change, with its gap markers and separators. It only grows at the end.
   pub readonly settled: Text = "",
   // The byte offset in `settled` of each gap marker, which tells it from text that looks like one.
   pub readonly gaps: List<Size> = [],
   // The words that a join last settled. The tail is written after these, and not after all of
   // `settled`, since finding the last letter of a Khmer or Burmese text can mean reading all of it.
   last_settled: Text = "",
-  // The keys of the words since the last gap, settled or not. A piece can overlap any of them.
+  // The keys of the words since the last gap or end, settled or not. A piece can overlap any of
+  // them. There are none just when no utterance is under way.
   passage: List<Text> = [],
   // The spellings of those that are still open.
   open: List<Text> = [],
-  // The keys of the latest piece that had words.
+  // The keys of the latest piece that had words, even if its utterance has ended.
   latest: List<Text> = [],
   // Whether that piece had only the ending of the first open word, which an earlier one spelled.
   latest_is_cut: Bool = false,
@@ -275,7 +278,8 @@ pub fn Stitcher.feed(edit self, piece: Str) -> Outcome {
     return :repeated
   }
 
-  if @latest.is_empty() {
+  if @passage.is_empty() {
+    if not @latest.is_empty() { @settled.add(@options.separator) }
     @start_passage(incoming)
     :started
   } else if overlap.find_best(@passage, @open.size, incoming.keys, @options.minimums())
@@ -288,6 +292,10 @@ pub fn Stitcher.feed(edit self, piece: Str) -> Outcome {
     :after_gap
   }
 }
+
+// Says that the utterance is over. The tail settles, and the next piece that has words and isn't a
+// repeat starts a new utterance, after a separator.
+pub fn Stitcher.end_utterance(edit self) { @end_passage() }
 
 fn Options.minimums(self) -> Minimums {
   // The claims on `feed` share this, so they wouldn't notice a stricter minimum than the user's.
@@ -521,15 +529,19 @@ fn Stitcher.starts_with_scrap(self, piece: [Text], found: Overlap) -> Bool {
     and found.edits == 1 + distance.between(@passage[start..], piece[1..found.piece_words])
 }
 
-// Settles the tail, and ends the passage with a gap marker.
-fn Stitcher.mark_gap(edit self) {
+// Settles the tail, and leaves no words for a later piece to overlap.
+fn Stitcher.end_passage(edit self) {
   @settled.add(@tail())
-  @gaps.push(@settled.size)
-  @settled.add(@options.gap_marker)
   @passage.clear()
   @open.clear()
-  @latest.clear()
   @latest_is_cut = false
+}
+
+// Ends the passage with a gap marker.
+fn Stitcher.mark_gap(edit self) {
+  @end_passage()
+  @gaps.push(@settled.size)
+  @settled.add(@options.gap_marker)
 }
 
 proof fn respelling_keeps_letters(spellings: [Text], first: Text) {

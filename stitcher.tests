@@ -436,6 +436,56 @@ test "a correction doesn't run into the word before it" {
   expect stitched([earlier, newer, newer, "bye"]).settled == "{expected} [...] "
 }
 
+test "an end settles the tail, and the next piece starts an utterance after a separator" {
+  (options, separator) =
+    each((Options {}, "\n"), (Options { separator: " / " }, " / "), (Options { separator: "" }, ""))
+
+  var captions = Stitcher.new(options)
+  captions.end_utterance()
+  expect captions.feed("Thank you.") == :started
+  captions.end_utterance()
+  captions.end_utterance()
+  expect captions.feed("...") == :no_words
+  expect captions.settled == "Thank you." and captions.tail() == ""
+
+  expect captions.feed("thank you very much") == :started
+  expect captions.settled == "Thank you.{separator}" and captions.tail() == "thank you very much"
+  expect captions.gaps.is_empty()
+}
+
+test "a repeat after an end changes nothing, and the utterance stays ended" {
+  var captions = stitched(["Yes."])
+  captions.end_utterance()
+  expect captions.feed("YES!") == :repeated
+  expect captions.settled == "Yes." and captions.tail() == ""
+  expect captions.feed("No.") == :started
+  expect captions.text() == "Yes.\nNo."
+}
+
+test "no later piece is compared with words from before an end" {
+  var captions = stitched(["see you at the gate"])
+  captions.end_utterance()
+  expect captions.feed("right") == :started
+  expect captions.feed("at the gate right away") == :after_gap
+  expect captions.text() == "see you at the gate\nright [...] at the gate right away"
+  expect captions.gaps == [25]
+}
+
+test "an end settles a cut word as it's written, and a new utterance shares no signs with it" {
+  var captions = stitched(["so — the quick brown fox jumps", "ick brown fox jumps —"])
+  captions.end_utterance()
+  expect captions.feed("ICK brown fox jumps") == :repeated
+  expect captions.feed("— umps") == :started
+  expect captions.settled == "so — the quick brown fox jumps —\n" and captions.tail() == "— umps"
+}
+
+test "an utterance can be ended when its whole tail has been taken back" {
+  var captions = stitched(["a b c d e f g h", "g h", "a b c d e f"])
+  captions.end_utterance()
+  expect captions.feed("e f x") == :started
+  expect captions.text() == "a b c d e f \ne f x"
+}
+
 // Few enough that pieces overlap, and put together with or without anything between them.
 const scraps: List<Text> = [
   "a",

@@ -40,20 +40,34 @@ data Written { word: Word, signs: Text, rest: Text }
 type Piece = List<Spelling> where it.size <= 12
 type Pieces = List<Piece> where it.size <= 12
 
+// A piece, and what the speaker does after it.
+data Turn { piece: Piece, is_ended: Bool, is_repeated: Bool }
+type Turns = List<Turn> where it.size <= 12
+
 // A slow, plain stitcher, which tries every overlap separately and shares no code with the real
 // one. It only compares bare words, so case and punctuation can't affect what it chooses.
 type Model {
-  before_gap: Text = "",
+  earlier: Text = "",  // Everything up to the last gap or end.
   settled: List<Written> = [],
   tail: List<Written> = [],
   latest: List<Word> = [],
   is_first_kept: Bool = false,
+  is_ended: Bool = false,
+}
+
+fn Model.end_utterance(edit self) {
+  if @latest.is_empty() { return }
+  @earlier += spelled(@settled + @tail)
+  @settled = []
+  @tail = []
+  @is_ended = true
 }
 
 fn Model.feed(edit self, spellings: [Written], options: Options) {
   piece = bare(spellings)
   if piece.is_empty() { return }
   if piece == @latest {
+    if @is_ended { return }
     for k in Int(@is_first_kept)..@tail.size {
       at = piece.size - @tail.size + k
       @tail[k] = if at == 0 { signed_like(@tail[k], spellings[0]) } else { spellings[at] }
@@ -64,10 +78,13 @@ fn Model.feed(edit self, spellings: [Written], options: Options) {
 
   @latest = piece
   @is_first_kept = false
+  if @is_ended { @earlier += options.separator }
+  @is_ended = false
+
   written = @settled + @tail
   text = bare(written)
   (i, j) = plain_best(text, @tail.size, piece, options) else {
-    if not text.is_empty() { @before_gap += spelled(written) + options.gap_marker }
+    if not text.is_empty() { @earlier += spelled(written) + options.gap_marker }
     @settled = []
     @tail = spellings
     return
@@ -184,14 +201,39 @@ fn write(piece: [Spelling]) -> List<Written> {
 
 fn spelled(words: [Written]) -> Text { words.map(word => word.signs + word.rest).join("") }
 
+fn feed_both(edit captions: Stitcher, edit model: Model, piece: [Spelling]) {
+  _ = captions.feed(spelled(write(piece)))
+  model.feed(write(piece), captions.options)
+  expect_same(captions, model)
+}
+
+fn expect_same(captions: Stitcher, model: Model) {
+  expect captions.settled == model.earlier + spelled(model.settled)
+  expect captions.tail() == spelled(model.tail)
+}
+
 test "it agrees with the model" (pieces: Pieces, min_words: Few, min_agreement: Percent) {
   options = Options { min_words, min_agreement }
   var captions = Stitcher.new(options), model = Model {}
-  for piece in pieces {
-    _ = captions.feed(spelled(write(piece)))
-    model.feed(write(piece), options)
-    expect captions.settled == model.before_gap + spelled(model.settled)
-    expect captions.tail() == spelled(model.tail)
+  for piece in pieces { feed_both(edit captions, edit model, piece) }
+}
+
+test "it agrees with the model on live speech" (
+  turns: Turns,
+  min_words: Few,
+  min_agreement: Percent,
+) {
+  options = Options { min_words, min_agreement }
+  var captions = Stitcher.new(options), model = Model {}
+  for turn in turns {
+    feed_both(edit captions, edit model, turn.piece)
+    if turn.is_ended {
+      captions.end_utterance()
+      model.end_utterance()
+      expect_same(captions, model)
+    }
+
+    if turn.is_repeated { feed_both(edit captions, edit model, turn.piece) }
   }
 }
 
