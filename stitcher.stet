@@ -15,6 +15,7 @@ import ./distance
 import ./overlap { Minimums }
 import ./words { Words }
 
+pub type DraftCount = Int where 0 <= it <= 20
 pub type Overlap = overlap.Overlap
 pub type Percent = overlap.Percent
 pub type WordCount = overlap.WordCount
@@ -28,12 +29,14 @@ pub data Options {
   gap_marker: Text = " [...] ",
   // What's written between one utterance and the next. No spaces are added around it.
   separator: Text = "\n",
+  // How many of the last open words are drafts: guesses that a later piece may drop.
+  draft_words: DraftCount = 0,
 }
 
 // What became of a piece.
 pub type Outcome =
   | started          // It was the first of the text, or of a new utterance.
-  | joined(Overlap)  // It continued the text.
+  | joined(Overlap)  // It continued the text. The overlap says how many drafts were dropped.
   | after_gap        // No overlap was good enough, so all of it follows a gap marker.
   | repeated         // It had the same words as the piece before, and added none.
   | no_words         // It was only spaces and punctuation, and nothing changed.
@@ -282,8 +285,7 @@ pub fn Stitcher.feed(edit self, piece: Str) -> Outcome {
     if not @latest.is_empty() { @settled.add(@options.separator) }
     @start_passage(incoming)
     :started
-  } else if overlap.find_best(@passage, @open.size, incoming.keys, @options.minimums())
-      is some(found) {
+  } else if @find_overlap(incoming.keys) is some(found) {
     @join(incoming, found)
     :joined(found)
   } else {
@@ -307,24 +309,34 @@ fn Options.minimums(self) -> Minimums {
 // Where the open words start in `passage`.
 fn Stitcher.tail_start(self) -> Int { @passage.size - @open.size }
 
+// How many of the last open words are drafts.
+fn Stitcher.drafts(self) -> Size { min(@options.draft_words, @open.size) }
+
+// The words of the passage that are left once this overlap's drafts are dropped.
+fn Stitcher.remaining(self, used: Overlap) -> [Text] {
+  require used.dropped <= @passage.size
+
+  @passage[..@passage.size - used.dropped]
+}
+
 // Whether passage[at] is an open word, and this overlap would put its own ending in its place.
 spec fn Stitcher.is_cut_at(self, at: Int, piece: [Text], used: Overlap) -> Bool {
   at >= @tail_start()
-    and used.puts_first_at(@passage, piece, at)
+    and used.puts_first_at(@remaining(used), piece, at)
     and words.is_ending_of(piece[0], @passage[at])
 }
 
 // Whether this overlap could add the ending of the last settled word straight after that word.
 spec fn Stitcher.is_scrap(self, piece: [Text], used: Overlap) -> Bool {
-  used.text_words == @open.size
+  used.text_words + used.dropped == @open.size
     and @tail_start() > 0
-    and used.adds_first(@passage, piece)
+    and used.adds_first(@remaining(used), piece)
     and words.is_ending_of(piece[0], @passage[@tail_start() - 1])
 }
 
 // Whether this overlap leaves out none of the piece's words for the sake of settled text.
 spec fn Stitcher.takes_all(self, piece: [Text], used: Overlap) -> Bool {
-  used.text_words <= @open.size and not @is_scrap(piece, used)
+  used.text_words + used.dropped <= @open.size and not @is_scrap(piece, used)
 }
 
 // The spelling of the open word whose key is passage[at].
@@ -402,14 +414,27 @@ fn Stitcher.respell(edit self, piece: Words) {
   }
 }
 
-// Settles the words before the overlap, and puts the piece in place of the rest. If the overlap
-// reaches into settled text, that part of the piece comes too late, and is left out, as is a scrap
-// of the last settled word. If the piece starts in the middle of an open word, that word stays, and
-// those before it settle.
-fn Stitcher.join(edit self, take piece: Words, found: Overlap) {
-  require 1 <= found.text_words <= @passage.size, 1 <= found.piece_words <= piece.keys.size
+// Sets aside as few drafts as it takes for an overlap to meet the minimums, and returns the best
+// one with the words that are left.
+fn Stitcher.find_overlap(self, piece: [Text]) -> Overlap? {
+  for dropped in 0..@drafts() + 1 {
+    text = @passage[..@passage.size - dropped]
+    found = overlap.find_best(text, @open.size - dropped, piece, @options.minimums()) else continue
+    return Overlap { ..found, dropped }
+  }
 
-  overlap_start = @passage.size - found.text_words
+  none
+}
+
+// Settles the words before the overlap, and puts the piece in place of the rest, along with any
+// drafts that it drops. If the overlap reaches into settled text, that part of the piece comes too
+// late, and is left out, as is a scrap of the last settled word. If the piece starts in the middle
+// of an open word, that word stays, and those before it settle.
+fn Stitcher.join(edit self, take piece: Words, found: Overlap) {
+  require found.dropped <= @open.size, 1 <= found.text_words <= @remaining(found).size
+  require 1 <= found.piece_words <= piece.keys.size
+
+  overlap_start = @remaining(found).size - found.text_words
   tail_start = @tail_start()
   cut = @find_cut(piece.keys, found)
   if cut is some(at) {
@@ -436,7 +461,7 @@ fn Stitcher.join(edit self, take piece: Words, found: Overlap) {
   } else {
     late_words = overlap.dividing_point(
       @passage[overlap_start..tail_start],
-      @passage[tail_start..],
+      @remaining(found)[tail_start..],
       piece.keys[..found.piece_words],
     )
 
@@ -462,15 +487,15 @@ fn Stitcher.settle(edit self, count: Size) {
 // overlap's first, since the "at" that's left of "at that" agrees with the word before. Looking
 // like an ending isn't enough, since the "is" of "is this what" only adds a word to "this what".
 fn Stitcher.find_cut(self, piece: [Text], found: Overlap) -> Size? {
-  require found.text_words <= @passage.size, 1 <= found.piece_words <= piece.size
+  require found.text_words + found.dropped <= @passage.size, 1 <= found.piece_words <= piece.size
 
   claim if result is some(cut) { @is_cut_at(cut, piece, found) }
   claim every at in 0..@passage.size {
     if @is_cut_at(at, piece, found) { result is some(cut) and at <= cut }
   }
 
-  start = @passage.size - found.text_words
-  (earlier, rest) = (@passage[start..], piece[1..found.piece_words])
+  start = @remaining(found).size - found.text_words
+  (earlier, rest) = (@remaining(found)[start..], piece[1..found.piece_words])
 
   // Each word that the overlap has before the cut one takes an edit.
   candidates = earlier.first_items(found.edits + 1)
@@ -517,16 +542,16 @@ fn Stitcher.find_respelled(self, first: Str, overlap_start: Size) -> Size? {
 // added before the tail. That includes a tie, since the "is" that's left of "this is" agrees with
 // the word after. An overlap that starts anywhere else pairs such an ending with its word.
 fn Stitcher.starts_with_scrap(self, piece: [Text], found: Overlap) -> Bool {
-  require 1 <= found.piece_words <= piece.size
+  require found.dropped <= @open.size, 1 <= found.piece_words <= piece.size
 
   claim result == @is_scrap(piece, found)
 
   start = @tail_start()
-  found.text_words == @open.size
+  found.text_words + found.dropped == @open.size
     and start > 0
     and found.edits > 0
     and words.is_ending_of(piece[0], @passage[start - 1])
-    and found.edits == 1 + distance.between(@passage[start..], piece[1..found.piece_words])
+    and found.edits == 1 + distance.between(@remaining(found)[start..], piece[1..found.piece_words])
 }
 
 // Settles the tail, and leaves no words for a later piece to overlap.

@@ -486,6 +486,94 @@ test "an utterance can be ended when its whole tail has been taken back" {
   expect captions.text() == "a b c d e f \ne f x"
 }
 
+const drafting = Options { draft_words: 3 }
+
+test "drafts are dropped until the piece overlaps what's left, even if it's fed again" {
+  piece = "meet at the station at two forty three today"
+  var captions = stitched(["we will meet at the station at tea for tree"], drafting)
+  expect captions.feed(piece)
+    == :joined(Overlap { text_words: 6, piece_words: 6, edits: 1, dropped: 2 })
+  expect captions.settled == "we will " and captions.tail() == piece
+
+  expect captions.feed(piece) == :repeated
+  expect captions.settled == "we will " and captions.tail() == piece
+}
+
+test "if there are too few drafts to drop, both pieces are kept whole" {
+  earlier = "we will meet at the station at tea for tree"
+  piece = "meet at the station at two forty three today"
+  expect stitched([earlier, piece], Options { draft_words: each(0, 1) }).text()
+    == "{earlier} [...] {piece}"
+}
+
+test "no draft is dropped if there's an overlap with them, even a shorter one" {
+  var captions = stitched(["she said go on now go on"], drafting)
+  expect captions.feed("go on now please") is :joined(Overlap { dropped: 0, .. })
+  expect captions.text() == "she said go on now go on now please"
+}
+
+test "drafts are kept at a gap, and at an end" {
+  var captions = stitched(["we will meet at the station", "bring a warm coat"], drafting)
+  captions.end_utterance()
+  expect captions.settled == "we will meet at the station [...] bring a warm coat"
+}
+
+test "the rules for signs, cuts and closed-up words apply once drafts are dropped" {
+  (earlier, piece, dropped, expected) = each(
+    (
+      "It was -5 degrees out at tea for tree",
+      "5 degrees out at two forty three",
+      2,
+      "It was -5 degrees out at two forty three",
+    ),
+    (
+      "the quick brown fox jumps hoe fur they",
+      "ick brown fox jumps over the dog",
+      3,
+      "the quick brown fox jumps over the dog",
+    ),
+    (
+      "an e-mail to the office to they no",
+      "email to the office today now",
+      3,
+      "an email to the office today now",
+    ),
+  )
+
+  var captions = stitched([earlier], drafting)
+  expect captions.feed(piece) is :joined(used) and used.dropped == dropped
+  expect captions.text() == expected
+  expect captions.feed(piece) == :repeated
+  expect captions.text() == expected
+}
+
+test "a scrap of the last settled word is left out once drafts are dropped" {
+  var captions = stitched(["so this is what", "is what we need hoe fur they"], drafting)
+  expect captions.feed("is is what we need over there") is :joined(Overlap { dropped: 3, .. })
+  expect captions.settled == "so this " and captions.tail() == "is what we need over there"
+}
+
+test "the whole tail can be dropped, but a settled word is never a draft" {
+  earlier = stitched(["one two three four five", "four five"], drafting)
+  var captions = copy earlier
+  expect captions.feed("two three nine ten") is :joined(Overlap { dropped: 2, .. })
+  expect captions.settled == "one two three " and captions.tail() == "nine ten"
+
+  captions = earlier
+  expect captions.feed("one two nine ten") == :after_gap
+  expect captions.text() == "one two three four five [...] one two nine ten"
+}
+
+test "a word that was kept whole can be dropped as a draft" {
+  var captions = stitched(["here is the quick brown fox jumps", "ick brown fox jumps"], Options {
+    draft_words: 20,
+  })
+
+  expect captions.feed("is the slow dog") is :joined(Overlap { dropped: 4, .. })
+  expect captions.feed("is the Slow dog.") == :repeated
+  expect captions.settled == "here is the " and captions.tail() == "Slow dog."
+}
+
 // Few enough that pieces overlap, and put together with or without anything between them.
 const scraps: List<Text> = [
   "a",

@@ -1,7 +1,7 @@
 // Feeds generated streams of pieces to the package, as a user would.
 
 import random
-import stitcher { Options, Percent, Stitcher }
+import stitcher { DraftCount, Options, Percent, Stitcher }
 
 type Few = Int where 1 <= it <= 4
 
@@ -81,15 +81,25 @@ fn Model.feed(edit self, spellings: [Written], options: Options) {
   if @is_ended { @earlier += options.separator }
   @is_ended = false
 
-  written = @settled + @tail
-  text = bare(written)
-  (i, j) = plain_best(text, @tail.size, piece, options) else {
-    if not text.is_empty() { @earlier += spelled(written) + options.gap_marker }
-    @settled = []
-    @tail = spellings
+  drafts = min(options.draft_words, @tail.size)
+  for dropped in 0..=drafts {
+    left = copy @tail[..@tail.size - dropped]
+    (i, j) = plain_best(bare(@settled + left), left.size, piece, options) else continue
+    @tail = left
+    @join(spellings, i, j)
     return
   }
 
+  written = @settled + @tail
+  if not written.is_empty() { @earlier += spelled(written) + options.gap_marker }
+  @settled = []
+  @tail = spellings
+}
+
+// Joins a piece whose first j words overlap the last i of the text.
+fn Model.join(edit self, spellings: [Written], i: Int, j: Int) {
+  written = @settled + @tail
+  (text, piece) = (bare(written), bare(spellings))
   start = text.size - i
   edits = plain_edits(text[start..], piece[..j])
 
@@ -222,8 +232,9 @@ test "it agrees with the model on live speech" (
   turns: Turns,
   min_words: Few,
   min_agreement: Percent,
+  draft_words: DraftCount,
 ) {
-  options = Options { min_words, min_agreement }
+  options = Options { min_words, min_agreement, draft_words }
   var captions = Stitcher.new(options), model = Model {}
   for turn in turns {
     feed_both(edit captions, edit model, turn.piece)
