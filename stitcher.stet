@@ -37,6 +37,7 @@ pub data Options {
 pub type Outcome =
   | started          // It was the first of the text, or of a new utterance.
   | joined(Overlap)  // It continued the text. The overlap says how many drafts were dropped.
+  | redrafted        // It replaced the whole tail, which was only a first guess.
   | after_gap        // No overlap was good enough, so all of it follows a gap marker.
   | repeated         // It had the same words as the piece before, and added none.
   | no_words         // It was only spaces and punctuation, and nothing changed.
@@ -288,6 +289,9 @@ pub fn Stitcher.feed(edit self, piece: Str) -> Outcome {
   } else if @find_overlap(incoming.keys) is some(found) {
     @join(incoming, found)
     :joined(found)
+  } else if @is_redrafted_by(incoming.keys) {
+    @start_passage(incoming)
+    :redrafted
   } else {
     @mark_gap()
     @start_passage(incoming)
@@ -424,6 +428,15 @@ fn Stitcher.find_overlap(self, piece: [Text]) -> Overlap? {
   }
 
   none
+}
+
+// Whether the passage is only a first guess, too short to overlap, that this piece may replace.
+fn Stitcher.is_redrafted_by(self, piece: [Text]) -> Bool {
+  firm_words = @open.size - @drafts()
+  @options.draft_words > 0
+    and @tail_start() == 0
+    and firm_words < @options.min_words
+    and piece.starts_with(@passage[..firm_words])
 }
 
 // Settles the words before the overlap, and puts the piece in place of the rest, along with any

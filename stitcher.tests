@@ -1,3 +1,5 @@
+const drafting = Options { draft_words: 3 }
+
 fn stitched(pieces: [Str], options: Options = Options {}) -> Stitcher {
   var captions = Stitcher.new(options)
   for piece in pieces { _ = captions.feed(piece) }
@@ -440,7 +442,7 @@ test "an end settles the tail, and the next piece starts an utterance after a se
   (options, separator) =
     each((Options {}, "\n"), (Options { separator: " / " }, " / "), (Options { separator: "" }, ""))
 
-  var captions = Stitcher.new(options)
+  var captions = Stitcher.new(Options { ..options, draft_words: each(0, 3) })
   captions.end_utterance()
   expect captions.feed("Thank you.") == :started
   captions.end_utterance()
@@ -454,7 +456,7 @@ test "an end settles the tail, and the next piece starts an utterance after a se
 }
 
 test "a repeat after an end changes nothing, and the utterance stays ended" {
-  var captions = stitched(["Yes."])
+  var captions = stitched(["Yes."], each(drafting, Options {}))
   captions.end_utterance()
   expect captions.feed("YES!") == :repeated
   expect captions.settled == "Yes." and captions.tail() == ""
@@ -485,8 +487,6 @@ test "an utterance can be ended when its whole tail has been taken back" {
   expect captions.feed("e f x") == :started
   expect captions.text() == "a b c d e f \ne f x"
 }
-
-const drafting = Options { draft_words: 3 }
 
 test "drafts are dropped until the piece overlaps what's left, even if it's fed again" {
   piece = "meet at the station at two forty three today"
@@ -572,6 +572,55 @@ test "a word that was kept whole can be dropped as a draft" {
   expect captions.feed("is the slow dog") is :joined(Overlap { dropped: 4, .. })
   expect captions.feed("is the Slow dog.") == :repeated
   expect captions.settled == "here is the " and captions.tail() == "Slow dog."
+}
+
+test "an utterance's first guesses are replaced" {
+  var captions = Stitcher.new(drafting)
+  expect captions.feed("Could") == :started
+  expect captions.feed("Good even") == :redrafted
+  expect captions.feed("Good even in every") is :joined(_)
+  expect captions.feed("good evening, everyone") == :redrafted
+  expect captions.feed("good evening, everyone") == :repeated
+  expect captions.settled == "" and captions.tail() == "good evening, everyone"
+}
+
+test "a redraft has to start with the words that aren't drafts" {
+  expect stitched(["Could", "Good even", "Good even in every", "Bad evening, everyone"], drafting)
+      .text()
+    == "Good even in every [...] Bad evening, everyone"
+
+  strict = Options { draft_words: 1, min_words: 3 }
+  expect stitched(["a b c", "a"], strict).text() == "a b c [...] a"
+  expect stitched(["a b c", "a x"], strict).text() == "a b c [...] a x"
+  expect stitched(["a b c", "A, b"], strict).text() == "A, b"
+}
+
+test "a tail isn't redrafted once a word has settled" {
+  expect stitched(["a b c", "b c", "x y"], drafting).text() == "a b c [...] x y"
+}
+
+test "a short remark that isn't ended is taken for a guess, but only with drafts" {
+  expect stitched(["Yes.", "No."], drafting).text() == "No."
+  expect stitched(["Yes.", "No."]).text() == "Yes. [...] No."
+}
+
+test "the first guesses after an end or a gap are replaced, and nothing before them" {
+  var captions = stitched(["see you at the gate"], drafting)
+  captions.end_utterance()
+  expect captions.feed("right") == :started
+  expect captions.feed("at the gate right away") == :redrafted
+  expect captions.text() == "see you at the gate\nat the gate right away"
+
+  expect captions.feed("ring") == :after_gap
+  expect captions.feed("bring a") == :redrafted
+  expect captions.settled == "see you at the gate\nat the gate right away [...] "
+  expect captions.tail() == "bring a" and captions.gaps == [42]
+}
+
+test "a redraft is exactly the piece, with no earlier signs or cut word" {
+  expect stitched(["-5", " 5 degrees\n"], drafting).text() == "5 degrees"
+  expect stitched(["she", "he went"], drafting).text() == "he went"
+  expect stitched(["quick b c d", "ick b c d", "quick x", "Quick x"], drafting).text() == "Quick x"
 }
 
 // Few enough that pieces overlap, and put together with or without anything between them.

@@ -90,8 +90,14 @@ fn Model.feed(edit self, spellings: [Written], options: Options) {
     return
   }
 
+  firm = bare(@tail[..@tail.size - drafts])
+  is_redraft = options.draft_words > 0
+    and @settled.is_empty()
+    and firm.size < options.min_words
+    and piece.first_items(firm.size) == firm
+
   written = @settled + @tail
-  if not written.is_empty() { @earlier += spelled(written) + options.gap_marker }
+  if not written.is_empty() and not is_redraft { @earlier += spelled(written) + options.gap_marker }
   @settled = []
   @tail = spellings
 }
@@ -288,6 +294,27 @@ test "a speech is rebuilt from captions that often mishear their last word" (see
 
   _ = captions.feed(speech[start..].join(" "))
   expect captions.text() == speech.join(" ")
+}
+
+test "live speech is rebuilt from utterances that grow, and mishear up to three last words" (
+  seed: u64,
+) {
+  var rng = random.new(seed), captions = Stitcher.new(Options { draft_words: 3 })
+  var said = List<Text>()
+  for n in 0..12 {
+    utterance = List.filled_by(1 + rng.below(16), i => "word{n}x{i}")
+    shown_words = if rng.below(2) == 0 { utterance.size } else { 8 }
+    for heard in 1..=utterance.size {
+      var guess = copy utterance[..heard]
+      for at in max(0, heard - rng.below(4))..heard { guess[at] = "noise{at}x{rng.below(2)}" }
+      _ = captions.feed(guess.last_items(shown_words).join(" "))
+    }
+
+    _ = captions.feed(utterance.last_items(shown_words).join(" "))
+    captions.end_utterance()
+    said.push(utterance.join(" "))
+    expect captions.settled == said.join("\n") and captions.gaps.is_empty()
+  }
 }
 
 test "a speech is rebuilt from a ticker that starts and stops anywhere in a word" (seed: u64) {
