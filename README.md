@@ -21,8 +21,9 @@ fn main() {
 
 | Name | What it is |
 |-|-|
-| `feed(piece)` | Adds the next piece. It returns `:started`, `:joined(overlap)`, `:after_gap`, `:repeated` or `:no_words`. |
-| `settled` | The text that will never change. Words settle once a newer piece starts after them, or a gap follows them. |
+| `feed(piece)` | Adds the next piece. It returns `:started`, `:joined(overlap)`, `:redrafted`, `:after_gap`, `:repeated` or `:no_words`. |
+| `end_utterance()` | Says that the speaker has finished, which settles the tail. |
+| `settled` | The text that will never change. Words settle once a newer piece starts after them, a gap follows them, or their utterance ends. |
 | `tail()` | The open text after that, which the next piece may correct. |
 | `text()` | Both together. After the last piece, it's the finished text. |
 | `gaps` | The byte offset of each gap marker in `settled`. |
@@ -34,15 +35,56 @@ To change the defaults, import `Options` too, and write `Stitcher.new(Options { 
 | `min_words` | 2 | How many words of an overlap have to agree. Use 1 for captions that grow from a single word. |
 | `min_agreement` | 75 | What percentage of its words have to agree, from 1 to 100. Raise it for logs and tables, where a different line can look like a correction. |
 | `gap_marker` | `" [...] "` | What's written where continuity was lost. |
+| `separator` | `"\n"` | What's written between one utterance and the next. |
+| `draft_words` | 0 | How many of the last open words are guesses that a later piece may drop, from 0 to 20. |
+
+## Live speech
+A speech recognizer's newest words are guesses, and it says when an utterance is over. Tell the stitcher both, as demo/live.stet does.
+
+```stet
+import text/stitcher { Options, Stitcher }
+
+fn main() {
+  var speech = Stitcher.new(Options { draft_words: 3 })
+  _ = speech.feed("Could")
+  _ = speech.feed("Good even")  // This replaces the first guess.
+  _ = speech.feed("Good evening.")
+  speech.end_utterance()
+
+  _ = speech.feed("we will meet at the station at tea for tree")
+  if speech.feed("meet at the station at two forty three") is :joined(overlap) {
+    Console.print("{overlap.dropped} drafts dropped")  // 2 drafts dropped
+  }
+
+  speech.end_utterance()
+
+  // Good evening.
+  // we will meet at the station at two forty three
+  Console.print(speech.settled)
+}
+```
+
+**Drafts** are the last `draft_words` open words, or all of them if there are fewer. A settled word is never a draft. A piece that has words, and isn't a repeat or the start of an utterance, takes the first of these that fits:
+
+1. It's joined as usual, if an overlap meets the minimums.
+2. The last draft is set aside, then the last two, and so on. As soon as an overlap with what's left meets the minimums, those drafts are dropped, and the piece is joined as if they had never been there. `overlap.dropped` says how many there were.
+3. An utterance's first guesses are too short to overlap, so the piece replaces the whole tail, and `feed` returns `:redrafted`. That needs drafts to be on, and no word to have settled since the utterance began or since its last gap. The open words that aren't drafts have to be fewer than `min_words`, and the piece has to start with words that agree with them. The tail is then exactly the piece, less the whitespace around it.
+4. It follows a gap, and the drafts are kept before the marker.
+
+The limit is that with drafts on, a short remark is taken for a guess and replaced, unless it's ended. So "Yes." and then "No." give "No.".
+
+**An end** works with or without drafts. The tail settles at once, as it's written, drafts included. The next piece that has words and isn't a repeat is `:started`, and neither it nor any later piece is compared with words from before the end. The separator is written just before that piece, already settled, so the text never ends with one. It isn't listed in `gaps`. Ending before any words, or ending twice, changes nothing.
+
+A repeat of the latest piece after an end changes nothing, even if it's spelled differently, and the utterance stays ended. The limit is that a remark that arrives whole, twice running, is kept once. So "Yes.", an end and "YES!" give "Yes.".
 
 ## Pieces that start in mid-word
 When a piece is joined, and its first word would replace an open word of which it's only the ending, ignoring case and punctuation, the earlier word stays. It stays as it was written, with its own punctuation and the space after it, and it's still open. The rest of the piece wins as usual. So "the quick brown fox jumps" and then "ick brown fox jumps over" give "the quick brown fox jumps over". That holds even if what's left of the word agrees with the one before it, as when "look at that big red bus" scrolls on to "at big red bus go".
 
 The limit is that a real correction of that shape, such as "she" to "he" as a piece's first word, is taken for a cut.
 
-A piece may also scroll back into the last settled word. When it's joined, and its first word would be written as a new word straight after that one, of which it's only the ending, it's left out. So "the quick brown fox", "brown fox jumps" and "ick brown fox jumps over" give "the quick brown fox jumps over". This never looks across a gap. The limit is that an "is" that was really added after a settled "this" is dropped too.
+A piece may also scroll back into the last settled word. When it's joined, and its first word would be written as a new word straight after that one, of which it's only the ending, it's left out. So "the quick brown fox", "brown fox jumps" and "ick brown fox jumps over" give "the quick brown fox jumps over". This never looks across a gap or an end. The limit is that an "is" that was really added after a settled "this" is dropped too.
 
-A cut word doesn't agree with the whole one, so the overlap has to meet the minimums in spite of it. If it doesn't, the piece follows a gap, exactly as it was given. By default, an overlap with a cut word at each end needs eight words, so lower `min_agreement` for a narrow box.
+A cut word doesn't agree with the whole one, so the overlap has to meet the minimums in spite of it. If it doesn't, the piece follows a gap or is a redraft, exactly as it was given. By default, an overlap with a cut word at each end needs eight words, so lower `min_agreement` for a narrow box.
 
 ## Signs that scroll off
 A word's opening signs are the punctuation, with any spaces in it, that it was written with before its first letter. When a piece's first word agrees with the open word that it replaces, and its opening signs are missing or are only the ending of that word's, the earlier ones stay. So "It was -5 degrees out" and then "5 degrees out there" give "It was -5 degrees out there". The word's case and closing punctuation are still the newer piece's. This holds for a repeat as for a join, and through any number of pieces.
