@@ -1,7 +1,7 @@
 // Runs a long stream of short pieces, and a few long pieces, through the built package.
 
 import random
-import stitcher { Stitcher }
+import stitcher { Options, Stitcher }
 import unicode
 
 // Every piece but the first lacks its first `cut` letters.
@@ -29,6 +29,49 @@ fn check_first_words(piece_size: Size, parts: Size) {
   captions = Stitcher.new()
   for piece in ["({"a-".repeat(parts)}b c d", "{closed} b c d e"] { _ = captions.feed(piece) }
   if captions.text() != "({closed} b c d e" { panic("the word wasn't closed up") }
+}
+
+// With the most drafts, a long piece drops them all, and the next tries them all before its gap.
+fn check_most_drafts(piece_size: Size) {
+  speech = List.filled_by(piece_size, i => "word{i}").join(" ")
+  other = speech.replace("word", "other")
+  var captions = Stitcher.new(Options { draft_words: 20, min_agreement: 100 })
+  for piece in [speech + " noise".repeat(20), "{speech} end", other] { _ = captions.feed(piece) }
+  if captions.text() != "{speech} end [...] {other}" { panic("the drafts weren't dropped") }
+}
+
+// Says an utterance that's redrafted, and then drops drafts.
+fn say(edit captions: Stitcher, n: Int) {
+  _ = captions.feed("noise")
+  if captions.feed("a{n} b{n} c{n} hoe fur they") is not :redrafted { panic("it wasn't redrafted") }
+  if captions.feed("b{n} c{n} d{n}") is not :joined(_) { panic("the drafts weren't dropped") }
+  captions.end_utterance()
+}
+
+// Scrolls on by a word, and drops the last piece's drafts.
+fn scroll(edit captions: Stitcher, n: Int) {
+  outcome = captions.feed("w{n} w{n + 1} w{n + 2} x{n} y{n} z{n}")
+  if n > 0 and (outcome is not :joined(used) or used.dropped != 3) { panic("it kept drafts") }
+}
+
+// The least time that 200 steps of live speech take in three tries, after `earlier` steps.
+fn live_time_after(earlier: Size, step: fn(edit Stitcher, Int)) -> Duration {
+  var captions = Stitcher.new(Options { draft_words: 3 }), times = List<Duration>()
+  for n in 0..earlier { step(edit captions, n) }
+  for attempt in 0..3 {
+    began = Clock.monotonic()
+    for n in 0..200 { step(edit captions, earlier + attempt * 200 + n) }
+    times.push(Clock.monotonic() - began)
+  }
+
+  times.min() else panic("there were three tries")
+}
+
+// Nor may a feed's time grow after many utterances, or within a long one.
+fn check_steady_live(step: fn(edit Stitcher, Int)) {
+  if live_time_after(100_000, step) > live_time_after(0, step) * 10 {
+    panic("feeds slow down in a long live speech")
+  }
 }
 
 fn draw_speech(total: Size, first_letter: u32, letters: Size, mark: Str) -> List<Text> {
@@ -100,6 +143,9 @@ fn main() {
   check_unspaced(total: 200_000, first_letter: u32('一'), letters: 3_000, mark: "")
   check_unspaced(total: 200_000, first_letter: u32('ก'), letters: 46, mark: "\u{e35}")
   check_first_words(piece_size: 4_000, parts: 200_000)
+  check_most_drafts(piece_size: 2_000)
+  check_steady_live(say)
+  check_steady_live(scroll)
   for cut in [0, 2] {
     check_rebuilt(total: 200_000, piece_size: 16, step: 4, cut: cut)
     check_rebuilt(total: 8_000, piece_size: 4_000, step: 2_000, cut: cut)
