@@ -1,6 +1,6 @@
 // Laws about several calls. This file is only here for its proofs, and users can't import it.
 
-import ./stitcher { Stitcher }
+import ./stitcher { Outcome, Stitcher }
 import ./words
 
 // Feeding the latest piece again changes nothing at all.
@@ -22,6 +22,25 @@ pub fn feed_all(edit captions: Stitcher, pieces: [Text]) {
   claim (old captions.gaps).is_prefix_of(captions.gaps)
 
   for piece in pieces { _ = captions.feed(piece) }
+}
+
+// Whatever is fed or ended later, an ended utterance stays just as it was written.
+pub fn end_and_go_on(edit captions: Stitcher, utterances: [List<Text>]) {
+  claim captions.settled.starts_with((old captions).text())
+
+  captions.end_utterance()
+  for pieces in utterances {
+    feed_all(edit captions, pieces)
+    captions.end_utterance()
+  }
+}
+
+// The piece after an end is never joined to what came before, and never follows a gap.
+pub fn end_and_feed(edit captions: Stitcher, piece: Str) -> Outcome {
+  claim result is :started | :repeated | :no_words
+
+  captions.end_utterance()
+  captions.feed(piece)
 }
 
 // What becomes of a piece, and where it's joined, doesn't depend on how its words are spelled.

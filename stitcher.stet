@@ -51,8 +51,7 @@ pub type Stitcher {
   // The words that a join last settled. The tail is written after these, and not after all of
   // `settled`, since finding the last letter of a Khmer or Burmese text can mean reading all of it.
   last_settled: Text = "",
-  // The keys of the words since the last gap or end, settled or not. A piece can overlap any of
-  // them. There are none just when no utterance is under way.
+  // The keys of the words since the last gap or end, settled or not, which a piece can overlap.
   passage: List<Text> = [],
   // The spellings of those that are still open.
   open: List<Text> = [],
@@ -114,10 +113,8 @@ pub fn Stitcher.feed(edit self, piece: Str) -> Outcome {
   claim @settled.starts_with(old @settled)
   claim if result is not :after_gap { @gaps == old @gaps }
 
-  // Pieces are only joined at an overlap that meets the minimums.
-  claim if result is :joined(used) {
-    used.is_between(old @passage, given.keys) and used.meets(@options.minimums())
-  }
+  // Pieces are only joined at an overlap that meets the minimums, and only drafts are dropped.
+  claim if result is :joined(used) { (old self).accepts(given.keys, used) }
 
   // So a join never rests on too few words, or rewrites more of them than the options allow.
   claim if result is :joined(used) {
@@ -126,21 +123,25 @@ pub fn Stitcher.feed(edit self, piece: Str) -> Outcome {
         <= (100 - @options.min_agreement) * max(used.text_words, used.piece_words)
   }
 
-  // No overlap that meets the minimums is missed, or passed over for a worse one.
+  // No overlap that meets the minimums is missed, or passed over for a worse one or for one that
+  // drops more drafts.
   claim every other: Overlap {
-    if other.is_between(old @passage, given.keys) and other.meets(@options.minimums()) {
-      result is :repeated
-        or (result is :joined(used) and other.rank(old @open.size) <= used.rank(old @open.size))
+    if (old self).accepts(given.keys, other) {
+      result is :repeated or (result is :joined(used) and (old self).prefers(used, other))
     }
   }
 
   // So a join is never shorter than an exact match, which would leave some of its words doubled.
   claim every exact: Overlap {
-    if exact.is_between(old @passage, given.keys)
+    if exact.dropped <= min(@options.draft_words, old @open.size)
+        and exact.is_between((old self).remaining(exact), given.keys)
         and exact.edits == 0
         and exact.piece_words >= @options.min_words {
       result is :repeated
-        or (result is :joined(used) and min(used.text_words, used.piece_words) >= exact.piece_words)
+        or (result is :joined(used)
+          and (used.dropped < exact.dropped
+            or (used.dropped == exact.dropped
+              and min(used.text_words, used.piece_words) >= exact.piece_words)))
     }
   }
 
@@ -189,7 +190,7 @@ pub fn Stitcher.feed(edit self, piece: Str) -> Outcome {
   claim if result is :joined(used)
       and not @latest_is_cut
       and (old self).takes_all(given.keys, used) {
-    start = old @passage.size - used.text_words
+    start = old @passage.size - used.dropped - used.text_words
     @open.size == given.keys.size
       and @open[1..] == given.spellings[1..]
       and match (old self).find_respelled(given.keys[0], start) {
@@ -203,24 +204,29 @@ pub fn Stitcher.feed(edit self, piece: Str) -> Outcome {
   claim if result is :joined(used)
       and not @latest_is_cut
       and (old self).takes_all(given.keys, used) {
-    start = old @passage.size - used.text_words
+    start = old @passage.size - used.dropped - used.text_words
     if (old @passage)[start] == given.keys[0] or @tail_start() < start {
       words.keeps_signs((old self).spelling_at(@tail_start()), given.spellings[0], @open[0])
     }
   }
 
   // If the overlap reaches into settled text, only words that are in it can be left out.
-  claim if result is :joined(used) and not @latest_is_cut and used.text_words > old @open.size {
+  claim if result is :joined(used)
+      and not @latest_is_cut
+      and used.text_words + used.dropped > old @open.size {
     @open == given.spellings.last_items(@open.size)
       and @open.size >= given.keys.size - used.piece_words
       and @tail_start() == (old self).tail_start()
   }
 
   // Those are left out where that takes the fewest edits, and never on a tie.
-  claim if result is :joined(used) and not @latest_is_cut and used.text_words > old @open.size {
+  claim if result is :joined(used)
+      and not @latest_is_cut
+      and used.text_words + used.dropped > old @open.size {
+    end = old @passage.size - used.dropped
     overlap.is_dividing_point(
-      (old @passage)[old @passage.size - used.text_words..old @passage.size - old @open.size],
-      (old @passage)[old @passage.size - old @open.size..],
+      (old @passage)[end - used.text_words..old @passage.size - old @open.size],
+      (old @passage)[old @passage.size - old @open.size..end],
       given.keys[..used.piece_words],
       given.keys.size - @open.size,
     )
@@ -231,17 +237,51 @@ pub fn Stitcher.feed(edit self, piece: Str) -> Outcome {
     @passage == (old @passage)[..@tail_start()] + given.keys.last_items(@open.size)
   }
 
-  claim if result is :started | :after_gap { @passage == given.keys }
+  claim if result is :started | :redrafted | :after_gap { @passage == given.keys }
   claim if result is :repeated { @passage == old @passage }
-
-  // The first piece with words starts the text without a gap, and no other does.
-  claim (result is :started) == ((old @latest).is_empty() and not given.keys.is_empty())
-  claim if result is :started { @settled == old @settled }
   claim if result is not :no_words { @latest == given.keys }
 
-  // A gap loses nothing on either side.
-  claim if result is :started | :after_gap { @open == given.spellings }
-  claim if result is :started | :after_gap and @tail() returns tail { tail == unicode.trim(piece) }
+  // The first piece with words starts the text without a gap, as does the first after an end that
+  // isn't a repeat, and no other does. Only the second kind has a separator before it.
+  claim (result is :started)
+    == (not (old self).is_in_utterance()
+      and not given.keys.is_empty()
+      and given.keys != old @latest)
+  claim if result is :started {
+    @settled
+      == if (old @latest).is_empty() { old @settled } else { old @settled + @options.separator }
+  }
+
+  // Only `end_utterance` ends an utterance, and until the next one starts, nothing changes.
+  claim @is_in_utterance() == ((old self).is_in_utterance() or result is :started)
+  claim if not @is_in_utterance() { identical(self, old self) }
+
+  // A piece that isn't joined is a redraft just if the text is a first guess that it fits.
+  claim if result is :redrafted | :after_gap {
+    firm_words = max(0, old @open.size - @options.draft_words)
+    (result is :redrafted)
+      == (@options.draft_words > 0
+        and old @open.size == old @passage.size
+        and firm_words < @options.min_words
+        and (old @passage)[..firm_words].is_prefix_of(given.keys))
+  }
+
+  // A redraft settles nothing, and loses no word but drafts.
+  claim if result is :redrafted {
+    @settled == old @settled
+      and (old @passage)[..max(0, old @passage.size - @options.draft_words)].is_prefix_of(@passage)
+  }
+
+  // Without drafts, no piece drops a word to be joined, or is a redraft.
+  claim if @options.draft_words == 0 {
+    result is not :redrafted and if result is :joined(used) { used.dropped == 0 }
+  }
+
+  // A gap loses nothing on either side, not even a draft.
+  claim if result is :started | :redrafted | :after_gap { @open == given.spellings }
+  claim if result is :started | :redrafted | :after_gap and @tail() returns tail {
+    tail == unicode.trim(piece)
+  }
 
   claim if result is :after_gap {
     @settled == (old self).text() + @options.gap_marker
@@ -282,7 +322,7 @@ pub fn Stitcher.feed(edit self, piece: Str) -> Outcome {
     return :repeated
   }
 
-  if @passage.is_empty() {
+  if not @is_in_utterance() {
     if not @latest.is_empty() { @settled.add(@options.separator) }
     @start_passage(incoming)
     :started
@@ -301,7 +341,18 @@ pub fn Stitcher.feed(edit self, piece: Str) -> Outcome {
 
 // Says that the utterance is over. The tail settles, and the next piece that has words and isn't a
 // repeat starts a new utterance, after a separator.
-pub fn Stitcher.end_utterance(edit self) { @end_passage() }
+pub fn Stitcher.end_utterance(edit self) {
+  // All of the text settles as it's written, drafts included, and nothing is added.
+  claim @settled == (old self).text() and @open.is_empty() and @gaps == old @gaps
+
+  // No word is left for a later piece to overlap, but a repeat is still known as one.
+  claim @passage.is_empty() and @latest == old @latest and @options == old @options
+
+  // Before any words, or after another end, it changes nothing.
+  claim if not (old self).is_in_utterance() { identical(self, old self) }
+
+  @end_passage()
+}
 
 fn Options.minimums(self) -> Minimums {
   // The claims on `feed` share this, so they wouldn't notice a stricter minimum than the user's.
@@ -309,6 +360,9 @@ fn Options.minimums(self) -> Minimums {
 
   Minimums { words: @min_words, percent: @min_agreement }
 }
+
+// Whether an utterance has started, and hasn't been ended.
+fn Stitcher.is_in_utterance(self) -> Bool { not @passage.is_empty() }
 
 // Where the open words start in `passage`.
 fn Stitcher.tail_start(self) -> Int { @passage.size - @open.size }
@@ -320,7 +374,25 @@ fn Stitcher.drafts(self) -> Size { min(@options.draft_words, @open.size) }
 fn Stitcher.remaining(self, used: Overlap) -> [Text] {
   require used.dropped <= @passage.size
 
+  // The claims on `feed` share this, so they wouldn't notice if it left out another word.
+  claim result.is_prefix_of(@passage) and result.size + used.dropped == @passage.size
+
   @passage[..@passage.size - used.dropped]
+}
+
+// Whether this overlap only drops drafts, is really there without them, and meets the minimums.
+spec fn Stitcher.accepts(self, piece: [Text], used: Overlap) -> Bool {
+  used.dropped <= min(@options.draft_words, @open.size)
+    and used.is_between(@remaining(used), piece)
+    and used.meets(@options.minimums())
+}
+
+// Whether one overlap drops fewer drafts than another, or as many and ranks at least as high.
+spec fn Stitcher.prefers(self, used: Overlap, other: Overlap) -> Bool {
+  used.dropped < other.dropped
+    or (used.dropped == other.dropped
+      and used.dropped <= @open.size
+      and other.rank(@open.size - used.dropped) <= used.rank(@open.size - used.dropped))
 }
 
 // Whether passage[at] is an open word, and this overlap would put its own ending in its place.
@@ -421,7 +493,16 @@ fn Stitcher.respell(edit self, piece: Words) {
 // Sets aside as few drafts as it takes for an overlap to meet the minimums, and returns the best
 // one with the words that are left.
 fn Stitcher.find_overlap(self, piece: [Text]) -> Overlap? {
+  claim if result is some(found) { @accepts(piece, found) }
+  claim every other: Overlap {
+    if @accepts(piece, other) { result is some(found) and @prefers(found, other) }
+  }
+
   for dropped in 0..@drafts() + 1 {
+    invariant every other: Overlap {
+      if @accepts(piece, other) { other.dropped >= dropped }
+    }
+
     text = @passage[..@passage.size - dropped]
     found = overlap.find_best(text, @open.size - dropped, piece, @options.minimums()) else continue
     return Overlap { ..found, dropped }
@@ -444,7 +525,7 @@ fn Stitcher.is_redrafted_by(self, piece: [Text]) -> Bool {
 // late, and is left out, as is a scrap of the last settled word. If the piece starts in the middle
 // of an open word, that word stays, and those before it settle.
 fn Stitcher.join(edit self, take piece: Words, found: Overlap) {
-  require found.dropped <= @open.size, 1 <= found.text_words <= @remaining(found).size
+  require found.dropped <= @open.size, 1 <= found.text_words <= @passage.size - found.dropped
   require 1 <= found.piece_words <= piece.keys.size
 
   overlap_start = @remaining(found).size - found.text_words
