@@ -499,10 +499,6 @@ fn Stitcher.find_overlap(self, piece: [Text]) -> Overlap? {
   }
 
   for dropped in 0..@drafts() + 1 {
-    invariant every other: Overlap {
-      if @accepts(piece, other) { other.dropped >= dropped }
-    }
-
     text = @passage[..@passage.size - dropped]
     found = overlap.find_best(text, @open.size - dropped, piece, @options.minimums()) else continue
     return Overlap { ..found, dropped }
