@@ -13,7 +13,7 @@ None.
 7. Case and punctuation don't affect whether two words agree.
 8. At a join, a whole word is never replaced by its own ending at the start of the piece.
 9. The text between gaps and separators splits back into the words that were kept, so a join never runs two together.
-10. A word never loses its opening signs only because a piece starts after them. A redraft never does, since nothing has scrolled off.
+10. A word never loses its opening signs only because a piece starts after them. Nothing has scrolled off at a redraft, so there the piece's own signs win.
 11. At a join, the ending of the last settled word is never added after it as a new word.
 12. A join leaves out no punctuation as shared that the text doesn't already have there.
 13. Beyond what a join may change without drafts, only drafts are ever dropped, and never at a gap or an end. A settled word is never a draft.
