@@ -51,14 +51,16 @@ pub type Stitcher {
   // The words that a join last settled. The tail is written after these, and not after all of
   // `settled`, since finding the last letter of a Khmer or Burmese text can mean reading all of it.
   last_settled: Text = "",
-  // The keys of the words since the last gap or end, settled or not, which a piece can overlap.
+  // The keys of the words since the last gap, end or cancel, which a piece can overlap.
   passage: List<Text> = [],
   // The spellings of those that are still open.
   open: List<Text> = [],
-  // The keys of the latest piece that had words, even if its utterance has ended.
+  // The keys of the latest piece that had words, even if its utterance is over.
   latest: List<Text> = [],
   // Whether that piece had only the ending of the first open word, which an earlier one spelled.
   latest_is_cut: Bool = false,
+  // Whether a separator has to be written before another utterance starts.
+  needs_separator: Bool = false,
 }
   claim @open.size <= @passage.size and @open.size <= @latest.size
   claim if @latest.is_empty() { @passage.is_empty() }
@@ -323,7 +325,7 @@ pub fn Stitcher.feed(edit self, piece: Str) -> Outcome {
   }
 
   if not @is_in_utterance() {
-    if not @latest.is_empty() { @settled.add(@options.separator) }
+    if @needs_separator { @settled.add(@options.separator) }
     @start_passage(incoming)
     :started
   } else if @find_overlap(incoming.keys) is some(found) {
@@ -354,6 +356,18 @@ pub fn Stitcher.end_utterance(edit self) {
   @end_passage()
 }
 
+// Says that the utterance was only noise, and returns how many words were removed. The tail is
+// removed, but what has settled stays. The next piece that has words and isn't a repeat starts a
+// new utterance.
+pub fn Stitcher.cancel_utterance(edit self) -> Size {
+  if not @is_in_utterance() { return 0 }
+
+  removed = @open.size
+  @clear_passage()
+  @needs_separator = not @settled.is_empty() and not @settled.ends_with(@options.separator)
+  removed
+}
+
 fn Options.minimums(self) -> Minimums {
   // The claims on `feed` share this, so they wouldn't notice a stricter minimum than the user's.
   claim result.words == @min_words and result.percent == @min_agreement
@@ -361,7 +375,7 @@ fn Options.minimums(self) -> Minimums {
   Minimums { words: @min_words, percent: @min_agreement }
 }
 
-// Whether an utterance has started, and hasn't been ended.
+// Whether an utterance has started, and hasn't been ended or cancelled.
 fn Stitcher.is_in_utterance(self) -> Bool { not @passage.is_empty() }
 
 // Where the open words start in `passage`.
@@ -472,6 +486,7 @@ fn Stitcher.start_passage(edit self, take piece: Words) {
   @open = piece.spellings
   @latest = piece.keys
   @latest_is_cut = false
+  @needs_separator = true
 }
 
 // Gives the open words the spellings that a repeat of the latest piece has for them.
@@ -647,6 +662,10 @@ fn Stitcher.starts_with_scrap(self, piece: [Text], found: Overlap) -> Bool {
 // Settles the tail, and leaves no words for a later piece to overlap.
 fn Stitcher.end_passage(edit self) {
   @settled.add(@tail())
+  @clear_passage()
+}
+
+fn Stitcher.clear_passage(edit self) {
   @passage.clear()
   @open.clear()
   @latest_is_cut = false
