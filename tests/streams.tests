@@ -44,15 +44,20 @@ type Pieces = List<Piece> where it.size <= 12
 data Turn { piece: Piece, is_ended: Bool, is_repeated: Bool }
 type Turns = List<Turn> where it.size <= 12
 
+// The calls that a recognizer can make, in any order.
+type Call = feed(Piece) | repeat | end | cancel
+type Calls = List<Call> where it.size <= 24
+
 // A slow, plain stitcher, which tries every overlap separately and shares no code with the real
 // one. It only compares bare words, so case and punctuation can't affect what it chooses.
 type Model {
-  earlier: Text = "",  // Everything up to the last gap or end.
+  earlier: Text = "",  // Everything up to the last gap, end or cancel.
   settled: List<Written> = [],
   tail: List<Written> = [],
   latest: List<Word> = [],
   is_first_kept: Bool = false,
   is_ended: Bool = false,
+  utterance_start: Int = 0,  // Where the latest utterance starts in the text.
 }
 
 fn Model.end_utterance(edit self) {
@@ -61,6 +66,13 @@ fn Model.end_utterance(edit self) {
   @settled = []
   @tail = []
   @is_ended = true
+}
+
+fn Model.cancel_utterance(edit self) -> Int {
+  removed = @tail.size
+  @tail = []
+  @end_utterance()
+  removed
 }
 
 fn Model.feed(edit self, spellings: [Written], options: Options) {
@@ -78,7 +90,13 @@ fn Model.feed(edit self, spellings: [Written], options: Options) {
 
   @latest = piece
   @is_first_kept = false
-  if @is_ended { @earlier += options.separator }
+
+  // If nothing is left of the last utterance, the new one takes its place.
+  if @is_ended and @earlier.size > @utterance_start {
+    @earlier += options.separator
+    @utterance_start = @earlier.size
+  }
+
   @is_ended = false
 
   drafts = min(options.draft_words, @tail.size)
@@ -254,6 +272,50 @@ test "it agrees with the model on live speech" (
   }
 }
 
+test "it agrees with the model when utterances are cancelled" (
+  calls: Calls,
+  min_words: Few,
+  min_agreement: Percent,
+  draft_words: DraftCount,
+) {
+  options = Options { min_words, min_agreement, draft_words }
+  var captions = Stitcher.new(options), model = Model {}, latest = List<Spelling>()
+  for call in calls {
+    match call {
+      :feed(piece) => {
+        feed_both(edit captions, edit model, piece)
+        latest = piece
+      }
+      :repeat => feed_both(edit captions, edit model, latest)
+      :end => {
+        captions.end_utterance()
+        model.end_utterance()
+      }
+      :cancel => expect captions.cancel_utterance() == model.cancel_utterance()
+    }
+
+    expect_same(captions, model)
+  }
+}
+
+test "no calls put a separator at the text's start, or straight after another" (
+  calls: Calls,
+  min_words: Few,
+  draft_words: DraftCount,
+) {
+  var captions = Stitcher.new(Options { min_words, draft_words, min_agreement: 50 })
+  for call in calls {
+    match call {
+      :feed(piece) => _ = captions.feed(spelled(write(piece)))
+      :repeat => _ = captions.feed(captions.tail())
+      :end => captions.end_utterance()
+      :cancel => _ = captions.cancel_utterance()
+    }
+
+    expect not captions.text().starts_with("\n") and not captions.text().contains("\n\n")
+  }
+}
+
 test "case, spaces and punctuation don't change what becomes of a piece" (
   pieces: Pieces,
   min_words: Few,
@@ -315,6 +377,23 @@ test "live speech is rebuilt from utterances that grow, and mishear up to three 
     said.push(utterance.join(" "))
     expect captions.settled == said.join("\n") and captions.gaps.is_empty()
   }
+}
+
+test "noises that are cancelled leave no trace between the remarks" (seed: u64) {
+  var rng = random.new(seed), captions = Stitcher.new(Options { draft_words: 3 })
+  guesses = ["the", "Uh huh.", "a", "“um, well…”", "uh huh the"]
+  remarks = List.filled_by(12, n => "uh huh, the word{n}")
+  for remark in remarks {
+    for _ in 0..rng.below(3) {
+      for _ in 0..rng.below(4) { _ = captions.feed(guesses[rng.below(guesses.size)]) }
+      _ = captions.cancel_utterance()
+    }
+
+    expect captions.feed(remark) == :started
+    captions.end_utterance()
+  }
+
+  expect captions.text() == remarks.join("\n") and captions.gaps.is_empty()
 }
 
 test "a speech is rebuilt from a ticker that starts and stops anywhere in a word" (seed: u64) {
