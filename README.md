@@ -23,7 +23,8 @@ fn main() {
 |-|-|
 | `feed(piece)` | Adds the next piece. It returns `:started`, `:joined(overlap)`, `:redrafted`, `:after_gap`, `:repeated` or `:no_words`. |
 | `end_utterance()` | Says that the speaker has finished, which settles the tail. |
-| `settled` | The text that will never change. Words settle once a newer piece starts after them, a gap follows them, or their utterance ends. |
+| `cancel_utterance()` | Says that the utterance was only noise, which removes the tail. It returns how many words that had. |
+| `settled` | The text that will never change. Words settle once a newer piece starts after them, a gap follows them, or their utterance is ended. |
 | `tail()` | The open text after that, which the next piece may correct. |
 | `text()` | Both together. After the last piece, it's the finished text. |
 | `gaps` | The byte offset of each gap marker in `settled`. |
@@ -39,7 +40,7 @@ To change the defaults, import `Options` too, and write `Stitcher.new(Options { 
 | `draft_words` | 0 | How many of the last open words are guesses that a later piece may drop, from 0 to 20. |
 
 ## Live speech
-A speech recognizer's newest words are guesses, and it says when an utterance is over. Tell the stitcher both, as demo/live.stet does.
+A speech recognizer's newest words are guesses, and it says when an utterance is over, or was only noise. Tell the stitcher all of that, as demo/live.stet does.
 
 ```stet
 import text/stitcher { Options, Stitcher }
@@ -50,6 +51,10 @@ fn main() {
   _ = speech.feed("Good even")  // This replaces the first guess.
   _ = speech.feed("Good evening.")
   speech.end_utterance()
+
+  _ = speech.feed("uh huh")  // This was only a cough.
+  removed = speech.cancel_utterance()
+  Console.print("{removed} words removed")  // 2 words removed
 
   _ = speech.feed("we will meet at the station at tea for tree")
   if speech.feed("meet at the station at two forty three") is :joined(overlap) {
@@ -73,16 +78,22 @@ fn main() {
 
 The limit is that with drafts on, a short remark is taken for a guess and replaced, unless it's ended. So "Yes." and then "No." give "No.".
 
-**An end** works with or without drafts. The tail settles at once, as it's written, drafts included. The next piece that has words and isn't a repeat is `:started`, and neither it nor any later piece is compared with words from before the end. The separator is written just before that piece, already settled, so the text never ends with one. It isn't listed in `gaps`. Ending before any words, or ending twice, changes nothing.
+**An end** works with or without drafts. The tail settles at once, as it's written, drafts included. The next piece that has words and isn't a repeat is `:started`, and neither it nor any later piece is compared with words from before the end. The separator is written just before that piece, already settled, so an end never leaves one at the text's end. It isn't listed in `gaps`. Ending before any words, or ending twice, changes nothing.
 
 A repeat of the latest piece after an end changes nothing, even if it's spelled differently, and the utterance stays ended. The limit is that a remark that arrives whole, twice running, is kept once. So "Yes.", an end and "YES!" give "Yes.".
+
+**A cancel** works with or without drafts too. It removes all of the utterance's open words, with their punctuation, and returns how many there were. The utterance is then over, as after an end. A cancel isn't a gap, and leaves no blank line: a separator that was written before the cancelled utterance stays, and serves for the next, so the text can end with one. If the text is empty, the next has none before it. Cancelling before any words, after an end or after another cancel changes nothing, and returns 0. An end straight after a cancel changes nothing.
+
+A cancel has two limits:
+- Settled text never changes, so if some of the utterance has settled, that much stays, with any gap markers, and isn't counted. So "one two", "red green", a cancel and "blue" give "one two [...] ", a separator and "blue". Turn drafts on, so that one short guess replaces another and doesn't settle it.
+- A repeat of the cancelled piece changes nothing, as after an end. So "no", a cancel and "No." leave the text empty, even if the second was really said.
 
 ## Pieces that start in mid-word
 When a piece is joined, and its first word would replace an open word of which it's only the ending, ignoring case and punctuation, the earlier word stays. It stays as it was written, with its own punctuation and the space after it, and it's still open. The rest of the piece wins as usual. So "the quick brown fox jumps" and then "ick brown fox jumps over" give "the quick brown fox jumps over". That holds even if what's left of the word agrees with the one before it, as when "look at that big red bus" scrolls on to "at big red bus go".
 
 The limit is that a real correction of that shape, such as "she" to "he" as a piece's first word, is taken for a cut.
 
-A piece may also scroll back into the last settled word. When it's joined, and its first word would be written as a new word straight after that one, of which it's only the ending, it's left out. So "the quick brown fox", "brown fox jumps" and "ick brown fox jumps over" give "the quick brown fox jumps over". This never looks across a gap or an end. The limit is that an "is" that was really added after a settled "this" is dropped too.
+A piece may also scroll back into the last settled word. When it's joined, and its first word would be written as a new word straight after that one, of which it's only the ending, it's left out. So "the quick brown fox", "brown fox jumps" and "ick brown fox jumps over" give "the quick brown fox jumps over". This never looks across a gap, an end or a cancel. The limit is that an "is" that was really added after a settled "this" is dropped too.
 
 A cut word doesn't agree with the whole one, so the overlap has to meet the minimums in spite of it. If it doesn't, the piece follows a gap or is a redraft, exactly as it was given. By default, an overlap with a cut word at each end needs eight words, so lower `min_agreement` for a narrow box.
 

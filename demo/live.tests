@@ -7,7 +7,8 @@ test "the example prints what its comments say" {
   with Stdout, Console = FakeStdout.new(), Log = FakeLog.new() {
     main()
     expect Stdout.out.utf8_lossy()
-      == "2 drafts dropped\nGood evening.\nwe will meet at the station at two forty three\n"
+      == "2 words removed\n2 drafts dropped\n"
+        + "Good evening.\nwe will meet at the station at two forty three\n"
   }
 }
 
