@@ -74,6 +74,39 @@ fn check_steady_live(step: fn(edit Stitcher, Int)) {
   }
 }
 
+// The least time that 2,000 noises take to be fed and cancelled in three tries, after `earlier`
+// utterances.
+fn cancel_time_after(earlier: Size) -> Duration {
+  var captions = Stitcher.new(Options { draft_words: 3 }), times = List<Duration>()
+  for n in 0..earlier { say(edit captions, n) }
+  for _ in 0..3 {
+    began = Clock.monotonic()
+    for n in 0..2_000 {
+      _ = captions.feed("uh{n}")
+      if captions.cancel_utterance() != 1 { panic("the noise wasn't removed") }
+    }
+
+    times.push(Clock.monotonic() - began)
+  }
+
+  times.min() else panic("there were three tries")
+}
+
+// A cancel's time mustn't grow with the text so far.
+fn check_steady_cancels() {
+  if cancel_time_after(100_000) > cancel_time_after(0) * 10 {
+    panic("cancels slow down in a long live speech")
+  }
+}
+
+fn check_long_cancel(piece_size: Size) {
+  var captions = Stitcher.new()
+  _ = captions.feed("noise, ".repeat(piece_size))
+  if captions.cancel_utterance() != piece_size or captions.text() != "" {
+    panic("the long piece wasn't removed")
+  }
+}
+
 fn draw_speech(total: Size, first_letter: u32, letters: Size, mark: Str) -> List<Text> {
   var rng = random.new(1)
   List.filled_by(total, _ => {
@@ -146,6 +179,8 @@ fn main() {
   check_most_drafts(piece_size: 2_000)
   check_steady_live(say)
   check_steady_live(scroll)
+  check_steady_cancels()
+  check_long_cancel(piece_size: 200_000)
   for cut in [0, 2] {
     check_rebuilt(total: 200_000, piece_size: 16, step: 4, cut: cut)
     check_rebuilt(total: 8_000, piece_size: 4_000, step: 2_000, cut: cut)
