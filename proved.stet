@@ -24,14 +24,16 @@ pub fn feed_all(edit captions: Stitcher, pieces: [Text]) {
   for piece in pieces { _ = captions.feed(piece) }
 }
 
-// Whatever is fed or ended later, an ended utterance stays just as it was written.
-pub fn end_and_go_on(edit captions: Stitcher, utterances: [List<Text>]) {
+pub data Utterance { pieces: List<Text>, is_cancelled: Bool }
+
+// Whatever is fed, ended or cancelled later, an ended utterance stays just as it was written.
+pub fn end_and_go_on(edit captions: Stitcher, utterances: [Utterance]) {
   claim captions.settled.starts_with((old captions).text())
 
   captions.end_utterance()
-  for pieces in utterances {
-    feed_all(edit captions, pieces)
-    captions.end_utterance()
+  for utterance in utterances {
+    feed_all(edit captions, utterance.pieces)
+    if utterance.is_cancelled { _ = captions.cancel_utterance() } else { captions.end_utterance() }
   }
 }
 
@@ -41,6 +43,38 @@ pub fn end_and_feed(edit captions: Stitcher, piece: Str) -> Outcome {
 
   captions.end_utterance()
   captions.feed(piece)
+}
+
+// Nor is the piece after a cancel.
+pub fn cancel_and_feed(edit captions: Stitcher, piece: Str) -> Outcome {
+  claim result is :started | :repeated | :no_words
+
+  _ = captions.cancel_utterance()
+  captions.feed(piece)
+}
+
+// Cancelling an utterance never leads to a separator at the text's start, or straight after
+// another.
+pub fn cancel_and_start(edit captions: Stitcher, cancelled: Str, piece: Str) -> Bool {
+  claim result
+
+  if captions.feed(cancelled) is :repeated | :no_words { return true }
+  _ = captions.cancel_utterance()
+  left = copy captions.settled
+  _ = captions.feed(piece)
+  captions.settled == left or not (left.is_empty() or left.ends_with(captions.options.separator))
+}
+
+// If a piece starts an utterance that's cancelled, the next one takes its place. So the noise
+// leaves no word, gap or extra separator, and costs the text no separator that it needed.
+pub fn cancel_noise(captions: Stitcher, noise: Str, piece: Str) -> Bool {
+  claim result
+
+  var noisy = copy captions, quiet = copy captions
+  if noisy.feed(noise) is not :started { return true }
+  _ = noisy.cancel_utterance()
+  if noisy.feed(piece) is not :started or quiet.feed(piece) is not :started { return true }
+  noisy.text() == quiet.text() and noisy.gaps == quiet.gaps
 }
 
 // What becomes of a piece, and where it's joined, doesn't depend on how its words are spelled.

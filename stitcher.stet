@@ -66,6 +66,13 @@ pub type Stitcher {
   claim if @latest.is_empty() { @passage.is_empty() }
   claim if @latest_is_cut { not @open.is_empty() }
 
+  // The first utterance needs no separator, and one that isn't cancelled needs one after it.
+  claim if @latest.is_empty() { not @needs_separator }
+  claim if not @passage.is_empty() { @needs_separator }
+
+  // Two utterances never run together.
+  claim @needs_separator or @settled.is_empty() or @settled.ends_with(@options.separator)
+
   // Each gap is at a marker.
   claim every at in @gaps { appears_at(@settled, @options.gap_marker, at) }
 
@@ -243,18 +250,19 @@ pub fn Stitcher.feed(edit self, piece: Str) -> Outcome {
   claim if result is :repeated { @passage == old @passage }
   claim if result is not :no_words { @latest == given.keys }
 
-  // The first piece with words starts the text without a gap, as does the first after an end that
-  // isn't a repeat, and no other does. Only the second kind has a separator before it.
+  // The first piece with words starts the text without a gap, as does the first after an end or a
+  // cancel that isn't a repeat, and no other does. It has a separator before it if one is needed.
   claim (result is :started)
     == (not (old self).is_in_utterance()
       and not given.keys.is_empty()
       and given.keys != old @latest)
   claim if result is :started {
-    @settled
-      == if (old @latest).is_empty() { old @settled } else { old @settled + @options.separator }
+    @settled == if old @needs_separator { old @settled + @options.separator } else { old @settled }
   }
 
-  // Only `end_utterance` ends an utterance, and until the next one starts, nothing changes.
+  claim @needs_separator == (old @needs_separator or result is :started)
+
+  // No piece ends an utterance, and until the next one starts, nothing changes.
   claim @is_in_utterance() == ((old self).is_in_utterance() or result is :started)
   claim if not @is_in_utterance() { identical(self, old self) }
 
@@ -349,8 +357,9 @@ pub fn Stitcher.end_utterance(edit self) {
 
   // No word is left for a later piece to overlap, but a repeat is still known as one.
   claim @passage.is_empty() and @latest == old @latest and @options == old @options
+  claim @needs_separator == old @needs_separator
 
-  // Before any words, or after another end, it changes nothing.
+  // Before any words, or after a cancel or another end, it changes nothing.
   claim if not (old self).is_in_utterance() { identical(self, old self) }
 
   @end_passage()
@@ -360,6 +369,21 @@ pub fn Stitcher.end_utterance(edit self) {
 // removed, but what has settled stays. The next piece that has words and isn't a repeat starts a
 // new utterance.
 pub fn Stitcher.cancel_utterance(edit self) -> Size {
+  // All of the open words are removed and counted, and nothing else in the text changes.
+  claim result == old @open.size and @open.is_empty()
+  claim @text() == old @settled and @settled == old @settled and @gaps == old @gaps
+
+  // No word is left for a later piece to overlap, but a repeat is still known as one.
+  claim @passage.is_empty() and @latest == old @latest and @options == old @options
+
+  // Before any words, or after an end or another cancel, it changes nothing.
+  claim if not (old self).is_in_utterance() { result == 0 and identical(self, old self) }
+
+  // The next utterance is parted from what's left, unless that's nothing or a separator serves.
+  claim if (old self).is_in_utterance() {
+    @needs_separator == not (@settled.is_empty() or @settled.ends_with(@options.separator))
+  }
+
   if not @is_in_utterance() { return 0 }
 
   removed = @open.size
@@ -482,6 +506,8 @@ fn Stitcher.spell_open(self, count: Size) -> Text {
 }
 
 fn Stitcher.start_passage(edit self, take piece: Words) {
+  proved require not piece.keys.is_empty()
+
   @passage = piece.keys
   @open = piece.spellings
   @latest = piece.keys
@@ -661,8 +687,9 @@ fn Stitcher.starts_with_scrap(self, piece: [Text], found: Overlap) -> Bool {
 
 // Settles the tail, and leaves no words for a later piece to overlap.
 fn Stitcher.end_passage(edit self) {
-  @settled.add(@tail())
+  written = @tail()
   @clear_passage()
+  @settled.add(written)
 }
 
 fn Stitcher.clear_passage(edit self) {
@@ -673,6 +700,8 @@ fn Stitcher.clear_passage(edit self) {
 
 // Ends the passage with a gap marker.
 fn Stitcher.mark_gap(edit self) {
+  proved require @is_in_utterance()
+
   @end_passage()
   @gaps.push(@settled.size)
   @settled.add(@options.gap_marker)
