@@ -114,20 +114,23 @@ demo/main.stet reads a piece from each line of its input, and prints the text as
     tmp/demo < demo/captions.txt
 
 ## Speed
-A feed's time grows with the square of the piece's length, and not with the text so far. A million words in 16-word captions take about 3 seconds, and two pieces of 20,000 words take about 2. A long piece takes up to half as long again if it starts in mid-word. Halving `min_agreement` can double the search. So can one draft, since each that's set aside takes another search: with 20 drafts, two pieces of 20,000 words that don't overlap take about 30 seconds. A million words of live speech, fed as each is heard, take about 5.
+A feed's time grows with the square of the piece's length, and not with the text so far. A million words in 16-word captions take about 3 seconds, and two pieces of 20,000 words take about 2. A long piece takes up to half as long again if it starts in mid-word. Halving `min_agreement` can double the search. So can one draft, since each that's set aside takes another search: with 20 drafts, two pieces of 20,000 words that don't overlap take about 30 seconds. A million words of live speech, fed as each is heard, take about 5. A cancel's time doesn't depend on earlier utterances. Like an end, it frees the words of its own, which takes about 7 ms for a million.
 
 ## What's proved
 Here a letter is any character that isn't ignored as a space or punctuation, so digits and emoji count.
 
 - Settled text only grows at its end. Gaps never move, and each is at a marker.
-- Feeding the latest piece again changes nothing. A repeat that's spelled differently only respells open words, and after an end it changes nothing.
+- Feeding the latest piece again changes nothing. A repeat that's spelled differently only respells open words, and after an end or a cancel it changes nothing.
 - Splitting loses nothing. A piece's words add up to the piece, less the whitespace around it, and only a piece without letters has no words.
-- A piece is only joined at an overlap that meets both minimums. Unless the piece is a repeat, no such overlap with the words since the last gap or end is missed, even one that needs drafts dropped.
+- A piece is only joined at an overlap that meets both minimums. Unless the piece is a repeat, no such overlap with the words since the last gap, end or cancel is missed, even one that needs drafts dropped.
 - A join drops only drafts, and as few as will do, and says how many. It uses the best overlap with the words that are left. NOTES.md says how they're ranked. The best is never shorter than an exact match with those words.
-- A piece that starts an utterance has no gap before it, and has a separator unless it's the text's first. If a later one has no such overlap, it's a redraft just when the conditions under "Live speech" hold, and otherwise follows a gap. In all three cases the tail is exactly the piece, less the whitespace around it.
+- A piece that starts an utterance has no gap before it, and has a separator unless it's the text's first, or a cancel left the text empty or ending with one. If a later one has no such overlap, it's a redraft just when the conditions under "Live speech" hold, and otherwise follows a gap. In all three cases the tail is exactly the piece, less the whitespace around it.
 - A redraft settles nothing, and loses no word but drafts. At a gap, all of the earlier text settles, drafts included, and a marker follows it.
 - With no drafts, no join drops any, and no piece is a redraft.
 - An end settles all of the text as it's written, and adds nothing. That text never changes afterward, and the next piece that has words and isn't a repeat starts an utterance. Ending before any words, or ending again, changes nothing.
+- A cancel removes all of the open words, says how many, and changes no settled text, gap or earlier utterance. The next piece that has words and isn't a repeat starts an utterance. Cancelling when no utterance is in progress changes nothing and returns 0, and an end straight after a cancel changes nothing.
+- If an utterance of one piece is cancelled, the piece that starts the next gives the same text and gaps as if it had started in that one's place.
+- After an utterance is cancelled, the next piece never writes a separator at the text's start, or straight after another.
 - When a piece is joined within the tail, the open words before the overlap settle, and the piece's words replace the rest.
 - When an overlap reaches into settled text, nothing settles. The piece is divided within the overlap, at the first point that takes the fewest edits, and its words from there on replace the tail.
 - Those two have just these exceptions, of which the first that fits applies:
@@ -135,7 +138,7 @@ Here a letter is any character that isn't ignored as a space or punctuation, so 
   - A first word that's found to be the ending of the last settled word is left out, if the overlap starts where the tail does, and the word can be counted as added. Nothing settles, and the rest of the piece replaces the tail.
   - Within the tail, if the first word agrees with the overlap's first, or has just the letters of a row of open words that ends there, it replaces them all. If its opening signs are missing, or only the ending of the first one's, it has that one's signs. The rest of its spelling is the piece's.
 - A repeat keeps its first word's opening signs in the same way.
-- A piece is compared with just the words that have settled since the last gap or end, and then the open ones.
+- A piece is compared with just the words that have settled since the last gap, end or cancel, and then the open ones.
 - Whenever words are written out, in the tail or as they settle, all of their letters are written, once and in order.
 - When a word is written after other text, its opening punctuation is only left out as far as that text already ends with it, taking any run of whitespace as any other.
 - Two words with the same letters agree, whatever their punctuation. Two pieces whose words agree get the same answer from `feed`, with the same overlap.
@@ -150,5 +153,6 @@ Here a letter is any character that isn't ignored as a space or punctuation, so 
 - Telling whether one word is the ending of another. It's tried at every cut of generated text in ten scripts.
 - That a join after dropping drafts writes just what it would if they had never been there. The proofs cover each rule for a join, but don't compare the two. Whole streams are compared with a model that removes the drafts first.
 - That live speech comes out as it was said. It's tried with three drafts, on generated utterances of distinct words that grow one at a time, with up to three last words misheard.
-- That a feed's time doesn't grow with the text so far.
+- That an end never leads to a separator at the text's start, or straight after another. It's tried on generated feeds, ends and cancels in any order.
+- That a feed's time doesn't grow with the text so far, nor a cancel's with earlier utterances.
 - That the ranking is the one in NOTES.md, since the proofs share its formula with the code. Whole streams, with varied case and punctuation, are compared with a slow, plain model.
