@@ -124,7 +124,7 @@ Here a letter is any character that isn't ignored as a space or punctuation, so 
 - Splitting loses nothing. A piece's words add up to the piece, less the whitespace around it, and only a piece without letters has no words.
 - A piece is only joined at an overlap that meets both minimums. Unless the piece is a repeat, no such overlap with the words since the last gap, end or cancel is missed, even one that needs drafts dropped.
 - A join drops only drafts, and as few as will do, and says how many. It uses the best overlap with the words that are left. NOTES.md says how they're ranked. The best is never shorter than an exact match with those words.
-- A piece that starts an utterance has no gap before it, and has a separator unless it's the text's first, or a cancel left the text empty or ending with one. If a later one has no such overlap, it's a redraft just when the conditions under "Live speech" hold, and otherwise follows a gap. In all three cases the tail is exactly the piece, less the whitespace around it.
+- A piece that starts an utterance adds no gap, and has a separator before it unless it's the text's first, or a cancel left the text empty or ending with one. If a later one has no such overlap, it's a redraft just when the conditions under "Live speech" hold, and otherwise follows a gap. In all three cases the tail is exactly the piece, less the whitespace around it.
 - A redraft settles nothing, and loses no word but drafts. At a gap, all of the earlier text settles, drafts included, and a marker follows it.
 - With no drafts, no join drops any, and no piece is a redraft.
 - An end settles all of the text as it's written, and adds nothing. That text never changes afterward, and the next piece that has words and isn't a repeat starts an utterance. Ending before any words, or ending again, changes nothing.
