@@ -119,30 +119,46 @@ A feed's time grows with the square of the piece's length, and not with the text
 ## What's proved
 Here a letter is any character that isn't ignored as a space or punctuation, so digits and emoji count.
 
+The proofs show that a join follows the rules below, but not that the text is what was said. The overlap that ranks best can start at the wrong word, and then a word is lost or doubled with no marker, even without drafts. REVIEWS.md has examples.
+
+**Always**
 - Settled text only grows at its end. Gaps never move, and each is at a marker.
 - Feeding the latest piece again changes nothing. A repeat that's spelled differently only respells open words, and after an end or a cancel it changes nothing.
-- Splitting loses nothing. A piece's words add up to the piece, less the whitespace around it, and only a piece without letters has no words.
-- A piece is only joined at an overlap that meets both minimums. Unless the piece is a repeat, no such overlap with the words since the last gap, end or cancel is missed, even one that needs drafts dropped.
-- A join drops only drafts, and as few as will do, and says how many. It uses the best overlap with the words that are left. NOTES.md says how they're ranked. The best is never shorter than an exact match with those words.
-- A piece that starts an utterance adds no gap, and has a separator before it unless it's the text's first, or a cancel left the text empty or ending with one. If a later one has no such overlap, it's a redraft just when the conditions under "Live speech" hold, and otherwise follows a gap. In all three cases the tail is exactly the piece, less the whitespace around it.
-- A redraft settles nothing, and loses no word but drafts. At a gap, all of the earlier text settles, drafts included, and a marker follows it.
-- With no drafts, no join drops any, and no piece is a redraft.
-- An end settles all of the text as it's written, and adds nothing. That text never changes afterward, and the next piece that has words and isn't a repeat starts an utterance. Ending before any words, or ending again, changes nothing.
-- A cancel removes all of the open words, says how many, and changes no settled text, gap or earlier utterance. The next piece that has words and isn't a repeat starts an utterance. Cancelling when no utterance is in progress changes nothing and returns 0, and an end straight after a cancel changes nothing.
-- If an utterance of one piece is cancelled, the piece that starts the next gives the same text and gaps as if it had started in that one's place.
-- After an utterance is cancelled, the next piece never writes a separator at the text's start, or straight after another.
-- When a piece is joined within the tail, the open words before the overlap settle, and the piece's words replace the rest.
-- When an overlap reaches into settled text, nothing settles. The piece is divided within the overlap, at the first point that takes the fewest edits, and its words from there on replace the tail.
-- Those two have just these exceptions, of which the first that fits applies:
-  - An open word that the piece's first word would take the place of, and is found to be the ending of, stays open with its spelling, even if the piece is repeated. The open words before it settle.
-  - A first word that's found to be the ending of the last settled word is left out, if the overlap starts where the tail does, and the word can be counted as added. Nothing settles, and the rest of the piece replaces the tail.
-  - Within the tail, if the first word agrees with the overlap's first, or has just the letters of a row of open words that ends there, it replaces them all. If its opening signs are missing, or only the ending of the first one's, it has that one's signs. The rest of its spelling is the piece's.
-- A repeat keeps its first word's opening signs in the same way.
-- A piece is compared with just the words that have settled since the last gap, end or cancel, and then the open ones.
-- Whenever words are written out, in the tail or as they settle, all of their letters are written, once and in order.
-- When a word is written after other text, its opening punctuation is only left out as far as that text already ends with it, taking any run of whitespace as any other.
-- Two words with the same letters agree, whatever their punctuation. Two pieces whose words agree get the same answer from `feed`, with the same overlap.
 - No piece makes the package's own code overflow or index out of range.
+
+**Words and punctuation**
+- Splitting a piece into words loses only the whitespace around it, unless it has no letters at all.
+- Two words with the same letters agree, whatever their punctuation, so "1.5" agrees with "15". But punctuation also decides where words end, so it can change a join: "e-mail" is two words, and doesn't agree with "email".
+- If two pieces agree word for word, `feed` returns the same for either, with the same overlap.
+- Every letter of the words that are kept is written, once and in order.
+- When a word is written after other text, its opening punctuation is only left out as far as that text already ends with it. Any run of whitespace matches any other.
+
+**Whether a piece is joined**
+- A piece is compared with just the words since the last gap, end or cancel, whether settled or open.
+- It's only joined at an overlap that meets both minimums. Unless it's a repeat, no such overlap is missed, even one that needs drafts set aside.
+- Only drafts are set aside to make an overlap, and as few as will do. `overlap.dropped` says how many. It doesn't count words within the overlap that the piece replaces or removes.
+- The overlap is the one that ranks best with the words that are left, and is never shorter than an exact match with them.
+- Within an utterance, a piece with words that isn't joined or repeated is a redraft just when the conditions under "Live speech" hold. Otherwise it follows a gap.
+- A redraft needs drafts to be on, settles nothing, and loses no word but drafts.
+- At a gap, all of the earlier text settles, drafts included, and a marker follows it.
+- After a start, a redraft or a gap, the tail is exactly the piece, less the whitespace around it.
+
+**What a join writes**
+- If the overlap is within the tail, the open words before it settle, and the piece's words replace the rest.
+- If it reaches into settled text, nothing settles. The piece's words that stand for settled text are left out, and the rest replace the tail. The piece is divided at the first point that takes the fewest edits.
+- The only exceptions are for the piece's first word, and the first that fits applies:
+  1. If it's found to be the ending of an open word that it would replace, that word stays open as it was spelled, even if the piece is repeated. The open words before it settle.
+  2. If it's found to be the ending of the last settled word, and can be counted as added just before the tail, it's left out. Nothing settles, and the rest of the piece replaces the tail.
+  3. Within the tail, it may spell the overlap's first word again, or close up a row of open words that ends with that one. It then replaces them all. If its opening signs are missing, or are only the ending of the first one's, it takes that one's signs.
+- A repeat keeps its first word's opening signs in the same way.
+
+**Ends and cancels**
+- An end settles all of the text as it's written, and adds nothing.
+- A cancel removes all of the open words, and says how many. It changes no settled text, gap or earlier utterance.
+- When no utterance is in progress, neither changes anything, and a cancel returns 0.
+- After either, the next piece that has words and isn't a repeat starts an utterance.
+- A start adds no gap. It has a separator before it, unless it's the text's first, or a cancel left the text empty or ending with one. So a cancel never leads to a separator at the text's start, or straight after another.
+- If an utterance of one piece is cancelled, the next start gives the same text and gaps as if it had come in that one's place.
 
 ## What's only tested
 - Which characters are letters, and where one word ends and the next begins. The proofs start from the words that were found.
