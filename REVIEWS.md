@@ -40,3 +40,44 @@ These follow from limits that the project names, or from its stated rules, but c
 7. **A piece that stops early loses words with no marker.** "one two three four five six seven eight" and "one two three four five six" lose "seven eight". If it stops inside the last settled word, it leaves a scrap: "we will all meet at the gate of the old station at two", "at two" and "we will all meet at the gate of the old sta" end with "old station sta".
 8. **A first word's correction can be taken for a cut.** "and she went back home" and "he went back home early" keep "she".
 9. **An end can leave a blank line.** "we will all meet at the station⏎uh huh", "uh huh", "we will all meet at the station", an end and "Next" give "…station⏎⏎Next". The first line feed is the piece's own. A cancel in the end's place leaves just one.
+
+## 2027-01-08, at 2619da3
+The code is the same as in the review above, so its findings stand, and aren't repeated. Tried through a caller that isn't committed:
+- Signs that change at a join, in text with and without spaces.
+- 40,000 revisions of real prose, of eight kinds and at every place in the overlap. Those past the piece's second word came out right or left a gap, except for about 20 that repeat a phrase nearby.
+- Speeches that repeat themselves and Python's manual, as captions with overlaps down to two words, and as tickers. Tickers in 11 other languages too, which scroll both ways.
+- Live speech of real prose, growing by words or by letters, with misheard words. With the default minimums, nothing went wrong without a marker.
+- 30,000 random streams with control characters, ends, cancels and extreme options. Nothing panicked, and each gap was at a marker.
+- A piece of 20,000 words that scrolls back (under 9 s with the two before it), and README.md's examples from another project, which print what they say.
+
+### Bugs
+All use the default options, and none leaves a marker. ⏎ is a line feed.
+
+**1. A corrected opening sign is written after the old one, in Chinese text or if a space follows it.**
+- Input: "明天的气温是-5度左右" ("tomorrow it's about -5 degrees"), then "+5度左右，请注意".
+- Right: "明天的气温是+5度左右，请注意". README.md says that different opening signs win, with this same "-5" and "+5" as its example, and that they may have spaces in them.
+- Got: "明天的气温是-+5度左右，请注意", with the "-" settled.
+- Likewise, "这本书的价格是$25一本" and "¥25一本，不贵" give "$¥25". "It costs $ 5 a day" and "€ 5 a day now" give "It costs $ € 5 a day now". "Good evening. >> Thank you very much" and "- Thank you very much indeed" give "Good evening. >> - Thank you very much indeed".
+- If the number is corrected, it takes the old sign. "明天的气温是-5度左右吧" and "3度左右吧，请注意" give "-3", which neither piece has. In English, the tests expect the sign to go.
+
+**2. In Chinese text, a sign that's added to the first open word is lost if the piece scrolls back.**
+- Input: "明天的气温是5度左右", "5度左右，请注意", then "气温是-5度左右，请注意保暖".
+- Right: "明天的气温是-5度左右，请注意保暖". The "5" is still open, so the newer wording wins (rule 6 in NOTES.md). It does for "It will be 5 degrees out", "5 degrees out there" and "will be -5 degrees out there today".
+- Got: "明天的气温是5度左右，请注意保暖", with no minus.
+
+**3. A cancel leaves a blank line if the cancelled words were indented.** This one is small.
+- Input: "hello there⏎  uh huh", "uh huh", a cancel and "Next".
+- Right: "Next" on the line after "hello there". The ticket and README.md say that a cancel leaves no blank line, and without the indent it doesn't.
+- Got: "hello there⏎  ⏎Next".
+
+### For the owner to decide
+These follow from the stated rules, but could hurt a user. Each was seen, and none leaves a marker.
+
+1. **A clause can be lost from captions that were never revised, and that overlap exactly.** "we can not dedicate, we can not" and "we can not consecrate, we can not hallow" give just the second, since the whole of it outranks the exact three words. It happened in 157 of 1,500 runs of four captions from the opening of A Tale of Two Cities, nearly all with overlaps of two or three words. A `min_agreement` of 90 mends this example, but README.md only advises raising it for logs and tables.
+2. **A misread first word replaces a good one.** "the quick brown fox jumps over" and "lck brown fox jumps over the dog" give "the lck brown fox…". A screen capture's half-hidden first letter can do that on any frame.
+3. **A first word that stands for two replaces only the second.** "I said I do not want to go there" and "don't want to go there at all" give "I said I do don't want to go there at all".
+4. **A correction is taken for a cut even if it has a sign that no cut could leave.** "It was 15 degrees out there" and "-5 degrees out there today" keep "15".
+5. **Marks that frame each caption get into the text.** "Good evening and welcome to the...", "...welcome to the weather report..." and "...the weather report for today" give "Good evening and ...welcome to ...the weather report for today". "♪ and I will always love you my ♪" and "♪ will always love you my dear ♪" turn the "I" into "♪".
+6. **In Thai and Khmer, the default minimum is only two letters.** The unrelated "ขอบคุณมากครับ" and "รับประทานอาหาร" give "ขอบคุณมากครับประทานอาหาร". Of 2,000 random pairs of translated messages, 14 were joined in Thai and 24 in Khmer, against at most 2 in each language that has spaces.
+7. **Drafts can hide a real gap.** With 3 drafts, "Please go to the shop and buy" and the unrelated "to the best of my knowledge" give "Please go to the best of my knowledge".
+8. **One long utterance is slow if each piece is all of it so far.** With 3 drafts and a piece for each word, 1,000 words take 4 s, 2,000 take 25 s and 4,000 take 224 s. That's the square that README.md gives for each feed, but it also says that a million words of live speech take about 5 s.
