@@ -42,6 +42,13 @@ pub type Outcome =
   | repeated         // It had the same words as the piece before, and added none.
   | no_words         // It was only spaces and punctuation, and nothing changed.
 
+// Where a piece that's joined is written. All but `late` hold an open word's place in `passage`.
+type Placement =
+  | cut(Size)        // The piece starts in the middle of that word, which stays.
+  | respelled(Size)  // It starts by spelling that word again, which may keep its opening signs.
+  | replaced(Size)   // It starts with another word in that one's place.
+  | late(Size)       // This many of its words stand for settled text, and are left out.
+
 pub type Stitcher {
   pub readonly options: Options,
   // The text that will never change, with its gap markers and separators. It only grows at the end.
@@ -557,52 +564,62 @@ fn Stitcher.is_redrafted_by(self, piece: [Text]) -> Bool {
     and piece.starts_with(@passage[..firm_words])
 }
 
-// Settles the words before the overlap, and puts the piece in place of the rest, along with any
-// drafts that it drops. If the overlap reaches into settled text, that part of the piece comes too
-// late, and is left out, as is a scrap of the last settled word. If the piece starts in the middle
-// of an open word, that word stays, and those before it settle.
+// Settles the open words before the piece, and puts it in place of the rest, along with any drafts
+// that it drops.
 fn Stitcher.join(edit self, take piece: Words, found: Overlap) {
   require found.dropped <= @open.size, 1 <= found.text_words <= @passage.size - found.dropped
   require 1 <= found.piece_words <= piece.keys.size
 
-  overlap_start = @remaining(found).size - found.text_words
   tail_start = @tail_start()
-  cut = @find_cut(piece.keys, found)
-  if cut is some(at) {
-    @settle(at - tail_start)
-    @passage.truncate(at + 1)
-    @passage.extend(piece.keys[1..])
-    @open = [@open[at - tail_start]] + piece.spellings[1..]
-  } else if @starts_with_scrap(piece.keys, found) {
-    @passage.truncate(tail_start)
-    @passage.extend(piece.keys[1..])
-    @open = piece.spellings[1..]
-  } else if overlap_start >= tail_start {
-    (start, first) = match @find_respelled(piece.keys[0], overlap_start) {
-      some(at) => (at, words.keep_opening(@open[at - tail_start], piece.spellings[0]))
-      none => (overlap_start, piece.spellings[0])
+  placement = @place(piece.keys, found)
+  match placement {
+    :cut(at) => {
+      @settle(at - tail_start)
+      @passage.truncate(at + 1)
+      @passage.extend(piece.keys[1..])
+      @open = [@open[at - tail_start]] + piece.spellings[1..]
     }
+    :respelled(at) | :replaced(at) => {
+      first = if placement is :respelled(_) {
+        words.keep_opening(@open[at - tail_start], piece.spellings[0])
+      } else {
+        piece.spellings[0]
+      }
 
-    proof words.punctuation_is_ignored(first, piece.spellings[0])
-    prove words.key_of(first) == piece.keys[0]
-    @settle(start - tail_start)
-    @passage.truncate(start)
-    @passage.extend(piece.keys)
-    @open = [first] + piece.spellings[1..]
-  } else {
-    late_words = overlap.dividing_point(
-      @passage[overlap_start..tail_start],
-      @remaining(found)[tail_start..],
-      piece.keys[..found.piece_words],
-    )
-
-    @passage.truncate(tail_start)
-    @passage.extend(piece.keys[late_words..])
-    @open = piece.spellings[late_words..]
+      proof words.punctuation_is_ignored(first, piece.spellings[0])
+      prove words.key_of(first) == piece.keys[0]
+      @settle(at - tail_start)
+      @passage.truncate(at)
+      @passage.extend(piece.keys)
+      @open = [first] + piece.spellings[1..]
+    }
+    :late(count) => {
+      @passage.truncate(tail_start)
+      @passage.extend(piece.keys[count..])
+      @open = piece.spellings[count..]
+    }
   }
 
   @latest = piece.keys
-  @latest_is_cut = cut is not none
+  @latest_is_cut = placement is :cut(_)
+}
+
+// Places the piece by the first rule that fits.
+fn Stitcher.place(self, piece: [Text], found: Overlap) -> Placement {
+  require found.dropped <= @open.size, 1 <= found.text_words <= @passage.size - found.dropped
+  require 1 <= found.piece_words <= piece.size
+
+  if @find_cut(piece, found) is some(at) { return :cut(at) }
+  if @starts_with_scrap(piece, found) { return :late(1) }
+
+  start = @remaining(found).size - found.text_words
+  if start < @tail_start() {
+    (settled, open) = (@passage[start..@tail_start()], @remaining(found)[@tail_start()..])
+    return :late(overlap.dividing_point(settled, open, piece[..found.piece_words]))
+  }
+
+  if @find_respelled(piece[0], start) is some(at) { return :respelled(at) }
+  :replaced(start)
 }
 
 // Adds the first `count` open words to the settled text.
