@@ -420,6 +420,54 @@ test "a word that's opened up doesn't agree with the closed one" {
     == "send an email to the office [...] e-mail to the office today"
 }
 
+// The last piece has to be joined, and feeding it again has to change nothing.
+fn expect_joined(pieces: [Str], settled: Str, tail: Str, options: Options = Options {}) {
+  last = pieces[pieces.size - 1]
+  var captions = stitched(pieces[..pieces.size - 1], options)
+  expect captions.feed(last) is :joined(_)
+  expect (captions.settled, captions.tail()) == (settled, tail)
+  expect captions.feed(last) == :repeated
+  expect (captions.settled, captions.tail()) == (settled, tail)
+}
+
+test "first words that open up an open word replace it alone" {
+  earlier = "Please do not email the report to the whole office"
+  piece = "e-mail the report to the whole office today"
+  expect_joined([earlier, piece], "Please do not ", piece)
+
+  var captions = stitched([earlier])
+  expect captions.feed(piece) == :joined(Overlap { text_words: 8, piece_words: 8, edits: 2 })
+  expect stitched(["do not email the report", "e-mail the report today"]).text()
+    == "do not email the report [...] e-mail the report today"
+}
+
+test "a word that's opened up keeps its opening signs, and its first part isn't an ending" {
+  earlier = "We got the “email from the bank late last night"
+  piece = "e-mail from the bank late last night” too"
+  expect_joined([earlier, piece], "We got the ", "“{piece}")
+  expect_joined([earlier, "email from the bank late last night", piece], "We got the ", "“{piece}")
+}
+
+test "first words that could open up either of two words replace the later one" {
+  (words, first, settled) =
+    each(("so US USA", "U. S. A.", "so US "), ("email email", "e-mail him", "email "))
+  piece = "{first} b c d f g h i j k l"
+  expect_joined(["{words} b c d f g h i j k", piece], settled, piece)
+}
+
+test "first words don't open up a word if that takes more edits, or the first of them agrees" {
+  (earlier, piece) = each(
+    ("so email us b c d f g h", "e-mail b c d f g h i"),
+    ("so a very along b c d f g h i j k", "a long b c d f g h i j k l"),
+  )
+
+  expect_joined([earlier, piece], "so ", piece)
+}
+
+test "a cut word isn't opened up just because the next word makes up its letters" {
+  expect_joined(["a murmur mur b c d f g", "mur mur b c d f g h"], "a ", "murmur mur b c d f g h")
+}
+
 test "a cut word doesn't agree with the whole one, and is kept as given after a gap" {
   expect stitched(["the quick brown", "ick brown fox"]).text()
     == "the quick brown [...] ick brown fox"
