@@ -12,7 +12,7 @@
 5. Otherwise, unless it starts an utterance or redrafts its first guesses, the whole piece follows a gap marker, and no word is lost from it or from the text before it.
 6. Where the text is still open, the newer wording wins, except as rules 8, 10 and 11 say.
 7. Case and punctuation don't affect whether two words agree.
-8. At a join, a whole word is never replaced by its own ending at the start of the piece.
+8. At a join, a whole word is never replaced by just its own ending at the start of the piece.
 9. The text between gaps and separators splits back into the words that were kept, so a join never runs two together.
 10. A word never loses its opening signs only because a piece starts after them. Nothing has scrolled off at a redraft, so there the piece's own signs win.
 11. At a join, the ending of the last settled word is never added after it as a new word.
@@ -42,6 +42,7 @@
 - When telling whether opening signs are only the ending of the earlier ones, any run of whitespace matches any other. If that's their only difference, the newer ones win.
 - A first word that closes up several words keeps the opening signs of the first of them, just as if it agreed with that one.
 - Words aren't closed up if the piece also adds a word straight after them, since that's what replaces the last part. So "the U. S. A. is a big place for us all" and then "USA really is a big place for us all now" give "the U. USA really is a big place for us all now".
+- If a piece's first words could open up any of several open words, they replace the last of them, and the others settle.
 - A repeat brings its case and punctuation to every open word, except a word that was kept whole and opening signs that have scrolled off.
 - Spaces and punctuation separate words, except an apostrophe or a period inside a word, and a comma between digits of any script. So "well-known" agrees with "well known", but "e-mail" doesn't with "email", even where that closes it up.
 - An apostrophe may be typed as ', ’, ‘, ´, ＇ or a backtick. "ʼ" (U+02BC) is a letter.

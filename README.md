@@ -107,6 +107,9 @@ When a piece is joined, and its first word has the same letters as several open 
 
 There are two limits. If one of those words has settled, they aren't closed up, so a settled "e-" gives "e-email". And otherwise words still agree whole or not at all, so "email" and then "e-mail" may leave a gap.
 
+## Words that are opened up
+When a piece is joined, and its first two or more words have just the letters of an open word in the overlap, ignoring case, they replace that word alone. The open words before it settle, and its opening signs are kept as usual. So "Please do not email the report to the whole office" and then "e-mail the report to the whole office today" give "Please do not e-mail the report to the whole office today". The overlap must take no more edits if they end at that word, and the piece's first word mustn't agree with the overlap's first. This comes before the rules for endings.
+
 ## The demo
 demo/main.stet reads a piece from each line of its input, and prints the text as it settles.
 

@@ -609,6 +609,7 @@ fn Stitcher.place(self, piece: [Text], found: Overlap) -> Placement {
   require found.dropped <= @open.size, 1 <= found.text_words <= @passage.size - found.dropped
   require 1 <= found.piece_words <= piece.size
 
+  if @find_opened(piece, found) is some(at) { return :respelled(at) }
   if @find_cut(piece, found) is some(at) { return :cut(at) }
   if @starts_with_scrap(piece, found) { return :late(1) }
 
@@ -629,6 +630,38 @@ fn Stitcher.settle(edit self, count: Size) {
   written = @spell_open(count)
   @settled.add(written)
   if count > 0 { @last_settled = written }
+}
+
+// Finds the last open word in `passage` that the piece's first words open up, as "e-mail" does
+// "email". The overlap may start before it, since two words can as well replace two as one.
+fn Stitcher.find_opened(self, piece: [Text], found: Overlap) -> Size? {
+  require found.dropped <= @open.size, 1 <= found.text_words <= @passage.size - found.dropped
+  require 1 <= found.piece_words <= piece.size
+
+  text = @remaining(found)
+  start = text.size - found.text_words
+  if text[start] == piece[0] { return none }
+
+  (earlier, first_open) = (text[start..], max(start, @tail_start()))
+  wholes = words.decomposed(text[first_open..])
+  var letters = unicode.nfd(piece[0])
+  var opened: Size? = none
+  for count in 2..found.piece_words + 1 {
+    letters.add(unicode.nfd(piece[count - 1]))
+    if not wholes.any(whole => whole.starts_with(letters)) { break }
+    if not wholes.has(letters) { continue }
+
+    rest = piece[count..found.piece_words]
+    steps = distance.steps_between(earlier, rest)
+    for at in (opened else first_open)..text.size {
+      if wholes[at - first_open] != letters { continue }
+      first_edits = distance.between(text[start..at + 1], piece[..count])
+      rest_edits = distance.to_beginnings(steps, earlier, at + 1 - start, rest)[rest.size]
+      if first_edits + rest_edits <= found.edits { opened = at }
+    }
+  }
+
+  opened
 }
 
 // Finds the open word in `passage` that the piece starts in the middle of. It needn't be the

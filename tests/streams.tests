@@ -127,6 +127,20 @@ fn Model.join(edit self, spellings: [Written], i: Int, j: Int) {
   start = text.size - i
   edits = plain_edits(text[start..], piece[..j])
 
+  // The piece's first words may open up an open word.
+  for k in reverse max(start, @settled.size)..text.size {
+    for n in 2..=j {
+      if piece[0] != text[start]
+          and closed_up(piece[..n]) == text[k].name
+          and plain_edits(text[start..k + 1], piece[..n]) + plain_edits(text[k + 1..], piece[n..j])
+            <= edits {
+        @settled = written[..k]
+        @tail = [signed_like(written[k], spellings[0])] + spellings[1..]
+        return
+      }
+    }
+  }
+
   // The open words that the piece's first word would replace.
   var replaced = List<Int>()
   for k in max(start, @settled.size)..text.size {
@@ -156,9 +170,7 @@ fn Model.join(edit self, spellings: [Written], i: Int, j: Int) {
     var rows = List<Int>()
     for last in replaced {
       for first in @settled.size..=last {
-        if text[first..last + 1].map(word => word.name).join("") == piece[0].name {
-          rows.push(first)
-        }
+        if closed_up(text[first..last + 1]) == piece[0].name { rows.push(first) }
       }
     }
 
@@ -173,6 +185,8 @@ fn Model.join(edit self, spellings: [Written], i: Int, j: Int) {
     @tail = spellings[cut..]
   }
 }
+
+fn closed_up(parts: [Word]) -> Text { parts.map(word => word.name).join("") }
 
 fn is_only_ending(part: Word, whole: Word) -> Bool {
   part != whole and whole.name.ends_with(part.name)
