@@ -211,6 +211,24 @@ test "a repeat doesn't keep the signs of a later word, even if it's the first th
   expect captions.settled == "It was " and captions.tail() == "5 degrees out there"
 }
 
+test "a number has its own opening sign in a script without spaces" {
+  (first, expected) = each(("+5", "+5"), ("3", "3"), ("5", "-5"), ("-5", "-5"))
+  expect_joined(
+    ["明天的气温是-5度左右吧", "{first}度左右吧，请注意"],
+    "明天的气温是",
+    "{expected}度左右吧，请注意",
+  )
+  expect_joined(["这本书的价格是$25一本", "¥25一本，不贵"], "这本书的价格是", "¥25一本，不贵")
+}
+
+test "a minus that's added to the first open word is kept if the piece scrolls back" {
+  expect_joined(
+    ["明天的气温是5度左右", "5度左右，请注意", "气温是-5度左右，请注意保暖"],
+    "明天的气温是",
+    "-5度左右，请注意保暖",
+  )
+}
+
 test "a piece that starts in mid-word leaves the whole word open, even if it's fed again" {
   var captions = stitched(["the quick brown fox jumps"])
   expect captions.feed("ick brown fox jumps over")
