@@ -41,3 +41,43 @@ test "opening up an open word changes no other, wherever the piece starts" (seed
   expect captions.text() == said.join(" ")
   expect captions.tail() == said[max(start, settled)..].join(" ")
 }
+
+// The first of a run of letters in each script that has no spaces.
+const unspaced_scripts: List<Char> = "一ぁァกດកက".char_list()
+
+// Words of such a script, with a number as the seventh.
+fn unspaced_speech(first_letter: Char, number: Str, mark: Str = "") -> List<Text> {
+  List.filled_by(20, i => {
+    letter = Char.of(u32(first_letter) + u32(i)) else panic("it isn't a letter")
+    if i == 6 { number } else { "{letter}{mark}" }
+  })
+}
+
+test "an open number has its newest sign in any script, wherever the piece starts" (seed: u64) {
+  var rng = random.new(seed)
+  signs = ["", "+", "-", "−", "±", ">", "$", "¥", "฿", "->", "-€"]
+  (older, newer) = (signs[rng.below(signs.size)], signs[rng.below(signs.size)])
+  (digits, start) = (["5", "1,000", "２５"][rng.below(3)], rng.below(7))
+  has_scrolled_off = start == 6 and older.ends_with(newer)
+  for script in unspaced_scripts {
+    heard = unspaced_speech(script, older + digits)
+    said = unspaced_speech(script, newer + digits)
+    captions =
+      stitch([heard[..12].join(""), heard[rng.below(7)..15].join(""), said[start..].join("")])
+    expect captions.text() == if has_scrolled_off { heard.join("") } else { said.join("") }
+  }
+}
+
+test "text without spaces keeps every sign on a ticker that scrolls both ways" (seed: u64) {
+  var rng = random.new(seed), pieces = List<Text>()
+  signs = List.filled_by(1 + rng.below(3), _ => ["-", "$", ">", "，", "("][rng.below(5)])
+  mark = ["", "\u{301}", "\u{e35}", "\u{3099}", "\u{fe0f}"][rng.below(5)]
+  script = unspaced_scripts[rng.below(unspaced_scripts.size)]
+  said = unspaced_speech(script, signs.join("") + "25", mark).join("")
+  chars = said.chars.map(c => "{c}")
+  for start in 0..chars.size / 2 {
+    for from in [start, max(0, start - rng.below(8))] { pieces.push(chars[from..].join("")) }
+  }
+
+  expect stitch(pieces).text() == said
+}
