@@ -39,6 +39,7 @@
 - A piece's first word replaces the first word of the text's side of the overlap, unless it takes fewer edits to count it as added. It also replaces any words that are removed straight after that one, so it can be a cut of them. If it's the ending of several, the last stays open and the others settle.
 - But a first word that's the ending of the last settled word counts as added on a tie too, and is left out with its punctuation. It's kept if it takes fewer edits to replace an open word, so after a settled "this", "is" can still correct "was". On a tie, a piece that corrects that "was" to "is not" loses its "is".
 - Accents at the very start of a piece have lost their letter, so they aren't compared when telling whether its first word is an ending.
+- Such an accent may be all that's left of a word in a script without spaces, so a number straight after it takes its sign as it would there.
 - When telling whether opening signs are only the ending of the earlier ones, any run of whitespace matches any other. If that's their only difference, the newer ones win.
 - A first word that closes up several words keeps the opening signs of the first of them, just as if it agreed with that one.
 - Words aren't closed up if the piece also adds a word straight after them, since that's what replaces the last part. So "the U. S. A. is a big place for us all" and then "USA really is a big place for us all now" give "the U. USA really is a big place for us all now".

@@ -102,6 +102,11 @@ A word's opening signs are the punctuation, with any spaces in it, that it was w
 
 Different opening signs win, as "+5" would there, and any later word of a piece can lose its signs. The limit is that a real correction that only removes a first word's opening signs is taken for a cut.
 
+## Signs that are corrected
+Here a sign is a run of `+`, `-`, `−`, `±`, `>` or currency symbols.
+
+After a word in a script without spaces, a sign that touches a digit is that number's opening sign, just as after a space. So "明天的气温是-5度左右吧" and then "+5度左右吧，请注意" give "明天的气温是+5度左右吧，请注意". While the number is open, a piece that scrolls back can also add, change or remove its sign.
+
 ## Words that are closed up
 When a piece is joined, and its first word has the same letters as several open words in a row, ignoring case, and would replace the last of them, it replaces them all. So "send an e-mail to the office" and then "email to the office today" give "send an email to the office today". The rule for cuts comes first.
 

@@ -229,6 +229,10 @@ test "a minus that's added to the first open word is kept if the piece scrolls b
   )
 }
 
+test "a number keeps its sign if a cut leaves only an accent of the word before" {
+  expect_joined(["一丁\u{301}$25万丈三上", "\u{301}$25万丈三上下"], "一", "丁\u{301}$25万丈三上下")
+}
+
 test "a piece that starts in mid-word leaves the whole word open, even if it's fed again" {
   var captions = stitched(["the quick brown fox jumps"])
   expect captions.feed("ick brown fox jumps over")

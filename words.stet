@@ -39,7 +39,8 @@ pub fn split(piece: Str) -> Words {
         last.add(grapheme)
         proof adding_to_last(earlier, spellings, between.bytes + grapheme)
       } else {
-        (closing, opening) = divide(between)
+        takes_sign = unicode.is_digit(current) and may_be_unspaced(before, spellings.size == 1)
+        (closing, opening) = divide(between, takes_sign)
         last.add(closing)
         proof adding_to_last(earlier, spellings, closing)
         spec closed = spellings
@@ -293,13 +294,26 @@ fn runs_into(preceding: Str, word: Str) -> Bool {
   split(ending + word).keys.last() != key_of(word)
 }
 
-// Divides what's between two words. The second only gets punctuation that follows a space and
-// touches it, such as an opening quote.
-fn divide(between: Str) -> (Str, Str) {
+// Divides what's between two words. The second gets punctuation that follows a space and touches
+// it, such as an opening quote. If there's no space, it can only take the sign that touches it.
+fn divide(between: Str, takes_sign: Bool) -> (Str, Str) {
   claim result.0 + result.1 == between
 
   (closing, opening) = unicode.split_suffix_where(between, c => not c.is_space())
-  if closing.is_empty() { (between, "") } else { (closing, opening) }
+  if not closing.is_empty() { return (closing, opening) }
+  if takes_sign { unicode.split_suffix_where(between, is_sign) } else { (between, "") }
+}
+
+// Whether a word that ends with this may be in a script without spaces. A piece's first word may be
+// cut down to an accent, which doesn't say what script its letter was in.
+fn may_be_unspaced(last: Char, is_first_word: Bool) -> Bool {
+  is_mark = unicode.category(last) is :nonspacing_mark | :spacing_mark | :enclosing_mark
+  kind_of(last) == :unspaced or (is_first_word and is_mark)
+}
+
+// Whether a character can be part of a sign, which says something about the word after it.
+fn is_sign(c: Char) -> Bool {
+  c is '+' | '-' | '−' | '±' | '>' or unicode.category(c) == :currency_symbol
 }
 
 pub fn key_of(spelling: Str) -> Text { without_case(without_punctuation(spelling)) }

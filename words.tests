@@ -142,6 +142,12 @@ test "punctuation stays with the word that it belongs to" {
   expect split(" - He said,\n“go” — now ! ").spellings == ["- He ", "said,\n", "“go” — ", "now !"]
 }
 
+test "after a script without spaces, a number takes the sign that touches it, and nothing else" {
+  expect split("是-5到：+$7").spellings == ["是", "-5", "到：", "+$7"]
+  expect split("是-(5是-a是-五“5-6 a-7").spellings
+    == ["是-(", "5", "是-", "a", "是-", "五“", "5-", "6 ", "a-", "7"]
+}
+
 test "each Chinese character is a word" {
   expect split("你好，世界").spellings == ["你", "好，", "世", "界"]
 }
