@@ -233,6 +233,70 @@ test "a number keeps its sign if a cut leaves only an accent of the word before"
   expect_joined(["一丁\u{301}$25万丈三上", "\u{301}$25万丈三上下"], "一", "丁\u{301}$25万丈三上下")
 }
 
+test "a different sign replaces one that stands alone before the piece's first word" {
+  expect_joined(["It costs $ 5 a day", "€ 5 a day now"], "It costs ", "€ 5 a day now")
+  expect_joined(
+    ["Good evening. >> Thank you very much", "- Thank you very much indeed"],
+    "Good evening. ",
+    "- Thank you very much indeed",
+  )
+}
+
+test "a lone sign is replaced however the word after it is" {
+  (word, first) = each(("5", "6"), ("e-mail", "email"), ("email", "e-mail"), ("“Go", "Go"))
+  piece = "- {first} b c d f g h i"
+  expect_joined(["so >> {word} b c d f g h", piece], "so ", piece)
+}
+
+test "punctuation stays unless it's a lone sign, and the piece has just a different one" {
+  (earlier, piece, expected) = each(
+    ("It costs $ 5 a day", "5 a day now", "It costs $ 5 a day now"),
+    ("Bonjour ! Merci à tous", "- Merci à tous ici", "Bonjour ! - Merci à tous ici"),
+    ("Hi. >> How are", "> How are you", "Hi. >> How are you"),
+    ("Hi. >> How are", "— How are you", "Hi. >> — How are you"),
+    ("Hi. >> How are", "- “How are you", "Hi. >> - “How are you"),
+    ("It made $ -5 a day", "-5 a day now", "It made $ -5 a day now"),
+    ("It made > $ 5 a day", "> $ 5 a day now", "It made > $ 5 a day now"),
+    ("in C++ we can", "- we can go", "in C++ - we can go"),
+    ("It costs $ 15 a day now", "€ 5 a day now too", "It costs $ 15 a day now too"),
+  )
+
+  expect stitched([earlier, piece]).text() == expected
+}
+
+test "a lone sign stays once it has settled" {
+  expect_joined(
+    ["It costs $ 5 a day", "5 a day now", "€ 5 a day now too"],
+    "It costs $ ",
+    "€ 5 a day now too",
+  )
+}
+
+test "the sign that replaced a lone one is still open, even to a piece that scrolls back" {
+  (first, tail) = each(
+    ("5", "€ 5"),
+    ("£ 5", "£ 5"),
+    ("costs € 5", "€ 5"),
+    ("sts € 5", "€ 5"),
+    ("costs £ 5", "£ 5"),
+    ("costs 5", "5"),
+  )
+
+  expect_joined(
+    ["It costs $ 5 a day", "€ 5 a day now", "{first} a day now too"],
+    "It costs ",
+    "{tail} a day now too",
+  )
+}
+
+test "a later lone sign settles as usual after one was replaced" {
+  expect_joined(
+    ["a $ 5 b $ 6 c", "€ 5 b $ 6 c d", "6 c d f", "b € 6 c d f g"],
+    "a € 5 b $ ",
+    "6 c d f g",
+  )
+}
+
 test "a piece that starts in mid-word leaves the whole word open, even if it's fed again" {
   var captions = stitched(["the quick brown fox jumps"])
   expect captions.feed("ick brown fox jumps over")
