@@ -81,3 +81,18 @@ test "text without spaces keeps every sign on a ticker that scrolls both ways" (
 
   expect stitch(pieces).text() == said
 }
+
+test "a lone sign is the newest one, however often it's corrected or scrolled over" (seed: u64) {
+  var rng = random.new(seed), said = speech(), sign = 0
+  (signs, spaces) = (["$", ">>", "€", "+", "-", "−", "±"], [" ", "  ", "\n", "\u{a0}"])
+  (word, space) = (said[6], spaces[rng.below(spaces.size)])
+  var pieces = List<Text>()
+  for n in 0..6 {
+    // The second piece starts at the sign and corrects it, or else the first sign would settle.
+    if n <= 1 or rng.below(2) == 0 { sign = (sign + 1 + rng.below(signs.size - 1)) % signs.size }
+    said[6] = "{signs[sign]}{space}{word}"
+    start = if n <= 1 { 6 * n } else { 6 - rng.below(3) }
+    pieces.push(said[start..20 + n].join(" "))
+    expect stitch(pieces).text() == said[..20 + n].join(" ")
+  }
+}
