@@ -41,6 +41,8 @@
 - Accents at the very start of a piece have lost their letter, so they aren't compared when telling whether its first word is an ending.
 - Such an accent may be all that's left of a word in a script without spaces, so a number straight after it takes its sign as it would there.
 - When telling whether opening signs are only the ending of the earlier ones, any run of whitespace matches any other. If that's their only difference, the newer ones win.
+- A sign only replaces a lone one if whitespace follows it, since "-5" may be what's left of "$ -5". So "$ 5" and then "€5" give "$ €5".
+- The sign that replaces a lone one is the next word's opening sign, and stays open. It can be corrected again, even by a piece that scrolls back, and it goes if that word is corrected without it. It isn't written if the text already ends with it, so "- $ 5" and then "- 5" give "- 5".
 - A first word that closes up several words keeps the opening signs of the first of them, just as if it agreed with that one.
 - Words aren't closed up if the piece also adds a word straight after them, since that's what replaces the last part. So "the U. S. A. is a big place for us all" and then "USA really is a big place for us all now" give "the U. USA really is a big place for us all now".
 - If a piece's first words could open up any of several open words, they replace the last of them, and the others settle.

@@ -107,6 +107,10 @@ Here a sign is a run of `+`, `-`, `−`, `±`, `>` or currency symbols.
 
 After a word in a script without spaces, a sign that touches a digit is that number's opening sign, just as after a space. So "明天的气温是-5度左右吧" and then "+5度左右吧，请注意" give "明天的气温是+5度左右吧，请注意". While the number is open, a piece that scrolls back can also add, change or remove its sign.
 
+A sign may also stand alone between spaces, just before the open word that a piece's first word replaces. If all that the piece has before that word is a different sign and whitespace, the newer sign replaces it. So "It costs $ 5 a day" and then "€ 5 a day now" give "It costs € 5 a day now". A sign's own ending, as ">" is of ">>", isn't different, and other punctuation stays.
+
+The limit is that a lone sign that isn't replaced settles with the word before it. A correction after that is written after it, as in "$ € 5".
+
 ## Words that are closed up
 When a piece is joined, and its first word has the same letters as several open words in a row, ignoring case, and would replace the last of them, it replaces them all. So "send an e-mail to the office" and then "email to the office today" give "send an email to the office today". The rule for cuts comes first.
 

@@ -58,6 +58,8 @@ pub type Stitcher {
   // The words that a join last settled. The tail is written after these, and not after all of
   // `settled`, since finding the last letter of a Khmer or Burmese text can mean reading all of it.
   last_settled: Text = "",
+  // Whether a lone sign after those words was corrected, so that it didn't settle with them.
+  is_sign_open: Bool = false,
   // The keys of the words since the last gap, end or cancel, which a piece can overlap.
   passage: List<Text> = [],
   // The spellings of those that are still open.
@@ -534,7 +536,7 @@ fn Stitcher.respell(edit self, piece: Words) {
     prove words.key_of(first) == piece.keys[0]
     [first] + piece.spellings[1..]
   } else {
-    piece.spellings.last_items(@open.size)
+    @spell_rest(piece.spellings, piece.keys.size - @open.size)
   }
 }
 
@@ -574,7 +576,7 @@ fn Stitcher.join(edit self, take piece: Words, found: Overlap) {
   placement = @place(piece.keys, found)
   match placement {
     :cut(at) => {
-      @settle(at - tail_start)
+      @settle(at - tail_start, replacement: none)
       @passage.truncate(at + 1)
       @passage.extend(piece.keys[1..])
       @open = [@open[at - tail_start]] + piece.spellings[1..]
@@ -588,7 +590,7 @@ fn Stitcher.join(edit self, take piece: Words, found: Overlap) {
 
       proof words.punctuation_is_ignored(first, piece.spellings[0])
       prove words.key_of(first) == piece.keys[0]
-      @settle(at - tail_start)
+      @settle(at - tail_start, replacement: piece.spellings[0])
       @passage.truncate(at)
       @passage.extend(piece.keys)
       @open = [first] + piece.spellings[1..]
@@ -596,7 +598,7 @@ fn Stitcher.join(edit self, take piece: Words, found: Overlap) {
     :late(count) => {
       @passage.truncate(tail_start)
       @passage.extend(piece.keys[count..])
-      @open = piece.spellings[count..]
+      @open = @spell_rest(piece.spellings, count)
     }
   }
 
@@ -623,13 +625,35 @@ fn Stitcher.place(self, piece: [Text], found: Overlap) -> Placement {
   :replaced(start)
 }
 
-// Adds the first `count` open words to the settled text.
-fn Stitcher.settle(edit self, count: Size) {
+// Adds the first `count` open words to the settled text. The piece's word that replaces the next
+// one, if any does, may correct a lone sign at their end.
+fn Stitcher.settle(edit self, count: Size, replacement: Str?) {
   require count <= @open.size
 
+  if count == 0 { return }
   written = @spell_open(count)
-  @settled.add(written)
-  if count > 0 { @last_settled = written }
+  kept = if replacement is some(word) {
+    words.without_corrected_sign(written, word)
+  } else {
+    written
+  }
+
+  @settled.add(kept)
+  @is_sign_open = kept.size < written.size
+  @last_settled = kept
+}
+
+// Spells the piece's words after those that stand for settled text. A lone sign is spelled with the
+// word before it, so one that's still open has to be brought along.
+fn Stitcher.spell_rest(self, spellings: [Text], late_words: Size) -> List<Text> {
+  require late_words <= spellings.size
+
+  var rest = copy spellings[late_words..]
+  if @is_sign_open and 0 < late_words < spellings.size {
+    rest[0] = words.lone_sign(spellings[late_words - 1]) + rest[0]
+  }
+
+  rest
 }
 
 // Finds the last open word in `passage` that the piece's first words open up, as "e-mail" does

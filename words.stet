@@ -201,6 +201,29 @@ pub fn keep_opening(earlier: Str, newer: Str) -> Text {
   if part != whole and whole.ends_with(part) { opening + newer[left.size..] } else { newer }
 }
 
+// The sign that stands alone between spaces at a text's end, with the whitespace after it. It's
+// empty if there's none.
+pub fn lone_sign(text: Str) -> Str {
+  (signed, space) = unicode.split_suffix_where(text, c => c.is_space())
+  (spaced, sign) = unicode.split_suffix_where(signed, is_sign)
+  (_, space_before) = unicode.split_suffix_where(spaced, c => c.is_space())
+  if space.is_empty() or sign.is_empty() or space_before.is_empty() {
+    ""
+  } else {
+    text[spaced.size..]
+  }
+}
+
+// Takes the lone sign off a text's end, if the piece that follows starts with a different one.
+pub fn without_corrected_sign(text: Str, first_word: Str) -> Str {
+  (newer, space) = unicode.split_prefix_where(leading_punctuation(first_word), is_sign)
+  if space.is_empty() or not space.chars.all(c => c.is_space()) { return text }
+
+  // A sign's own ending is only what's left of it after a cut.
+  earlier = lone_sign(text)
+  if unicode.trim(earlier).ends_with(newer) { text } else { text.trim_suffix(earlier) }
+}
+
 // Writes out a word that's to follow text from another piece. Punctuation that they share, as when
 // both include the dash between them, isn't written again. A space is only added if it would
 // otherwise run into the word before it, as when "5" corrects the "five" of "2020,five".
