@@ -554,6 +554,64 @@ test "a cut word isn't opened up just because the next word makes up its letters
   expect_joined(["a murmur mur b c d f g", "mur mur b c d f g h"], "a ", "murmur mur b c d f g h")
 }
 
+test "a first word isn't doubled when the two words after it are removed" {
+  earlier = "We paid twenty five dollars for the two tickets to the show last week"
+  piece = "paid $25 for the two tickets to the show last week too"
+  expect_joined([earlier, piece], "We ", piece)
+
+  var captions = stitched([earlier])
+  expect captions.feed(piece) == :joined(Overlap { text_words: 11, piece_words: 11, edits: 2 })
+}
+
+test "that first word keeps its opening signs, and can correct a lone one" {
+  (older, newer, kept) = each(("", "", ""), ("“", "", "“"), ("“", "(", "("))
+  piece = "I think we should all go home now"
+  expect_joined(["{older}I um uh think we should all go home", newer + piece], "", kept + piece)
+  expect_joined(
+    ["Well. >> I um uh think we should all go home", "- {piece}"],
+    "Well. ",
+    "- {piece}",
+  )
+}
+
+test "a shorter overlap or a longer removal still doubles the first word" {
+  expect_joined(
+    ["I um uh think we should", "I think we should go"],
+    "I um ",
+    "I think we should go",
+  )
+  expect_joined(["I um uh b c d f g", "I b c d f g h"], "", "I b c d f g h")
+  expect_joined(["I um uh b c d f g", "I b c d f g h"], "I um ", "I b c d f g h", Options {
+    min_agreement: 76,
+  })
+
+  piece = "I b c d f g h j k l m n o"
+  expect_joined(["I um uh er b c d f g h j k l m n", piece], "I um uh ", piece)
+}
+
+test "a first word that's really corrected to the word two before it loses two words" {
+  piece = "the dog ran off down the long road"
+  expect_joined(["so the cat a dog ran off down the long", piece], "so ", piece)
+}
+
+test "two words aren't removed if the word before them has settled, or another rule fits" {
+  rest = "b c d f g h j k l m n o"
+  expect_joined(["I um uh {rest}", "um uh {rest}", "I {rest}"], "I um ", "I {rest}")
+
+  (earlier, first, settled, open) = each(
+    ("at all that", "at", "at all ", "that"),
+    ("email e-mail", "email", "email ", "email"),
+    ("can you I cannot", "can not", "can you I ", "can not"),
+  )
+
+  expect_joined(["{earlier} {rest}", "{first} {rest}"], settled, "{open} {rest}")
+}
+
+test "a cut isn't taken for the removal of two words" {
+  rest = "taking so long to get done today"
+  expect_joined(["why is all this {rest}", "is {rest} then"], "why is all ", "this {rest} then")
+}
+
 test "a cut word doesn't agree with the whole one, and is kept as given after a gap" {
   expect stitched(["the quick brown", "ick brown fox"]).text()
     == "the quick brown [...] ick brown fox"
