@@ -42,6 +42,16 @@ test "opening up an open word changes no other, wherever the piece starts" (seed
   expect captions.tail() == said[max(start, settled)..].join(" ")
 }
 
+test "a revision that's up to two words shorter changes no other word" (seed: u64) {
+  var rng = random.new(seed), heard = speech()
+  (start, settled) = (6, rng.below(7))
+  (at, added) = (start + 1 + rng.below(3), List.filled_by(rng.below(3), i => "new{i}"))
+  said = heard[..at] + added + heard[at + added.size + rng.below(3)..]
+  captions = stitch([heard[..24].join(" "), heard[settled..30].join(" "), said[start..].join(" ")])
+  expect captions.text() == said.join(" ")
+  expect captions.tail() == said[start..].join(" ")
+}
+
 // The first of a run of letters in each script that has no spaces.
 const unspaced_scripts: List<Char> = "一ぁァกດកက".char_list()
 
