@@ -119,6 +119,13 @@ There are two limits. If one of those words has settled, they aren't closed up, 
 ## Words that are opened up
 When a piece is joined, and its first two or more words have just the letters of an open word in the overlap, ignoring case, they replace that word alone. The open words before it settle, and its opening signs are kept as usual. So "Please do not email the report to the whole office" and then "e-mail the report to the whole office today" give "Please do not e-mail the report to the whole office today". The overlap must take no more edits if they end at that word, and the piece's first word mustn't agree with the overlap's first. This comes before the rules for endings.
 
+## Words that are removed
+When a piece's first word doesn't agree with the overlap's first, but does with the open word two before that, the piece replaces the text from that earlier word, whose opening signs are kept as usual. So "I um uh think we should all go home" and then "I think we should all go home now" give just the second. The overlap, lengthened by those two words, must still meet both minimums, but `feed` reports it without them. Every other rule for a first word comes first.
+
+There are two limits:
+- A longer removal or a shorter overlap can still double the word. So "I um uh think we should" and "I think we should go" give "I um I think we should go".
+- A first word that's really corrected to the word two before it loses two words.
+
 ## The demo
 demo/main.stet reads a piece from each line of its input, and prints the text as it settles.
 

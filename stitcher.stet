@@ -622,6 +622,7 @@ fn Stitcher.place(self, piece: [Text], found: Overlap) -> Placement {
   }
 
   if @find_respelled(piece[0], start) is some(at) { return :respelled(at) }
+  if @removes_two(piece, found) { return :respelled(start - 2) }
   :replaced(start)
 }
 
@@ -757,6 +758,22 @@ fn Stitcher.starts_with_scrap(self, piece: [Text], found: Overlap) -> Bool {
     and found.edits > 0
     and words.is_ending_of(piece[0], @passage[start - 1])
     and found.edits == 1 + distance.between(@remaining(found)[start..], piece[1..found.piece_words])
+}
+
+// Whether the piece's first word is the open word two before the overlap, with two words removed
+// after it. The best overlap starts too late then, since replacing one word takes fewer edits.
+fn Stitcher.removes_two(self, piece: [Text], found: Overlap) -> Bool {
+  require found.dropped <= @open.size, 1 <= found.text_words <= @passage.size - found.dropped
+  require 1 <= found.piece_words <= piece.size
+
+  text = @remaining(found)
+  start = text.size - found.text_words
+  if start - 2 < @tail_start() or text[start] == piece[0] or text[start - 2] != piece[0] {
+    return false
+  }
+
+  edits = distance.between(text[start - 2..], piece[..found.piece_words])
+  Overlap { ..found, text_words: found.text_words + 2, edits }.meets(@options.minimums())
 }
 
 // Settles the tail, and leaves no words for a later piece to overlap.

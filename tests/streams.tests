@@ -104,7 +104,7 @@ fn Model.feed(edit self, spellings: [Written], options: Options) {
     left = copy @tail[..@tail.size - dropped]
     (i, j) = plain_best(bare(@settled + left), left.size, piece, options) else continue
     @tail = left
-    @join(spellings, i, j)
+    @join(spellings, i, j, options)
     return
   }
 
@@ -121,7 +121,7 @@ fn Model.feed(edit self, spellings: [Written], options: Options) {
 }
 
 // Joins a piece whose first j words overlap the last i of the text.
-fn Model.join(edit self, spellings: [Written], i: Int, j: Int) {
+fn Model.join(edit self, spellings: [Written], i: Int, j: Int, options: Options) {
   written = @settled + @tail
   (text, piece) = (bare(written), bare(spellings))
   start = text.size - i
@@ -174,6 +174,15 @@ fn Model.join(edit self, spellings: [Written], i: Int, j: Int) {
       }
     }
 
+    // Failing that, two words may have been removed after the first.
+    if rows.is_empty()
+        and i + 2 <= @tail.size
+        and piece[0] != text[start]
+        and piece[0] == text[start - 2]
+        and meets(max(i + 2, j), plain_edits(text[start - 2..], piece[..j]), options) {
+      rows.push(start - 2)
+    }
+
     @settled = written[..min(start, rows.min() else start)]
     @tail = spellings
     if rows.min() is some(first) { @tail[0] = signed_like(written[first], spellings[0]) }
@@ -205,15 +214,19 @@ fn plain_best(text: [Word], open: Int, piece: [Word], options: Options) -> (Int,
   for i in 1..=text.size {
     for j in 1..=piece.size {
       edits = plain_edits(text.last_items(i), piece[..j])
-      agreeing = max(i, j) - edits
-      if agreeing >= options.min_words and agreeing * 100 / max(i, j) >= options.min_agreement {
-        accepted.push((agreeing * 1000 / (edits + 1), i <= open, i, j))
+      if meets(max(i, j), edits, options) {
+        accepted.push(((max(i, j) - edits) * 1000 / (edits + 1), i <= open, i, j))
       }
     }
   }
 
   (_, _, i, j) = try accepted.max()
   (i, j)
+}
+
+fn meets(size: Int, edits: Int, options: Options) -> Bool {
+  agreeing = size - edits
+  agreeing >= options.min_words and agreeing * 100 / size >= options.min_agreement
 }
 
 fn plain_edits(from: [Word], to: [Word]) -> Int {
