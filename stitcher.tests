@@ -554,6 +554,52 @@ test "a cut word isn't opened up just because the next word makes up its letters
   expect_joined(["a murmur mur b c d f g", "mur mur b c d f g h"], "a ", "murmur mur b c d f g h")
 }
 
+test "words that open up the last settled word are left out, with any before them" {
+  tail = "come to the party this weekend at all"
+  piece = "{each("I ", "", "we ", "She said I ", "not ")}can not {tail}"
+  expect_joined(
+    ["She said I cannot come to the party this weekend", tail, piece],
+    "She said I cannot ",
+    tail,
+  )
+}
+
+test "they're left out even if the first is the ending of that word, or of an open one" {
+  (word, parts, open) = each(("murmur", "mur mur", "a"), ("email", "e-mail", "the"))
+  tail = "{open} b c d f g h"
+  expect_joined(["{word} {tail}", tail, "{parts} {tail} i"], "{word} ", "{tail} i")
+}
+
+test "they're left out even if the overlap ends among them" {
+  expect_joined(
+    ["She said that I cannot uh um", "uh um", "She said that I can not come"],
+    "She said that I cannot ",
+    "come",
+    drafting,
+  )
+}
+
+test "they're kept if they open up an open word, or it takes fewer edits" {
+  tail = "{each("cannot", "can not", "will not", "can")} b c d f g h"
+  piece = "can not b c d f g h i"
+  expect_joined(["I cannot {tail}", tail, piece], "I cannot ", piece)
+}
+
+test "they're kept after a gap, an end or a cancel" {
+  tail = "b c d f g h"
+  var captions = stitched(["I cannot uh um", "uh um"])
+  if each(true, false) {
+    _ = captions.cancel_utterance()
+  } else {
+    captions = stitched(["I cannot"])
+    if each(true, false) { captions.end_utterance() }
+  }
+
+  _ = captions.feed(tail)
+  expect captions.feed("can not {tail}") is :joined(_)
+  expect captions.tail() == "can not {tail}"
+}
+
 test "a first word isn't doubled when the two words after it are removed" {
   earlier = "We paid twenty five dollars for the two tickets to the show last week"
   piece = "paid $25 for the two tickets to the show last week too"
