@@ -42,6 +42,21 @@ test "opening up an open word changes no other, wherever the piece starts" (seed
   expect captions.tail() == said[max(start, settled)..].join(" ")
 }
 
+test "opening up a settled word changes nothing, wherever the piece starts" (seed: u64) {
+  var rng = random.new(seed), said = speech()
+  (settled, at) = (20, 19 - rng.below(3))
+
+  // The whole tail may be drafts that are dropped, which leaves only settled words to overlap. Then
+  // only the last of them can safely be opened up, as README.md says.
+  is_misheard = at == settled - 1 and rng.below(2) == 0
+  tail = if is_misheard { "uh um er" } else { said[settled..].join(" ") }
+  start = if is_misheard { 6 + rng.below(3) } else { at - rng.below(4) }
+  earlier: List<Text> = ["{said[..settled].join(" ")} {tail}", tail]
+  said[at] = open_up(said[at], edit rng)
+  captions = stitch(earlier + [said[start..].join(" ")], Options { draft_words: 3 })
+  expect captions.text() == speech().join(" ")
+}
+
 test "a revision that's up to two words shorter changes no other word" (seed: u64) {
   var rng = random.new(seed), heard = speech()
   (start, settled) = (6, rng.below(7))
