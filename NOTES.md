@@ -46,6 +46,7 @@
 - A first word that closes up several words keeps the opening signs of the first of them, just as if it agreed with that one.
 - Words aren't closed up if the piece also adds a word straight after them, since that's what replaces the last part. So "the U. S. A. is a big place for us all" and then "USA really is a big place for us all now" give "the U. USA really is a big place for us all now".
 - If a piece's first words could open up any of several open words, they replace the last of them, and the others settle.
+- If several rows of a piece could stand for the last settled word, the first does. A row has to start within the overlap, and is left out whole even if the overlap ends inside it, as it does when no open word is left.
 - A repeat brings its case and punctuation to every open word, except a word that was kept whole and opening signs that have scrolled off.
 - Spaces and punctuation separate words, except an apostrophe or a period inside a word, and a comma between digits of any script. So "well-known" agrees with "well known", but "e-mail" doesn't with "email", even where that closes it up.
 - An apostrophe may be typed as ', ’, ‘, ´, ＇ or a backtick. "ʼ" (U+02BC) is a letter.

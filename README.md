@@ -119,6 +119,12 @@ There are two limits. If one of those words has settled, they aren't closed up, 
 ## Words that are opened up
 When a piece is joined, and its first two or more words have just the letters of an open word in the overlap, ignoring case, they replace that word alone. The open words before it settle, and its opening signs are kept as usual. So "Please do not email the report to the whole office" and then "e-mail the report to the whole office today" give "Please do not e-mail the report to the whole office today". The overlap must take no more edits if they end at that word, and the piece's first word mustn't agree with the overlap's first. This comes before the rules for endings.
 
+Failing that, two or more words in a row of the piece may have just the letters of the last settled word. If the overlap takes no more edits when they stand for it, they're left out, with any words before them, and the rest replaces the tail. So after a settled "I cannot", a piece that starts "I can not come" or "can not come" is written from "come". This comes before the rules for endings too, and never looks across a gap, an end or a cancel.
+
+There are two limits:
+- The parts are still written if it takes fewer edits to have them replace open words. So if "really come" follows that settled "cannot", "can not come" gives "cannot can not come".
+- Opening up an earlier settled word can add its last part and double the next word, if the overlap has no open words.
+
 ## Words that are removed
 When a piece's first word doesn't agree with the overlap's first, but does with the open word two before that, the piece replaces the text from that earlier word, whose opening signs are kept as usual. So "I um uh think we should all go home" and then "I think we should all go home now" give just the second. The overlap, lengthened by those two words, must still meet both minimums, but `feed` reports it without them. Every other rule for a first word comes first.
 

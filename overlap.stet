@@ -115,19 +115,32 @@ pub fn dividing_point(first: [Text], second: [Text], revised: [Text]) -> Size {
   claim result <= revised.size
   claim is_dividing_point(first, second, revised, result)
 
-  first_edits = distance.to_beginnings(distance.steps_between(first, revised), first, 0, revised)
-  steps = distance.steps_between(revised, second)
-  var best = 0, fewest = 0
-  for at in 0..revised.size + 1 {
-    invariant at == 0 or fewest == edits_if_divided(first, second, revised, best)
-    invariant every k in 0..at { edits_if_divided(first, second, revised, k) >= fewest }
-    invariant every k in 0..best { edits_if_divided(first, second, revised, k) > fewest }
+  edits = edits_by_point(first, second, revised)
+  var best = 0
+  for at in 1..edits.size {
+    invariant every k in 0..at { edits[k] >= edits[best] }
+    invariant every k in 0..best { edits[k] > edits[best] }
 
-    edits = first_edits[at] + distance.to_beginnings(steps, revised, at, second)[second.size]
-    if at == 0 or edits < fewest { (best, fewest) = (at, edits) }
+    if edits[at] < edits[best] { best = at }
   }
 
   best
+}
+
+// Returns how many edits it takes if none of `revised` stands for `first`, if one word does, and so
+// on.
+pub fn edits_by_point(first: [Text], second: [Text], revised: [Text]) -> List<Int> {
+  claim result.size == revised.size + 1
+  claim every at, edits in result { edits == edits_if_divided(first, second, revised, at) }
+
+  first_edits = distance.to_beginnings(distance.steps_between(first, revised), first, 0, revised)
+  steps = distance.steps_between(revised, second)
+  var edits = List<Int>()
+  for at in 0..revised.size + 1 {
+    edits.push(first_edits[at] + distance.to_beginnings(steps, revised, at, second)[second.size])
+  }
+
+  edits
 }
 
 // Whether no other point takes fewer edits, and every earlier one takes more.

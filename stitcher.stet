@@ -612,6 +612,7 @@ fn Stitcher.place(self, piece: [Text], found: Overlap) -> Placement {
   require 1 <= found.piece_words <= piece.size
 
   if @find_opened(piece, found) is some(at) { return :respelled(at) }
+  if @find_late_parts(piece, found) is some(end) { return :late(end) }
   if @find_cut(piece, found) is some(at) { return :cut(at) }
   if @starts_with_scrap(piece, found) { return :late(1) }
 
@@ -687,6 +688,24 @@ fn Stitcher.find_opened(self, piece: [Text], found: Overlap) -> Size? {
   }
 
   opened
+}
+
+// Finds the end of the piece's first row of words that opens up the last settled word, as "can not"
+// does "cannot". If the overlap has no open words, it may end before the row does.
+fn Stitcher.find_late_parts(self, piece: [Text], found: Overlap) -> Size? {
+  require found.dropped <= @open.size, 1 <= found.text_words <= @passage.size - found.dropped
+  require found.piece_words <= piece.size
+
+  (text, tail_start) = (@remaining(found), @tail_start())
+  start = text.size - found.text_words
+  if tail_start == 0 or start > tail_start or found.edits == 0 { return none }
+
+  ends = words.row_ends(piece, found.piece_words, text[tail_start - 1])
+  if ends.is_empty() { return none }
+
+  edits =
+    overlap.edits_by_point(text[start..tail_start], text[tail_start..], piece[..found.piece_words])
+  ends.first_where(end => edits[min(end, found.piece_words)] <= found.edits)
 }
 
 // Finds the open word in `passage` that the piece starts in the middle of. It needn't be the

@@ -555,13 +555,18 @@ test "a cut word isn't opened up just because the next word makes up its letters
 }
 
 test "words that open up the last settled word are left out, with any before them" {
-  tail = "come to the party this weekend at all"
-  piece = "{each("I ", "", "we ", "She said I ", "not ")}can not {tail}"
-  expect_joined(
-    ["She said I cannot come to the party this weekend", tail, piece],
-    "She said I cannot ",
-    tail,
-  )
+  earlier = "She said I cannot come to the party this weekend"
+  (settled, tail) = ("She said I cannot ", "come to the party this weekend at all")
+  for start in ["I ", "", "She said I "] {
+    expect_joined([earlier, tail, "{start}can not {tail}"], settled, tail)
+  }
+
+  // These take a third edit.
+  for start in ["we ", "not "] {
+    expect_joined([earlier, tail, "{start}can not {tail}"], settled, tail, Options {
+      min_agreement: 70,
+    })
+  }
 }
 
 test "they're left out even if the first is the ending of that word, or of an open one" {

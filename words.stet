@@ -177,6 +177,22 @@ pub fn find_parts(keys: [Text], whole: Str) -> Size? {
   none
 }
 
+// Finds the end of each row of two or more keys that has just the letters of `whole`, and starts
+// among the first `starts` of them.
+pub fn row_ends(keys: [Text], starts: Size, whole: Str) -> List<Size> {
+  (parts, target) = (decomposed(keys), unicode.nfd(whole))
+  var ends = List<Size>()
+  for from in 0..starts {
+    var rest = target.bytes
+    for at in from..parts.size {
+      rest = rest.strip_prefix(parts[at]) else break
+      if rest.is_empty() and at > from { ends.push(at + 1) }
+    }
+  }
+
+  ends
+}
+
 // The keys, with each accent taken off its letter, since the next key may begin with one.
 pub fn decomposed(keys: [Text]) -> List<Text> { keys.map(key => unicode.nfd(key)) }
 

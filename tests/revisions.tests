@@ -50,7 +50,7 @@ test "opening up a settled word changes nothing, wherever the piece starts" (see
   // only the last of them can safely be opened up, as README.md says.
   is_misheard = at == settled - 1 and rng.below(2) == 0
   tail = if is_misheard { "uh um er" } else { said[settled..].join(" ") }
-  start = if is_misheard { 6 + rng.below(3) } else { at - rng.below(4) }
+  start = at - if is_misheard { 3 + rng.below(3) } else { rng.below(4) }
   earlier: List<Text> = ["{said[..settled].join(" ")} {tail}", tail]
   said[at] = open_up(said[at], edit rng)
   captions = stitch(earlier + [said[start..].join(" ")], Options { draft_words: 3 })

@@ -141,6 +141,21 @@ fn Model.join(edit self, spellings: [Written], i: Int, j: Int, options: Options)
     }
   }
 
+  // Or a row of its words may open up the last settled word.
+  if @settled.last() is some(last) and i >= @tail.size {
+    for first in 0..j {
+      for end in first + 2..=piece.size {
+        k = min(end, j)
+        cost =
+          plain_edits(bare(@settled[start..]), piece[..k]) + plain_edits(bare(@tail), piece[k..j])
+        if closed_up(piece[first..end]) == last.word.name and cost <= edits {
+          @tail = spellings[end..]
+          return
+        }
+      }
+    }
+  }
+
   // The open words that the piece's first word would replace.
   var replaced = List<Int>()
   for k in max(start, @settled.size)..text.size {
