@@ -106,6 +106,17 @@ spec fn is_across(step: Step, text: [Text], i: Int, piece: [Text], j: Int) -> Bo
   }
 }
 
+pub proof fn is_symmetric(a: [Text], b: [Text]) {
+  claim edit_distance(a, b) == edit_distance(b, a)
+  decreases a.size + b.size
+
+  if a.size > 0 and b.size > 0 {
+    is_symmetric(a[..a.size - 1], b[..b.size - 1])
+    is_symmetric(a[..a.size - 1], b)
+    is_symmetric(a, b[..b.size - 1])
+  }
+}
+
 proof fn crossing_is_right(top: Step, left: Step, text: [Text], i: Int, piece: [Text], j: Int) {
   require is_across(top, text, i, piece, j), is_down(left, text, i, piece, j)
   claim is_across(cross_cell(top, left, text[i] == piece[j]).0, text, i, piece, j + 1)

@@ -63,6 +63,21 @@ internal spec fn Overlap.adds_first(self, text: [Text], piece: [Text]) -> Bool {
     and @edits == 1 + edit_distance(text[text.size - @text_words..], piece[1..@piece_words])
 }
 
+// Whether it takes no more edits if the piece's first `count` words stand for the overlap's words
+// before text[at].
+internal spec fn Overlap.divides_at(
+  self,
+  text: [Text],
+  piece: [Text],
+  at: Int,
+  count: Int,
+) -> Bool {
+  start = text.size - @text_words
+  0 <= start <= at <= text.size
+    and 0 <= count <= @piece_words <= piece.size
+    and edits_if_divided(text[start..at], text[at..], piece[..@piece_words], count) <= @edits
+}
+
 // Returns the best overlap that meets the minimums, or none if there isn't one. The last open_words
 // of the text can still be corrected. The time that it takes doesn't grow with a long text.
 pub fn find_best(text: [Text], open_words: Size, piece: [Text], minimums: Minimums) -> Overlap? {

@@ -163,21 +163,51 @@ pub fn Stitcher.feed(edit self, piece: Str) -> Outcome {
     }
   }
 
-  // The words that leave the tail's front settle, and nothing else does.
+  // The words that leave the tail's front settle, less a lone sign that the piece corrects, and
+  // nothing else does.
   claim if result is :joined(_) {
-    @settled == old @settled + (old self).spell_open(@tail_start() - (old self).tail_start())
+    written = (old self).spell_open(@tail_start() - (old self).tail_start())
+    if @latest_is_cut {
+      @settled == old @settled + written
+    } else {
+      @settled == old @settled + words.without_corrected_sign(written, given.spellings[0])
+    }
   }
 
-  // No word is lost to a cut, wherever in the overlap it is, and nor is any word before it.
+  // Opening up an open word loses no word before it, and none of its parts.
+  claim if result is :joined(used) and (old self).find_opened(given.keys, used) is some(at) {
+    @passage == (old @passage)[..at] + given.keys and @tail_start() == at
+  }
+
+  // The piece is written as it was given, apart from the word's opening signs.
+  claim if result is :joined(used) and (old self).find_opened(given.keys, used) is some(at) {
+    @open[1..] == given.spellings[1..]
+      and @open[0] == words.keep_opening((old self).spelling_at(at), given.spellings[0])
+  }
+
+  // Otherwise, opening up the last settled word adds none of its parts, and settles nothing.
+  claim if result is :joined(used)
+      and (old self).find_opened(given.keys, used) is none
+      and (old self).find_late_parts(given.keys, used) is some(end) {
+    @open == (old self).spell_rest(given, end) and @tail_start() == (old self).tail_start()
+  }
+
+  // Failing both, no word is lost to a cut, wherever in the overlap it is, nor any word before it.
   claim every at in 0..old @passage.size {
-    if result is :joined(used) and (old self).is_cut_at(at, given.keys, used) {
+    if result is :joined(used)
+        and not (old self).opens_up(given.keys, used)
+        and (old self).is_cut_at(at, given.keys, used) {
       (old @passage)[..at + 1].is_prefix_of(@passage)
     }
   }
 
   // So a whole word is never replaced by its own ending, and that's the only reason to keep one.
   claim every at in 0..old @passage.size {
-    if result is :joined(used) and (old self).is_cut_at(at, given.keys, used) { @latest_is_cut }
+    if result is :joined(used)
+        and not (old self).opens_up(given.keys, used)
+        and (old self).is_cut_at(at, given.keys, used) {
+      @latest_is_cut
+    }
   }
 
   claim if result is :joined(used) and @latest_is_cut {
@@ -199,12 +229,14 @@ pub fn Stitcher.feed(edit self, piece: Str) -> Outcome {
   // A scrap of the last settled word is left out, and the rest of the piece replaces the tail.
   claim if result is :joined(used)
       and not @latest_is_cut
+      and not (old self).opens_up(given.keys, used)
       and (old self).is_scrap(given.keys, used) {
-    @open == given.spellings[1..] and @tail_start() == (old self).tail_start()
+    @open == (old self).spell_rest(given, 1) and @tail_start() == (old self).tail_start()
   }
 
-  // Otherwise all of a piece that's joined within the tail is written, from the overlap's start or
-  // from the first of the words that it closes up. Only its first word's opening signs can differ.
+  // Otherwise all of a piece that's joined within the tail is written, from the overlap's start,
+  // from the first of the words that it closes up, or from the word before two that it removes.
+  // Only its first word's opening signs can differ.
   claim if result is :joined(used)
       and not @latest_is_cut
       and (old self).takes_all(given.keys, used) {
@@ -214,6 +246,8 @@ pub fn Stitcher.feed(edit self, piece: Str) -> Outcome {
       and match (old self).find_respelled(given.keys[0], start) {
         some(at) => @tail_start() == at
           and @open[0] == words.keep_opening((old self).spelling_at(at), given.spellings[0])
+        none if (old self).is_removal(given.keys, used) => @tail_start() == start - 2
+          and @open[0] == words.keep_opening((old self).spelling_at(start - 2), given.spellings[0])
         none => @tail_start() == start and @open[0] == given.spellings[0]
       }
   }
@@ -228,11 +262,12 @@ pub fn Stitcher.feed(edit self, piece: Str) -> Outcome {
     }
   }
 
-  // If the overlap reaches into settled text, only words that are in it can be left out.
+  // If any other overlap reaches into settled text, only words that are in it can be left out.
   claim if result is :joined(used)
       and not @latest_is_cut
+      and not (old self).opens_up(given.keys, used)
       and used.text_words + used.dropped > old @open.size {
-    @open == given.spellings.last_items(@open.size)
+    @open == (old self).spell_rest(given, given.keys.size - @open.size)
       and @open.size >= given.keys.size - used.piece_words
       and @tail_start() == (old self).tail_start()
   }
@@ -240,6 +275,7 @@ pub fn Stitcher.feed(edit self, piece: Str) -> Outcome {
   // Those are left out where that takes the fewest edits, and never on a tie.
   claim if result is :joined(used)
       and not @latest_is_cut
+      and not (old self).opens_up(given.keys, used)
       and used.text_words + used.dropped > old @open.size {
     end = old @passage.size - used.dropped
     overlap.is_dividing_point(
@@ -316,9 +352,14 @@ pub fn Stitcher.feed(edit self, piece: Str) -> Outcome {
 
   // A repeat brings its case and punctuation to every open word but the piece's first.
   claim if result is :repeated {
-    first = Int(@latest_is_cut or @open.size == given.keys.size)
     @latest_is_cut == old @latest_is_cut
-      and @open[first..] == given.spellings.last_items(@open.size - first)
+      and if @latest_is_cut or @open.size == given.keys.size {
+        @open[1..] == given.spellings.last_items(@open.size - 1)
+      }
+  }
+
+  claim if result is :repeated and not @latest_is_cut and @open.size < given.keys.size {
+    @open == (old self).spell_rest(given, given.keys.size - @open.size)
   }
 
   // Unless that one was kept whole, it's respelled too, and keeps the signs that have scrolled off.
@@ -330,6 +371,11 @@ pub fn Stitcher.feed(edit self, piece: Str) -> Outcome {
   // Whatever became of the piece, its first word can only have gained opening signs.
   claim if result is not :no_words and not @latest_is_cut and @open.size == given.keys.size {
     words.is_spelled_as(@open[0], given.spellings[0])
+  }
+
+  // If that word was left out, the tail is spelled just as a repeat would spell it.
+  claim if result is not :no_words and not @latest_is_cut and @open.size < given.keys.size {
+    @open == @spell_rest(given, given.keys.size - @open.size)
   }
 
   incoming = words.split(piece)
@@ -457,9 +503,50 @@ spec fn Stitcher.is_scrap(self, piece: [Text], used: Overlap) -> Bool {
     and words.is_ending_of(piece[0], @passage[@tail_start() - 1])
 }
 
-// Whether this overlap leaves out none of the piece's words for the sake of settled text.
+// Whether the piece opens up an open word or the last settled one, which outranks every other rule.
+spec fn Stitcher.opens_up(self, piece: [Text], used: Overlap) -> Bool {
+  @find_opened(piece, used) is not none or @find_late_parts(piece, used) is not none
+}
+
+// Whether passage[at] is an open word, which this overlap could replace with its parts: the first
+// `count` words of the piece.
+spec fn Stitcher.is_opened_at(self, at: Int, count: Int, piece: [Text], used: Overlap) -> Bool {
+  start = @remaining(used).size - used.text_words
+  max(start, @tail_start()) <= at
+    and count >= 2
+    and used.divides_at(@remaining(used), piece, at + 1, count)
+    and @passage[start] != piece[0]
+    and words.decomposed(piece)[..count].join("") == unicode.nfd(@passage[at])
+}
+
+// Whether piece[from..end] are parts of the last settled word, which this overlap could count as
+// the end of the settled text. An exact overlap revises no word.
+spec fn Stitcher.are_late_parts(self, from: Int, end: Int, piece: [Text], used: Overlap) -> Bool {
+  @tail_start() > 0
+    and used.edits > 0
+    and from < used.piece_words
+    and used.divides_at(@remaining(used), piece, @tail_start(), min(end, used.piece_words))
+    and words.is_row(words.decomposed(piece), from, end, unicode.nfd(@passage[@tail_start() - 1]))
+}
+
+// Whether the piece's first word isn't the overlap's, but is the open word two before it, and the
+// overlap from there meets the minimums too.
+spec fn Stitcher.is_removal(self, piece: [Text], used: Overlap) -> Bool {
+  if used.text_words + used.dropped + 2 > @open.size { return false }
+  longer = @remaining(used).last_items(used.text_words + 2)
+  size = max(longer.size, used.piece_words)
+  agreeing = size - distance.edit_distance(longer, piece[..used.piece_words])
+  longer[0] == piece[0]
+    and longer[2] != piece[0]
+    and agreeing >= @options.min_words
+    and 100 * agreeing >= @options.min_agreement * size
+}
+
+// Whether this overlap opens up no word, and leaves out none for the sake of settled text.
 spec fn Stitcher.takes_all(self, piece: [Text], used: Overlap) -> Bool {
-  used.text_words + used.dropped <= @open.size and not @is_scrap(piece, used)
+  used.text_words + used.dropped <= @open.size
+    and not @opens_up(piece, used)
+    and not @is_scrap(piece, used)
 }
 
 // The spelling of the open word whose key is passage[at].
@@ -536,7 +623,7 @@ fn Stitcher.respell(edit self, piece: Words) {
     prove words.key_of(first) == piece.keys[0]
     [first] + piece.spellings[1..]
   } else {
-    @spell_rest(piece.spellings, piece.keys.size - @open.size)
+    @spell_rest(piece, piece.keys.size - @open.size)
   }
 }
 
@@ -596,9 +683,10 @@ fn Stitcher.join(edit self, take piece: Words, found: Overlap) {
       @open = [first] + piece.spellings[1..]
     }
     :late(count) => {
+      rest = @spell_rest(piece, count)
       @passage.truncate(tail_start)
       @passage.extend(piece.keys[count..])
-      @open = @spell_rest(piece.spellings, count)
+      @open = rest
     }
   }
 
@@ -610,6 +698,11 @@ fn Stitcher.join(edit self, take piece: Words, found: Overlap) {
 fn Stitcher.place(self, piece: [Text], found: Overlap) -> Placement {
   require found.dropped <= @open.size, 1 <= found.text_words <= @passage.size - found.dropped
   require 1 <= found.piece_words <= piece.size
+
+  claim match result {
+    :cut(at) | :respelled(at) | :replaced(at) => @tail_start() <= at < @passage.size
+    :late(count) => count <= piece.size
+  }
 
   if @find_opened(piece, found) is some(at) { return :respelled(at) }
   if @find_late_parts(piece, found) is some(end) { return :late(end) }
@@ -647,12 +740,25 @@ fn Stitcher.settle(edit self, count: Size, replacement: Str?) {
 
 // Spells the piece's words after those that stand for settled text. A lone sign is spelled with the
 // word before it, so one that's still open has to be brought along.
-fn Stitcher.spell_rest(self, spellings: [Text], late_words: Size) -> List<Text> {
-  require late_words <= spellings.size
+fn Stitcher.spell_rest(self, piece: Words, late_words: Size) -> List<Text> {
+  require late_words <= piece.spellings.size
 
-  var rest = copy spellings[late_words..]
-  if @is_sign_open and 0 < late_words < spellings.size {
-    rest[0] = words.lone_sign(spellings[late_words - 1]) + rest[0]
+  // Every word is as the piece has it, but for that sign.
+  claim result.size == piece.spellings.size - late_words
+  claim if not @is_sign_open or late_words == 0 { result == piece.spellings[late_words..] }
+  claim if not result.is_empty() {
+    result[1..] == piece.spellings[late_words + 1..]
+      and result[0].ends_with(piece.spellings[late_words])
+      and words.letters(result[0]) == words.letters(piece.spellings[late_words])
+  }
+
+  claim every i, spelling in result { words.key_of(spelling) == piece.keys[late_words + i] }
+
+  var rest = copy piece.spellings[late_words..]
+  if @is_sign_open and 0 < late_words < piece.spellings.size {
+    rest[0] = words.lone_sign(piece.spellings[late_words - 1]) + rest[0]
+    proof words.punctuation_is_ignored(rest[0], piece.spellings[late_words])
+    prove words.key_of(rest[0]) == piece.keys[late_words]
   }
 
   rest
@@ -664,26 +770,68 @@ fn Stitcher.find_opened(self, piece: [Text], found: Overlap) -> Size? {
   require found.dropped <= @open.size, 1 <= found.text_words <= @passage.size - found.dropped
   require 1 <= found.piece_words <= piece.size
 
+  claim if result is some(at) { @tail_start() <= at < @passage.size }
+  claim if result is some(at) {
+    any count in 0..=piece.size { @is_opened_at(at, count, piece, found) }
+  }
+
+  claim every at in 0..@passage.size {
+    every count in 0..=piece.size {
+      if @is_opened_at(at, count, piece, found) { result is some(last) and at <= last }
+    }
+  }
+
   text = @remaining(found)
   start = text.size - found.text_words
   if text[start] == piece[0] { return none }
 
   (earlier, first_open) = (text[start..], max(start, @tail_start()))
-  wholes = words.decomposed(text[first_open..])
-  var letters = unicode.nfd(piece[0])
+  (parts, wholes) = (words.decomposed(piece), words.decomposed(text[first_open..]))
+  var letters = copy parts[0]
   var opened: Size? = none
+  spec var opened_by = 0
   for count in 2..found.piece_words + 1 {
-    letters.add(unicode.nfd(piece[count - 1]))
-    if not wholes.any(whole => whole.starts_with(letters)) { break }
+    invariant letters == parts[..count - 1].join("")
+    invariant if opened is some(last) {
+      first_open <= last < text.size and @is_opened_at(last, opened_by, piece, found)
+    }
+
+    invariant every k in 0..@passage.size {
+      every n in 0..count {
+        if @is_opened_at(k, n, piece, found) { opened is some(last) and k <= last }
+      }
+    }
+
+    letters.add(parts[count - 1])
+    prove letters == parts[..count].join("")
     if not wholes.has(letters) { continue }
 
     rest = piece[count..found.piece_words]
     steps = distance.steps_between(earlier, rest)
+    spec before = opened
     for at in (opened else first_open)..text.size {
+      invariant if opened is some(last) {
+        first_open <= last <= at
+          and last < text.size
+          and @is_opened_at(last, opened_by, piece, found)
+      }
+
+      invariant if before is some(k) { opened is some(last) and k <= last }
+      invariant every k in 0..at {
+        if @is_opened_at(k, count, piece, found) { opened is some(last) and k <= last }
+      }
+
       if wholes[at - first_open] != letters { continue }
       first_edits = distance.between(text[start..at + 1], piece[..count])
       rest_edits = distance.to_beginnings(steps, earlier, at + 1 - start, rest)[rest.size]
-      if first_edits + rest_edits <= found.edits { opened = at }
+      prove earlier[at + 1 - start..] == text[at + 1..]
+      prove rest_edits == distance.edit_distance(text[at + 1..], rest)
+      proof distance.is_symmetric(text[at + 1..], rest)
+      prove @is_opened_at(at, count, piece, found) == (first_edits + rest_edits <= found.edits)
+      if first_edits + rest_edits <= found.edits {
+        opened = at
+        spec opened_by = count
+      }
     }
   }
 
@@ -695,6 +843,16 @@ fn Stitcher.find_opened(self, piece: [Text], found: Overlap) -> Size? {
 fn Stitcher.find_late_parts(self, piece: [Text], found: Overlap) -> Size? {
   require found.dropped <= @open.size, 1 <= found.text_words <= @passage.size - found.dropped
   require found.piece_words <= piece.size
+
+  claim if result is some(end) {
+    any from in 0..end { @are_late_parts(from, end, piece, found) }
+  }
+
+  claim every end in 0..=piece.size {
+    every from in 0..end {
+      if @are_late_parts(from, end, piece, found) { result is not none }
+    }
+  }
 
   (text, tail_start) = (@remaining(found), @tail_start())
   start = text.size - found.text_words
@@ -784,6 +942,8 @@ fn Stitcher.starts_with_scrap(self, piece: [Text], found: Overlap) -> Bool {
 fn Stitcher.removes_two(self, piece: [Text], found: Overlap) -> Bool {
   require found.dropped <= @open.size, 1 <= found.text_words <= @passage.size - found.dropped
   require 1 <= found.piece_words <= piece.size
+
+  claim result == @is_removal(piece, found)
 
   text = @remaining(found)
   start = text.size - found.text_words

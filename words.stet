@@ -180,17 +180,64 @@ pub fn find_parts(keys: [Text], whole: Str) -> Size? {
 // Finds the end of each row of two or more keys that has just the letters of `whole`, and starts
 // among the first `starts` of them.
 pub fn row_ends(keys: [Text], starts: Size, whole: Str) -> List<Size> {
+  require starts <= keys.size
+
+  claim every end in result {
+    any from in 0..starts { is_row(decomposed(keys), from, end, unicode.nfd(whole)) }
+  }
+
+  claim every from in 0..starts {
+    every end in 0..=keys.size {
+      if is_row(decomposed(keys), from, end, unicode.nfd(whole)) { result.has(end) }
+    }
+  }
+
   (parts, target) = (decomposed(keys), unicode.nfd(whole))
   var ends = List<Size>()
   for from in 0..starts {
+    invariant every end in ends {
+      any k in 0..starts { is_row(parts, k, end, target) }
+    }
+
+    invariant every k in 0..from {
+      every end in 0..=keys.size {
+        if is_row(parts, k, end, target) { ends.has(end) }
+      }
+    }
+
+    spec earlier = ends
     var rest = target.bytes
     for at in from..parts.size {
+      invariant parts[from..at].join("") + rest == target
+      invariant every end in ends {
+        any k in 0..starts { is_row(parts, k, end, target) }
+      }
+
+      invariant every end in earlier { ends.has(end) }
+      invariant every end in 0..=at {
+        if is_row(parts, from, end, target) { ends.has(end) }
+      }
+
+      // Every longer row starts with this one, so if this doesn't fit, none does.
+      prove parts[from..at + 1].join("") == parts[from..at].join("") + parts[at]
+      prove every end in at + 1..=parts.size {
+        parts[from..end].join("") == parts[from..at + 1].join("") + parts[at + 1..end].join("")
+      }
+
       rest = rest.strip_prefix(parts[at]) else break
-      if rest.is_empty() and at > from { ends.push(at + 1) }
+      if rest.is_empty() and at > from {
+        prove is_row(parts, from, at + 1, target)
+        ends.push(at + 1)
+      }
     }
   }
 
   ends
+}
+
+// Whether parts[from..end] are two or more, and add up to `whole`.
+pub spec fn is_row(parts: [Text], from: Int, end: Int, whole: [u8]) -> Bool {
+  0 <= from and from + 2 <= end <= parts.size and parts[from..end].join("") == whole
 }
 
 // The keys, with each accent taken off its letter, since the next key may begin with one.
@@ -219,19 +266,26 @@ pub fn keep_opening(earlier: Str, newer: Str) -> Text {
 
 // The sign that stands alone between spaces at a text's end, with the whitespace after it. It's
 // empty if there's none.
-pub fn lone_sign(text: Str) -> Str {
+pub fn lone_sign(text: Str) -> Text {
+  claim letters(result).is_empty()
+
   (signed, space) = unicode.split_suffix_where(text, c => c.is_space())
   (spaced, sign) = unicode.split_suffix_where(signed, is_sign)
   (_, space_before) = unicode.split_suffix_where(spaced, c => c.is_space())
-  if space.is_empty() or sign.is_empty() or space_before.is_empty() {
-    ""
-  } else {
-    text[spaced.size..]
-  }
+  if space.is_empty() or sign.is_empty() or space_before.is_empty() { return "" }
+
+  // It's all punctuation, and this call lets the proofs know that.
+  leading_punctuation(sign + space)
 }
 
 // Takes the lone sign off a text's end, if the piece that follows starts with a different one.
 pub fn without_corrected_sign(text: Str, first_word: Str) -> Str {
+  claim result == text or result.bytes + lone_sign(text) == text
+
+  // No letter is lost, and no sign either if the piece has none to put in its place.
+  claim text.starts_with(result) and letters(result) == letters(text)
+  claim if opening_signs(first_word).is_empty() { result == text }
+
   (newer, space) = unicode.split_prefix_where(leading_punctuation(first_word), is_sign)
   if space.is_empty() or not space.chars.all(c => c.is_space()) { return text }
 
