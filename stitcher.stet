@@ -509,11 +509,12 @@ spec fn Stitcher.opens_up(self, piece: [Text], used: Overlap) -> Bool {
 }
 
 // Whether passage[at] is an open word, which this overlap could replace with its parts: the first
-// `count` words of the piece.
+// `count` words of the piece. That takes at least two edits.
 spec fn Stitcher.is_opened_at(self, at: Int, count: Int, piece: [Text], used: Overlap) -> Bool {
   start = @remaining(used).size - used.text_words
   max(start, @tail_start()) <= at
     and count >= 2
+    and used.edits >= 2
     and used.divides_at(@remaining(used), piece, at + 1, count)
     and @passage[start] != piece[0]
     and words.decomposed(piece)[..count].join("") == unicode.nfd(@passage[at])
@@ -783,7 +784,7 @@ fn Stitcher.find_opened(self, piece: [Text], found: Overlap) -> Size? {
 
   text = @remaining(found)
   start = text.size - found.text_words
-  if text[start] == piece[0] { return none }
+  if found.edits < 2 or text[start] == piece[0] { return none }
 
   (earlier, first_open) = (text[start..], max(start, @tail_start()))
   (parts, wholes) = (words.decomposed(piece), words.decomposed(text[first_open..]))

@@ -286,11 +286,13 @@ pub fn without_corrected_sign(text: Str, first_word: Str) -> Str {
   claim text.starts_with(result) and letters(result) == letters(text)
   claim if opening_signs(first_word).is_empty() { result == text }
 
+  earlier = lone_sign(text)
+  if earlier.is_empty() { return text }
+
   (newer, space) = unicode.split_prefix_where(leading_punctuation(first_word), is_sign)
   if space.is_empty() or not space.chars.all(c => c.is_space()) { return text }
 
   // A sign's own ending is only what's left of it after a cut.
-  earlier = lone_sign(text)
   if unicode.trim(earlier).ends_with(newer) { text } else { text.trim_suffix(earlier) }
 }
 

@@ -31,6 +31,35 @@ fn check_first_words(piece_size: Size, parts: Size) {
   if captions.text() != "({closed} b c d e" { panic("the word wasn't closed up") }
 }
 
+// Each kind of revision near a piece's start, in a long piece.
+fn check_revisions(piece_size: Size, parts: Size) {
+  speech = List.filled_by(piece_size, i => "word{i}").join(" ")
+  (closed, apart) = ("{"a".repeat(parts)} ", "a ".repeat(parts))
+  check_starts(["not {closed}", apart], speech, expected: "not {apart}")
+  check_starts(["not {closed}", "", apart], speech, expected: "not {closed}")
+  check_starts(["so I um uh ", "I "], speech, expected: "so I ")
+  check_starts(["so {"$".repeat(parts)} ", "€ "], speech, expected: "so € ")
+}
+
+// Feeds the speech after each of these starts in turn.
+fn check_starts(starts: [Text], speech: Str, expected: Str) {
+  var captions = Stitcher.new()
+  for start in starts { _ = captions.feed(start + speech) }
+  if captions.text() != expected + speech { panic("a revision garbled the text") }
+}
+
+// Opens up an open word, corrects a lone sign, removes two words, and opens up a settled word.
+fn revise(edit captions: Stitcher, n: Int) {
+  rest = List.filled_by(8, i => "w{n}x{i}").join(" ")
+  next = "cannot $ email um uh " + List.filled_by(8, i => "w{n + 1}x{i}").join(" ")
+  if n == 0 { _ = captions.feed("cannot $ email um uh {rest}") }
+  for start in ["€ e-mail um uh", "can not € e-mail um uh", "mail"] {
+    _ = captions.feed("{start} {rest} {next}")
+  }
+
+  if not captions.settled.ends_with("cannot € e-") { panic("a revision garbled the long text") }
+}
+
 // With the most drafts, a long piece drops them all, and the next tries them all before its gap.
 fn check_most_drafts(piece_size: Size) {
   speech = List.filled_by(piece_size, i => "word{i}").join(" ")
@@ -68,8 +97,8 @@ fn live_time_after(earlier: Size, step: fn(edit Stitcher, Int)) -> Duration {
 }
 
 // Nor may a feed's time grow after many utterances, or within a long one.
-fn check_steady_live(step: fn(edit Stitcher, Int)) {
-  if live_time_after(100_000, step) > live_time_after(0, step) * 10 {
+fn check_steady_live(step: fn(edit Stitcher, Int), earlier: Size = 100_000) {
+  if live_time_after(earlier, step) > live_time_after(0, step) * 10 {
     panic("feeds slow down in a long live speech")
   }
 }
@@ -176,9 +205,11 @@ fn main() {
   check_unspaced(total: 200_000, first_letter: u32('一'), letters: 3_000, mark: "")
   check_unspaced(total: 200_000, first_letter: u32('ก'), letters: 46, mark: "\u{e35}")
   check_first_words(piece_size: 4_000, parts: 200_000)
+  check_revisions(piece_size: 4_000, parts: 1_000)
   check_most_drafts(piece_size: 2_000)
   check_steady_live(say)
   check_steady_live(scroll)
+  check_steady_live(revise, earlier: 20_000)
   check_steady_cancels()
   check_long_cancel(piece_size: 200_000)
   for cut in [0, 2] {
