@@ -117,6 +117,12 @@ pub proof fn is_symmetric(a: [Text], b: [Text]) {
   }
 }
 
+pub proof fn zero_is_exact(a: [Text], b: [Text]) {
+  claim (edit_distance(a, b) == 0) == (a == b)
+
+  if a.size > 0 and b.size > 0 { zero_is_exact(a[..a.size - 1], b[..b.size - 1]) }
+}
+
 proof fn crossing_is_right(top: Step, left: Step, text: [Text], i: Int, piece: [Text], j: Int) {
   require is_across(top, text, i, piece, j), is_down(left, text, i, piece, j)
   claim is_across(cross_cell(top, left, text[i] == piece[j]).0, text, i, piece, j + 1)

@@ -129,6 +129,11 @@ fn search(text: [Text], open_words: Size, piece: [Text], minimums: Minimums) -> 
 pub fn dividing_point(first: [Text], second: [Text], revised: [Text]) -> Size {
   claim result <= revised.size
   claim is_dividing_point(first, second, revised, result)
+  claim if revised == first + second { result == first.size } by {
+    distance.zero_is_exact(first, revised[..first.size])
+    distance.zero_is_exact(revised[first.size..], second)
+    prove edits_if_divided(first, second, revised, first.size) == 0
+  }
 
   edits = edits_by_point(first, second, revised)
   var best = 0

@@ -163,6 +163,11 @@ pub fn Stitcher.feed(edit self, piece: Str) -> Outcome {
     }
   }
 
+  // Whatever the rules below say, a join that revises nothing loses no word and doubles none.
+  claim if result is :joined(used) and used.edits == 0 {
+    @passage == (old self).remaining(used) + given.keys[used.piece_words..]
+  }
+
   // The words that leave the tail's front settle, less a lone sign that the piece corrects, and
   // nothing else does.
   claim if result is :joined(_) {
@@ -172,6 +177,14 @@ pub fn Stitcher.feed(edit self, piece: Str) -> Outcome {
     } else {
       @settled == old @settled + words.without_corrected_sign(written, given.spellings[0])
     }
+  }
+
+  // A sign is left open just when one was taken off the words that settled last.
+  claim if result is :joined(_) and @tail_start() > (old self).tail_start() {
+    written = (old self).spell_open(@tail_start() - (old self).tail_start())
+    @is_sign_open == (@settled.size < old @settled.size + written.size)
+  } else {
+    @is_sign_open == old @is_sign_open
   }
 
   // Opening up an open word loses no word before it, and none of its parts.
@@ -392,6 +405,10 @@ pub fn Stitcher.feed(edit self, piece: Str) -> Outcome {
     @start_passage(incoming)
     :started
   } else if @find_overlap(incoming.keys) is some(found) {
+    proof distance.zero_is_exact(
+      @remaining(found).last_items(found.text_words),
+      incoming.keys[..found.piece_words],
+    )
     @join(incoming, found)
     :joined(found)
   } else if @is_redrafted_by(incoming.keys) {
@@ -616,6 +633,8 @@ fn Stitcher.start_passage(edit self, take piece: Words) {
 fn Stitcher.respell(edit self, piece: Words) {
   proved require piece.keys == @latest and not @latest.is_empty()
 
+  claim if not @is_in_utterance() { identical(self, old self) }
+
   @open = if @latest_is_cut {
     @open[..1] + piece.spellings.last_items(@open.size - 1)
   } else if @open.size == piece.keys.size {
@@ -659,6 +678,13 @@ fn Stitcher.is_redrafted_by(self, piece: [Text]) -> Bool {
 fn Stitcher.join(edit self, take piece: Words, found: Overlap) {
   require found.dropped <= @open.size, 1 <= found.text_words <= @passage.size - found.dropped
   require 1 <= found.piece_words <= piece.keys.size
+
+  claim if @latest_is_cut {
+    @settled == old @settled + (old self).spell_open(@tail_start() - (old self).tail_start())
+  } else {
+    written = (old self).spell_open(@tail_start() - (old self).tail_start())
+    @settled == old @settled + words.without_corrected_sign(written, (old piece).spellings[0])
+  }
 
   tail_start = @tail_start()
   placement = @place(piece.keys, found)
@@ -705,6 +731,17 @@ fn Stitcher.place(self, piece: [Text], found: Overlap) -> Placement {
     :late(count) => count <= piece.size
   }
 
+  // No rule moves a piece whose overlap is exact.
+  claim if found.edits == 0
+      and @remaining(found).last_items(found.text_words) == piece[..found.piece_words] {
+    first = @remaining(found).size - found.text_words
+    if first >= @tail_start() {
+      result is :respelled(at) and at == first
+    } else {
+      result is :late(count) and count == @tail_start() - first
+    }
+  }
+
   if @find_opened(piece, found) is some(at) { return :respelled(at) }
   if @find_late_parts(piece, found) is some(end) { return :late(end) }
   if @find_cut(piece, found) is some(at) { return :cut(at) }
@@ -747,10 +784,10 @@ fn Stitcher.spell_rest(self, piece: Words, late_words: Size) -> List<Text> {
   // Every word is as the piece has it, but for that sign.
   claim result.size == piece.spellings.size - late_words
   claim if not @is_sign_open or late_words == 0 { result == piece.spellings[late_words..] }
-  claim if not result.is_empty() {
+  claim if @is_sign_open and late_words > 0 and not result.is_empty() {
     result[1..] == piece.spellings[late_words + 1..]
-      and result[0].ends_with(piece.spellings[late_words])
-      and words.letters(result[0]) == words.letters(piece.spellings[late_words])
+      and result[0]
+        == words.lone_sign(piece.spellings[late_words - 1]) + piece.spellings[late_words]
   }
 
   claim every i, spelling in result { words.key_of(spelling) == piece.keys[late_words + i] }
