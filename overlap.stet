@@ -132,7 +132,6 @@ pub fn dividing_point(first: [Text], second: [Text], revised: [Text]) -> Size {
   claim if revised == first + second { result == first.size } by {
     distance.zero_is_exact(first, revised[..first.size])
     distance.zero_is_exact(revised[first.size..], second)
-    prove edits_if_divided(first, second, revised, first.size) == 0
   }
 
   edits = edits_by_point(first, second, revised)

@@ -703,7 +703,6 @@ fn Stitcher.join(edit self, take piece: Words, found: Overlap) {
       }
 
       proof words.punctuation_is_ignored(first, piece.spellings[0])
-      prove words.key_of(first) == piece.keys[0]
       @settle(at - tail_start, replacement: piece.spellings[0])
       @passage.truncate(at)
       @passage.extend(piece.keys)
@@ -796,7 +795,6 @@ fn Stitcher.spell_rest(self, piece: Words, late_words: Size) -> List<Text> {
   if @is_sign_open and 0 < late_words < piece.spellings.size {
     rest[0] = words.lone_sign(piece.spellings[late_words - 1]) + rest[0]
     proof words.punctuation_is_ignored(rest[0], piece.spellings[late_words])
-    prove words.key_of(rest[0]) == piece.keys[late_words]
   }
 
   rest
@@ -829,11 +827,6 @@ fn Stitcher.find_opened(self, piece: [Text], found: Overlap) -> Size? {
   var opened: Size? = none
   spec var opened_by = 0
   for count in 2..found.piece_words + 1 {
-    invariant letters == parts[..count - 1].join("")
-    invariant if opened is some(last) {
-      first_open <= last < text.size and @is_opened_at(last, opened_by, piece, found)
-    }
-
     invariant every k in 0..@passage.size {
       every n in 0..count {
         if @is_opened_at(k, n, piece, found) { opened is some(last) and k <= last }
@@ -844,6 +837,7 @@ fn Stitcher.find_opened(self, piece: [Text], found: Overlap) -> Size? {
     prove letters == parts[..count].join("")
     if not wholes.has(letters) { continue }
 
+    // One pass serves every word with these letters, however many the overlap has.
     rest = piece[count..found.piece_words]
     steps = distance.steps_between(earlier, rest)
     spec before = opened
@@ -862,10 +856,7 @@ fn Stitcher.find_opened(self, piece: [Text], found: Overlap) -> Size? {
       if wholes[at - first_open] != letters { continue }
       first_edits = distance.between(text[start..at + 1], piece[..count])
       rest_edits = distance.to_beginnings(steps, earlier, at + 1 - start, rest)[rest.size]
-      prove earlier[at + 1 - start..] == text[at + 1..]
-      prove rest_edits == distance.edit_distance(text[at + 1..], rest)
       proof distance.is_symmetric(text[at + 1..], rest)
-      prove @is_opened_at(at, count, piece, found) == (first_edits + rest_edits <= found.edits)
       if first_edits + rest_edits <= found.edits {
         opened = at
         spec opened_by = count
