@@ -1,8 +1,7 @@
 # Notes
 
 ## Open questions
-- **Should a cancel remove words that have settled?** Its ticket removes all of the utterance's words, but SPEC.md and rule 1 say that settled text never changes, and callers may have printed it. So here a cancel removes and counts only the open words. "one two", "red green" and a cancel remove 2 words, and leave "one two [...] ". Without drafts, two guesses at one noise can do that. Removing them all would mean giving up rule 1, or settling nothing until an utterance ends.
-- **Should the cancelled piece start an utterance if it's fed again?** Its ticket says that the next piece with words does, but SPEC.md and rule 2 say that feeding the latest piece again adds nothing. So here it's a repeat, as it is after an end, and "the", a cancel and "the" leave the text empty. The cost is that a real "No." straight after a cancelled "no" is lost. To change that, have `cancel_utterance` forget `latest`, and make an exception to rule 2.
+- **Should the rules for revisions give way when the pieces also have a shorter, exact overlap?** Unrevised text is to lose nothing more than it used to, but the overlap is chosen as before, and text that repeats itself can look just like a revision. "we said they will go on to the end and we will" and "we will go on to the end and we will win" are taken for one, so they already lost a clause, and now lose "we said" too. A sign before the misjudged word can go in the same way. Here the rules for revisions win, so rule 17 only covers text that's joined where it really overlaps. Giving way would garble real revisions of that shape again.
 
 ## Rules that must always hold
 1. Text that has settled never changes, and nor does a gap marker, even at a cancel.
@@ -15,12 +14,14 @@
 8. At a join, a whole word is never replaced by just its own ending at the start of the piece.
 9. The text between gaps and separators splits back into the words that were kept, so a join never runs two together.
 10. A word never loses its opening signs only because a piece starts after them. Nothing has scrolled off at a redraft, so there the piece's own signs win.
-11. At a join, the ending of the last settled word is never added after it as a new word.
+11. At a join, the ending of the last settled word is never added after it as a new word, and nor are parts that stand for it.
 12. A join leaves out no punctuation as shared that the text doesn't already have there.
 13. Beyond what a cancel removes, and what a join may change without drafts, only drafts are ever dropped, and never at a gap or an end. A settled word is never a draft.
 14. An utterance that was ended or cancelled never changes again, and no later piece is joined to it. So a cancel never changes an earlier utterance.
 15. With no drafts, ends or cancels, no piece drops a draft, is a redraft or follows a separator.
 16. No separator is ever written at the text's start, or straight after another separator.
+17. Text that's only cut at a piece's edges, and is joined where it really overlaps, loses no word or sign to a rule for revisions.
+18. A feed's time doesn't grow with the text so far.
 
 ## Other rules
 - Words settle once a newer piece starts after them, a gap follows them, or their utterance is ended.
@@ -29,14 +30,14 @@
 - A redraft can replace the first guesses after a gap too, and the marker stays.
 - A word that was kept whole at a cut is open, so it can be a draft.
 - An end settles the text just as it's written. If the whole tail was taken back, the space after the last settled word stays before the separator.
-- What a cancel leaves of an utterance stays just as it settled, with its last space or gap marker, and a separator comes between it and the next. But if it already ends with the separator's text, such as a piece's own line feed, that serves, so there's no blank line.
+- What a cancel leaves of an utterance stays just as it settled, with its last space or gap marker, and a separator comes between it and the next. But if it already ends with the separator's text, such as a piece's own line feed, that serves.
 - A piece that stops a little before the text's end takes those words back, as newer wording, if the overlap still meets the minimums.
 - An overlap's agreeing words are the words of its longer side, less one for each word that's replaced, added or removed. Its length is that number, and its agreement is their share of the longer side.
 - The best overlap has the highest agreeing words ÷ (edits + 1), to a thousandth. A tie goes to one within the tail, and then to the longer. So a phrase that's really said twice at a join may be kept once.
 - An overlap may reach into settled text, where its corrections are ignored, but never across a gap, an end or a cancel.
 - Words agree whole or not at all, and accents count. A word that's cut off at a piece's end counts as newer wording.
 - "I", "i", "İ" and "ı" all agree, since Turkish pairs them differently from other languages. So "kır" agrees with "kir".
-- A piece's first word replaces the first word of the text's side of the overlap, unless it takes fewer edits to count it as added. It also replaces any words that are removed straight after that one, so it can be a cut of them. If it's the ending of several, the last stays open and the others settle.
+- Unless README.md's rules for opened-up or removed words fit, a piece's first word replaces the first word of the text's side of the overlap, or is added if that takes fewer edits. It also replaces any words that are removed straight after that one, so it can be a cut of them. If it's the ending of several, the last stays open and the others settle.
 - But a first word that's the ending of the last settled word counts as added on a tie too, and is left out with its punctuation. It's kept if it takes fewer edits to replace an open word, so after a settled "this", "is" can still correct "was". On a tie, a piece that corrects that "was" to "is not" loses its "is".
 - Accents at the very start of a piece have lost their letter, so they aren't compared when telling whether its first word is an ending.
 - Such an accent may be all that's left of a word in a script without spaces, so a number straight after it takes its sign as it would there.

@@ -34,7 +34,7 @@ To change the defaults, import `Options` too, and write `Stitcher.new(Options { 
 | Option | Default | Meaning |
 |-|-|-|
 | `min_words` | 2 | How many words of an overlap have to agree. Use 1 for captions that grow from a single word. |
-| `min_agreement` | 75 | What percentage of its words have to agree, from 1 to 100. Raise it for logs and tables, where a different line can look like a correction. |
+| `min_agreement` | 75 | What percentage of its words have to agree, from 1 to 100. Raise it for logs, tables and speech that repeats itself, where a different line can look like a correction. |
 | `gap_marker` | `" [...] "` | What's written where continuity was lost. |
 | `separator` | `"\n"` | What's written between one utterance and the next. |
 | `draft_words` | 0 | How many of the last open words are guesses that a later piece may drop, from 0 to 20. |
@@ -82,11 +82,12 @@ The limit is that with drafts on, a short remark is taken for a guess and replac
 
 A repeat of the latest piece after an end changes nothing, even if it's spelled differently, and the utterance stays ended. The limit is that a remark that arrives whole, twice running, is kept once. So "Yes.", an end and "YES!" give "Yes.".
 
-**A cancel** works with or without drafts too. It removes all of the utterance's open words, with their punctuation, and returns how many there were. The utterance is then over, as after an end. A cancel isn't a gap, and leaves no blank line: a separator that was written before the cancelled utterance stays, and serves for the next, so the text can end with one. If the text is empty, the next has none before it. Cancelling before any words, after an end or after another cancel changes nothing, and returns 0. An end straight after a cancel changes nothing.
+**A cancel** works with or without drafts too. It removes all of the utterance's open words, with their punctuation, and returns how many there were. The utterance is then over, as after an end. A cancel isn't a gap. A separator that was written before the cancelled utterance stays, and serves for the next, so the text can end with one. If the text is empty, the next has none before it. Cancelling before any words, after an end or after another cancel changes nothing, and returns 0. An end straight after a cancel changes nothing.
 
-A cancel has two limits:
+A cancel has three limits:
 - Settled text never changes, so if some of the utterance has settled, that much stays, with any gap markers, and isn't counted. So "one two", "red green", a cancel and "blue" give "one two [...] ", a separator and "blue". Turn drafts on, so that one short guess replaces another and doesn't settle it.
 - A repeat of the cancelled piece changes nothing, as after an end. So "no", a cancel and "No." leave the text empty, even if the second was really said.
+- It can leave a blank line, if the cancelled words were indented. So `"hello there\n  uh huh"`, "uh huh", a cancel and "Next" give `"hello there\n  \nNext"`.
 
 ## Pieces that start in mid-word
 When a piece is joined, and its first word would replace an open word of which it's only the ending, ignoring case and punctuation, the earlier word stays. It stays as it was written, with its own punctuation and the space after it, and it's still open. The rest of the piece wins as usual. So "the quick brown fox jumps" and then "ick brown fox jumps over" give "the quick brown fox jumps over". That holds even if what's left of the word agrees with the one before it, as when "look at that big red bus" scrolls on to "at big red bus go".
@@ -132,6 +133,22 @@ There are two limits:
 - A longer removal or a shorter overlap can still double the word. So "I um uh think we should" and "I think we should go" give "I um I think we should go".
 - A first word that's really corrected to the word two before it loses two words.
 
+## Other limits
+None of these leaves a marker.
+
+**Speech that repeats itself can lose a clause,** even if it was never revised. "we can not dedicate, we can not" and "we can not consecrate, we can not hallow" give only the second, since it looks like a correction. A higher `min_agreement` helps, and 90 keeps both there. The rules for revisions apply to such a join too, so it can also lose two words or a sign before the clause.
+
+- A similar line replaces the one before, so "job 1 finished with status ok" and "job 2 finished with status ok" leave only job 2.
+- A repeated phrase can be doubled. Even with drafts, "we will fight and we will" and "we will fight and he wins today" give "we will fight and we will fight and he wins today".
+- A misread first word replaces a good one, as "lck" does "quick". So does a heading or a "♪" that starts every piece. Dots that start every piece get into the text.
+- A first word that stands for two replaces only the second, so "I do not want" can become "I do don't want".
+- A correction is taken for a cut even if it has a sign, so "-5" doesn't replace "15".
+- A piece that stops early takes back the words after it. If it stops inside the last settled word, it leaves a scrap, as in "station sta".
+- A different number can count as a repeat, so "1.5", an end and "15" give "1.5".
+- Drafts can hide a real gap. With three, "Please go to the shop and buy" and the unrelated "to the best of my knowledge" give "Please go to the best of my knowledge".
+- In Thai and Khmer, the default minimum is only two letters, so unrelated pieces are sometimes joined. Raise `min_words` for them.
+- An end can leave a blank line, if a whole last line was taken back just before it.
+
 ## The demo
 demo/main.stet reads a piece from each line of its input, and prints the text as it settles.
 
@@ -139,7 +156,7 @@ demo/main.stet reads a piece from each line of its input, and prints the text as
     tmp/demo < demo/captions.txt
 
 ## Speed
-A feed's time grows with the square of the piece's length, and not with the text so far. A million words in 16-word captions take about 3 seconds, and two pieces of 20,000 words take about 2. A long piece takes up to half as long again if it starts in mid-word. Halving `min_agreement` can double the search. So can one draft, since each that's set aside takes another search: with 20 drafts, two pieces of 20,000 words that don't overlap take about 30 seconds. A million words of live speech, fed as each is heard, take about 5. A cancel's time doesn't depend on earlier utterances. Like an end, it frees the words of its own, which takes about 7 ms for a million.
+A feed's time grows with the square of the piece's length, and not with the text so far. A million words in 16-word captions take about 3 seconds, and two pieces of 20,000 words take about 2. A long piece takes up to half as long again if it starts in mid-word, opens up a word or removes two. If its first words spell open words of several different lengths, each length takes another pass. Halving `min_agreement` can double the search. So can one draft, since each that's set aside takes another search: with 20 drafts, two pieces of 20,000 words that don't overlap take about 30 seconds. A million words of live speech in short pieces, fed as each is heard, take about 5. But if each piece is the whole utterance so far, one of 1,000 words takes about 4 seconds, and one of 4,000 takes nearly 4 minutes. A cancel's time doesn't depend on earlier utterances. Like an end, it frees the words of its own, which takes about 7 ms for a million.
 
 ## What's proved
 Here a letter is any character that isn't ignored as a space or punctuation, so digits and emoji count.
