@@ -161,7 +161,7 @@ A feed's time grows with the square of the piece's length, and not with the text
 ## What's proved
 Here a letter is any character that isn't ignored as a space or punctuation, so digits and emoji count.
 
-The proofs show that a join follows the rules below, but not that the text is what was said. The overlap that ranks best can start at the wrong word, and then a word is lost or doubled with no marker, even without drafts. REVIEWS.md has examples.
+The proofs show that a join follows the rules below, but not that the text is what was said. The overlap that ranks best can start at the wrong word, and then a word is lost or doubled with no marker, even without drafts. The limits above have examples.
 
 **Always**
 - Settled text only grows at its end. Gaps never move, and each is at a marker.
@@ -186,13 +186,18 @@ The proofs show that a join follows the rules below, but not that the text is wh
 - After a start, a redraft or a gap, the tail is exactly the piece, less the whitespace around it.
 
 **What a join writes**
+- If the overlap is exact, the words are those of the text, less any drafts that were dropped, and then those of the piece after the overlap.
 - If the overlap is within the tail, the open words before it settle, and the piece's words replace the rest.
 - If it reaches into settled text, nothing settles. The piece's words that stand for settled text are left out, and the rest replace the tail. The piece is divided at the first point that takes the fewest edits.
-- The only exceptions are for the piece's first word, and the first that fits applies:
-  1. If it's found to be the ending of an open word that it would replace, that word stays open as it was spelled, even if the piece is repeated. The open words before it settle.
-  2. If it's found to be the ending of the last settled word, and can be counted as added just before the tail, it's left out. Nothing settles, and the rest of the piece replaces the tail.
-  3. Within the tail, it may spell the overlap's first word again, or close up a row of open words that ends with that one. It then replaces them all. If its opening signs are missing, or are only the ending of the first one's, it takes that one's signs.
-- A repeat keeps its first word's opening signs in the same way.
+- The only exceptions are for the piece's first words, and the first that fits applies:
+  1. If the overlap has two edits or more, and they open up an open word, the whole piece is written from that word. The open words before it settle.
+  2. If the overlap isn't exact, and some of them open up the last settled word, they're left out, with any before them. Nothing settles, and the rest of the piece replaces the tail.
+  3. If the first word is found to be the ending of an open word that it would replace, that word stays open as it was spelled, even if the piece is repeated. The open words before it settle.
+  4. If it's found to be the ending of the last settled word, and can be counted as added just before the tail, it's left out. Nothing settles, and the rest of the piece replaces the tail.
+  5. Within the tail, it may spell the overlap's first word again, or close up a row of open words that ends with that one. It then replaces them all.
+  6. The piece is written from two words before the overlap just when the conditions under "Words that are removed" hold.
+- In cases 1, 5 and 6, and at a repeat, the first word takes the opening signs of the word that it starts at, if its own are missing or are only their ending.
+- Words that settle at a join are as they were written, except that they may lose what's found to be a lone sign at their end. That's never a letter, and only happens if the piece has punctuation before its first word.
 
 **Ends and cancels**
 - An end settles all of the text as it's written, and adds nothing.
@@ -208,6 +213,9 @@ The proofs show that a join follows the rules below, but not that the text is wh
 - That the written text splits back into the words that were kept. The proofs cover its letters, but not that a space or punctuation still parts two words at a join. It's tried on generated streams that mix scripts, marks and punctuation.
 - That a join doesn't double punctuation, or add a space that isn't needed.
 - That signs, scraps and closed-up words only need looking for at the overlap's first word, which is all that the proofs cover. It's tried on tickers that scroll both ways, and against a model that looks at every word that the piece's first could replace.
+- Which word a sign goes with in a script without spaces, and when a lone sign is replaced. They're tried on generated corrections, and on tickers that scroll both ways.
+- That a speech comes out as it was said when a word is opened up, or up to two are removed. It's tried on generated revisions of distinct words, with long overlaps.
+- That it's the first row that's left out, if several could stand for the last settled word.
 - Telling whether one word is the ending of another. It's tried at every cut of generated text in ten scripts.
 - That a join after dropping drafts writes just what it would if they had never been there. The proofs cover each rule for a join, but don't compare the two. Whole streams are compared with a model that removes the drafts first.
 - That live speech comes out as it was said. It's tried with three drafts, on generated utterances of distinct words that grow one at a time, with up to three last words misheard.
