@@ -1,27 +1,20 @@
 # Notes
 
-## Open questions
-- **Should the rules for revisions give way when the pieces also have a shorter, exact overlap?** Unrevised text is to lose nothing more than it used to, but the overlap is chosen as before, and text that repeats itself can look just like a revision. "we said they will go on to the end and we will" and "we will go on to the end and we will win" are taken for one, so they already lost a clause, and now lose "we said" too. A sign before the misjudged word can go in the same way. Here the rules for revisions win, so rule 17 only covers text that's joined where it really overlaps. Giving way would garble real revisions of that shape again.
-
 ## Rules that must always hold
-1. Text that has settled never changes, and nor does a gap marker, even at a cancel.
+1. Settled text never changes, even at a cancel. That includes every gap marker, and every utterance that was ended or cancelled.
 2. Feeding the latest piece again changes nothing, even after an end or a cancel.
-3. Pieces are only joined where they overlap by the minimum length and agreement.
-4. If such an overlap exists within the utterance, the best one is used, so its words aren't repeated. Drafts are only dropped to make one if there's none with them, and then as few as will do.
-5. Otherwise, unless it starts an utterance or redrafts its first guesses, the whole piece follows a gap marker, and no word is lost from it or from the text before it.
-6. Where the text is still open, the newer wording wins, except as rules 8, 10 and 11 say.
-7. Case and punctuation don't affect whether two words agree.
-8. At a join, a whole word is never replaced by just its own ending at the start of the piece.
+3. Pieces are only joined where they overlap by the minimum length and agreement, and never across a gap, an end or a cancel. If such an overlap exists, the best one is used, so its words aren't repeated.
+4. Otherwise, unless it starts an utterance or redrafts its first guesses, the whole piece follows a gap marker, and no word is lost from it or from the text before it.
+5. Case and punctuation don't affect whether two words agree.
+6. Where the text is still open, the newer wording wins, except as rules 7 and 8 say.
+7. At a join, a word's own ending at the start of the piece never replaces that word. Nor is the ending of the last settled word, or a row of its parts, ever added after it.
+8. A word never loses its opening punctuation only because a piece starts after it. Nothing has scrolled off at a redraft, so there the piece's own punctuation wins.
 9. The text between gaps and separators splits back into the words that were kept, so a join never runs two together.
-10. A word never loses its opening signs only because a piece starts after them. Nothing has scrolled off at a redraft, so there the piece's own signs win.
-11. At a join, the ending of the last settled word is never added after it as a new word, and nor are parts that stand for it.
-12. A join leaves out no punctuation as shared that the text doesn't already have there.
-13. Beyond what a cancel removes, and what a join may change without drafts, only drafts are ever dropped, and never at a gap or an end. A settled word is never a draft.
-14. An utterance that was ended or cancelled never changes again, and no later piece is joined to it. So a cancel never changes an earlier utterance.
-15. With no drafts, ends or cancels, no piece drops a draft, is a redraft or follows a separator.
-16. No separator is ever written at the text's start, or straight after another separator.
-17. Text that's only cut at a piece's edges, and is joined where it really overlaps, loses no word or sign to a rule for revisions.
-18. A feed's time doesn't grow with the text so far.
+10. A join leaves out no punctuation as shared that the text doesn't already have there.
+11. Beyond what a cancel removes, and what a join may change without drafts, only drafts are ever dropped, and never at a gap or an end. A join only drops them if there's no overlap with them, and then as few as will do. A settled word is never a draft.
+12. No separator is ever written at the text's start, or straight after another separator.
+13. Text that's only cut at a piece's edges, and is joined where it really overlaps, loses no word or sign to a rule for revisions.
+14. A feed's time doesn't grow with the text so far.
 
 ## Other rules
 - Words settle once a newer piece starts after them, a gap follows them, or their utterance is ended.
@@ -34,6 +27,7 @@
 - A piece that stops a little before the text's end takes those words back, as newer wording, if the overlap still meets the minimums.
 - An overlap's agreeing words are the words of its longer side, less one for each word that's replaced, added or removed. Its length is that number, and its agreement is their share of the longer side.
 - The best overlap has the highest agreeing words ÷ (edits + 1), to a thousandth. A tie goes to one within the tail, and then to the longer. So a phrase that's really said twice at a join may be kept once.
+- The rules for revisions apply to the best overlap, even where the pieces also have a shorter, exact one.
 - An overlap may reach into settled text, where its corrections are ignored, but never across a gap, an end or a cancel.
 - Words agree whole or not at all, and accents count. A word that's cut off at a piece's end counts as newer wording.
 - "I", "i", "İ" and "ı" all agree, since Turkish pairs them differently from other languages. So "kır" agrees with "kir".
