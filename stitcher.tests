@@ -1,10 +1,4 @@
-const drafting = Options { draft_words: 3 }
-
-fn stitched(pieces: [Str], options: Options = Options {}) -> Stitcher {
-  var captions = Stitcher.new(options)
-  for piece in pieces { _ = captions.feed(piece) }
-  captions
-}
+import ./tests/helpers { drafting, expect_joined, last_outcome, stitched }
 
 test "rolling captions become one text" {
   var captions = Stitcher.new()
@@ -297,6 +291,30 @@ test "a later lone sign settles as usual after one was replaced" {
   )
 }
 
+test "a sign that touches its word doesn't replace a lone one" {
+  expect_joined(["It costs $ 5 a day", "€5 a day now"], "It costs $ ", "€5 a day now")
+}
+
+test "the sign that replaces a lone one isn't written if the text already ends with it" {
+  expect_joined(["so - $ 5 a day", "- 5 a day now"], "so - ", "5 a day now")
+}
+
+test "a lone sign that was replaced before an end or a gap doesn't affect one after it" {
+  is_ended = each(true, false)
+  var captions = stitched(["It costs $ 5 a day", "€ 5 a day now"])
+  if is_ended { captions.end_utterance() }
+  for piece in ["We pay $ 6 a week", "6 a week now", "pay $ 6 a week now too"] {
+    _ = captions.feed(piece)
+  }
+
+  expect captions.tail() == "6 a week now too"
+  if is_ended {
+    expect captions.settled == "It costs € 5 a day now\nWe pay $ " and captions.gaps.is_empty()
+  } else {
+    expect captions.settled == "It costs € 5 a day now [...] We pay $ " and captions.gaps == [24]
+  }
+}
+
 test "a piece that starts in mid-word leaves the whole word open, even if it's fed again" {
   var captions = stitched(["the quick brown fox jumps"])
   expect captions.feed("ick brown fox jumps over")
@@ -504,16 +522,6 @@ test "words aren't closed up if one of them has settled" {
 test "a word that's opened up doesn't agree with the closed one" {
   expect stitched(["send an email to the office", "e-mail to the office today"]).text()
     == "send an email to the office [...] e-mail to the office today"
-}
-
-// The last piece has to be joined, and feeding it again has to change nothing.
-fn expect_joined(pieces: [Str], settled: Str, tail: Str, options: Options = Options {}) {
-  last = pieces[pieces.size - 1]
-  var captions = stitched(pieces[..pieces.size - 1], options)
-  expect captions.feed(last) is :joined(_)
-  expect (captions.settled, captions.tail()) == (settled, tail)
-  expect captions.feed(last) == :repeated
-  expect (captions.settled, captions.tail()) == (settled, tail)
 }
 
 test "first words that open up an open word replace it alone" {
@@ -788,6 +796,22 @@ test "the rules for signs, cuts and closed-up words apply once drafts are droppe
   expect captions.text() == expected
   expect captions.feed(piece) == :repeated
   expect captions.text() == expected
+}
+
+test "a word can be opened up, or a lone sign replaced, once drafts are dropped" {
+  (settled, open, piece, dropped) = each(
+    (
+      "Please do not ",
+      "email the report to the whole office hoe fur they",
+      "e-mail the report to the whole office by two today",
+      3,
+    ),
+    ("It costs ", "$ 5 a day at tea for tree", "€ 5 a day at two forty three", 2),
+  )
+
+  expect_joined([settled + open, piece], settled, piece, drafting)
+  expect last_outcome([settled + open, piece], drafting) is :joined(used)
+    and used.dropped == dropped
 }
 
 test "a scrap of the last settled word is left out once drafts are dropped" {
