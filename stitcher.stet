@@ -12,7 +12,9 @@ must only panic explicitly
 
 import unicode
 import ./distance
+import ./lone_sign
 import ./overlap { Minimums }
+import ./punctuation
 import ./words { Words }
 
 pub type DraftCount = Int where 0 <= it <= 20
@@ -175,7 +177,7 @@ pub fn Stitcher.feed(edit self, piece: Str) -> Outcome {
     if @latest_is_cut {
       @settled == old @settled + written
     } else {
-      @settled == old @settled + words.without_corrected_sign(written, given.spellings[0])
+      @settled == old @settled + lone_sign.without_corrected_sign(written, given.spellings[0])
     }
   }
 
@@ -195,7 +197,7 @@ pub fn Stitcher.feed(edit self, piece: Str) -> Outcome {
   // The piece is written as it was given, apart from the word's opening signs.
   claim if result is :joined(used) and (old self).find_opened(given.keys, used) is some(at) {
     @open[1..] == given.spellings[1..]
-      and @open[0] == words.keep_opening((old self).spelling_at(at), given.spellings[0])
+      and @open[0] == punctuation.keep_opening((old self).spelling_at(at), given.spellings[0])
   }
 
   // Otherwise, opening up the last settled word adds none of its parts, and settles nothing.
@@ -258,9 +260,10 @@ pub fn Stitcher.feed(edit self, piece: Str) -> Outcome {
       and @open[1..] == given.spellings[1..]
       and match (old self).find_respelled(given.keys[0], start) {
         some(at) => @tail_start() == at
-          and @open[0] == words.keep_opening((old self).spelling_at(at), given.spellings[0])
+          and @open[0] == punctuation.keep_opening((old self).spelling_at(at), given.spellings[0])
         none if (old self).is_removal(given.keys, used) => @tail_start() == start - 2
-          and @open[0] == words.keep_opening((old self).spelling_at(start - 2), given.spellings[0])
+          and @open[0]
+            == punctuation.keep_opening((old self).spelling_at(start - 2), given.spellings[0])
         none => @tail_start() == start and @open[0] == given.spellings[0]
       }
   }
@@ -271,7 +274,7 @@ pub fn Stitcher.feed(edit self, piece: Str) -> Outcome {
       and (old self).takes_all(given.keys, used) {
     start = old @passage.size - used.dropped - used.text_words
     if (old @passage)[start] == given.keys[0] or @tail_start() < start {
-      words.keeps_signs((old self).spelling_at(@tail_start()), given.spellings[0], @open[0])
+      punctuation.keeps_signs((old self).spelling_at(@tail_start()), given.spellings[0], @open[0])
     }
   }
 
@@ -377,13 +380,13 @@ pub fn Stitcher.feed(edit self, piece: Str) -> Outcome {
 
   // Unless that one was kept whole, it's respelled too, and keeps the signs that have scrolled off.
   claim if result is :repeated and not @latest_is_cut and @open.size == given.keys.size {
-    @open[0] == words.keep_opening((old @open)[0], given.spellings[0])
-      and words.keeps_signs((old @open)[0], given.spellings[0], @open[0])
+    @open[0] == punctuation.keep_opening((old @open)[0], given.spellings[0])
+      and punctuation.keeps_signs((old @open)[0], given.spellings[0], @open[0])
   }
 
   // Whatever became of the piece, its first word can only have gained opening signs.
   claim if result is not :no_words and not @latest_is_cut and @open.size == given.keys.size {
-    words.is_spelled_as(@open[0], given.spellings[0])
+    punctuation.is_spelled_as(@open[0], given.spellings[0])
   }
 
   // If that word was left out, the tail is spelled just as a repeat would spell it.
@@ -591,24 +594,24 @@ fn Stitcher.spell_open(self, count: Size) -> Text {
       if @open.size == @passage.size {
         @open[0]
       } else {
-        words.spell_after(@last_settled, @open[0])
+        punctuation.spell_after(@last_settled, @open[0])
       }
     )
   }
 
   claim if @latest_is_cut and count > 1 {
-    result.ends_with(words.spell_after(@open[0], @open[1]).bytes + @open[2..count].join(""))
+    result.ends_with(punctuation.spell_after(@open[0], @open[1]).bytes + @open[2..count].join(""))
   }
 
   if count == 0 { return "" }
 
   // A gap marker isn't the text's punctuation, so a piece that starts like one is kept whole.
   starts_passage = @open.size == @passage.size
-  first = if starts_passage { @open[0] } else { words.spell_after(@last_settled, @open[0]) }
+  first = if starts_passage { @open[0] } else { punctuation.spell_after(@last_settled, @open[0]) }
 
   // A word that was kept whole and the next one also come from two pieces.
   rest = if @latest_is_cut and count > 1 {
-    second = words.spell_after(@open[0], @open[1])
+    second = punctuation.spell_after(@open[0], @open[1])
     proof respelling_keeps_letters(@open[1..count], second)
     second + @open[2..count].join("")
   } else {
@@ -638,7 +641,7 @@ fn Stitcher.respell(edit self, piece: Words) {
   @open = if @latest_is_cut {
     @open[..1] + piece.spellings.last_items(@open.size - 1)
   } else if @open.size == piece.keys.size {
-    first = words.keep_opening(@open[0], piece.spellings[0])
+    first = punctuation.keep_opening(@open[0], piece.spellings[0])
     proof words.punctuation_is_ignored(first, piece.spellings[0])
     prove words.key_of(first) == piece.keys[0]
     [first] + piece.spellings[1..]
@@ -683,7 +686,7 @@ fn Stitcher.join(edit self, take piece: Words, found: Overlap) {
     @settled == old @settled + (old self).spell_open(@tail_start() - (old self).tail_start())
   } else {
     written = (old self).spell_open(@tail_start() - (old self).tail_start())
-    @settled == old @settled + words.without_corrected_sign(written, (old piece).spellings[0])
+    @settled == old @settled + lone_sign.without_corrected_sign(written, (old piece).spellings[0])
   }
 
   tail_start = @tail_start()
@@ -697,7 +700,7 @@ fn Stitcher.join(edit self, take piece: Words, found: Overlap) {
     }
     :respelled(at) | :replaced(at) => {
       first = if placement is :respelled(_) {
-        words.keep_opening(@open[at - tail_start], piece.spellings[0])
+        punctuation.keep_opening(@open[at - tail_start], piece.spellings[0])
       } else {
         piece.spellings[0]
       }
@@ -765,7 +768,7 @@ fn Stitcher.settle(edit self, count: Size, replacement: Str?) {
   if count == 0 { return }
   written = @spell_open(count)
   kept = if replacement is some(word) {
-    words.without_corrected_sign(written, word)
+    lone_sign.without_corrected_sign(written, word)
   } else {
     written
   }
@@ -786,14 +789,14 @@ fn Stitcher.spell_rest(self, piece: Words, late_words: Size) -> List<Text> {
   claim if @is_sign_open and late_words > 0 and not result.is_empty() {
     result[1..] == piece.spellings[late_words + 1..]
       and result[0]
-        == words.lone_sign(piece.spellings[late_words - 1]) + piece.spellings[late_words]
+        == lone_sign.lone_sign(piece.spellings[late_words - 1]) + piece.spellings[late_words]
   }
 
   claim every i, spelling in result { words.key_of(spelling) == piece.keys[late_words + i] }
 
   var rest = copy piece.spellings[late_words..]
   if @is_sign_open and 0 < late_words < piece.spellings.size {
-    rest[0] = words.lone_sign(piece.spellings[late_words - 1]) + rest[0]
+    rest[0] = lone_sign.lone_sign(piece.spellings[late_words - 1]) + rest[0]
     proof words.punctuation_is_ignored(rest[0], piece.spellings[late_words])
   }
 

@@ -139,6 +139,55 @@ fn kind_of(c: Char) -> Kind {
   }
 }
 
+// Divides what's between two words. The second gets punctuation that follows a space and touches
+// it, such as an opening quote. If there's no space, it can only take the sign that touches it.
+fn divide(between: Str, takes_sign: Bool) -> (Str, Str) {
+  claim result.0 + result.1 == between
+
+  (closing, opening) = unicode.split_suffix_where(between, c => not c.is_space())
+  if not closing.is_empty() { return (closing, opening) }
+  if takes_sign { unicode.split_suffix_where(between, is_sign) } else { (between, "") }
+}
+
+// Whether a word that ends with this may be in a script without spaces. A piece's first word may be
+// cut down to an accent, which doesn't say what script its letter was in.
+fn may_be_unspaced(last: Char, is_first_word: Bool) -> Bool {
+  is_mark = unicode.category(last) is :nonspacing_mark | :spacing_mark | :enclosing_mark
+  kind_of(last) == :unspaced or (is_first_word and is_mark)
+}
+
+// Whether a character can be part of a sign, which says something about the word after it.
+pub fn is_sign(c: Char) -> Bool {
+  c is '+' | '-' | '−' | '±' | '>' or unicode.category(c) == :currency_symbol
+}
+
+// What a word is compared by.
+pub fn key_of(spelling: Str) -> Text { without_case(without_punctuation(spelling)) }
+
+// Turkish pairs "I" with "ı" and "İ" with "i", and other languages pair "I" with "i". The language
+// isn't known, so all four agree.
+fn without_case(word: Str) -> Text {
+  key = unicode.name_key(word)
+  if not key.contains("ı") and not key.contains("i\u{307}") { return key }
+  unicode.nfc(key.replace("ı", "i").replace("i\u{307}", "i"))
+}
+
+fn without_punctuation(spelling: Str) -> Text {
+  claim never panics
+  claim utf8_chars(result) == letters(spelling)
+
+  var kept = ""
+  for c in spelling.chars {
+    invariant utf8_chars(kept) + letters(_rest) == letters(spelling)
+    invariant kept.size + _rest.size <= spelling.size
+
+    proof utf8_push(kept, Int(c))
+    if not is_ignored(c) { kept.push_char(c) }
+  }
+
+  kept
+}
+
 // Whether one key is only the ending of another. Text can be cut among a letter's accents, which a
 // key combines and reorders, so any that the part begins with aren't compared.
 pub fn is_ending_of(part: Str, whole: Str) -> Bool {
@@ -236,182 +285,23 @@ pub spec fn is_row(parts: [Text], from: Int, end: Int, whole: [u8]) -> Bool {
 // The keys, with each accent taken off its letter, since the next key may begin with one.
 pub fn decomposed(keys: [Text]) -> List<Text> { keys.map(key => unicode.nfd(key)) }
 
-// Spells a word as a newer piece that starts with it does. If that piece has none of the word's
-// opening signs, or only their ending, the rest have scrolled off, and the earlier ones stay.
-pub fn keep_opening(earlier: Str, newer: Str) -> Text {
-  claim if has_fewer_signs(newer, earlier) {
-    opening_signs(result) == opening_signs(earlier) and after_signs(result) == after_signs(newer)
-  } else {
-    result == newer
-  }
-
-  claim letters(result) == letters(newer)
-  claim keeps_signs(earlier, newer, result)
-
-  // Doing it twice changes nothing more.
-  claim is_spelled_as(result, newer)
-  claim if is_spelled_as(earlier, newer) { result == earlier } by { utf8_back(result, earlier) }
-
-  (opening, left) = (leading_punctuation(earlier), leading_punctuation(newer))
-  (whole, part) = (single_spaced(opening), single_spaced(left))
-  if part != whole and whole.ends_with(part) { opening + newer[left.size..] } else { newer }
+// Signs count as punctuation, since captions use them that way, as in ">>" for a new speaker.
+pub fn is_ignored(c: Char) -> Bool {
+  c.is_space()
+    or unicode.is_default_ignorable(c)
+    or (unicode.is_punctuation_or_symbol(c) and not is_picture(c))
 }
 
-// The sign that stands alone between spaces at a text's end, with the whitespace after it. It's
-// empty if there's none.
-pub fn lone_sign(text: Str) -> Text {
-  claim letters(result).is_empty()
+// Emoji, musical notes, box drawing and the like.
+fn is_picture(c: Char) -> Bool { unicode.category(c) == :other_symbol }
 
-  (signed, space) = unicode.split_suffix_where(text, c => c.is_space())
-  (spaced, sign) = unicode.split_suffix_where(signed, is_sign)
-  (_, space_before) = unicode.split_suffix_where(spaced, c => c.is_space())
-  if space.is_empty() or sign.is_empty() or space_before.is_empty() { return "" }
+// The code points of a text that aren't spaces or punctuation. Digits and pictures are among them.
+pub spec fn letters(text: [u8]) -> [Int] { utf8_chars(text).filter(code => is_letter(code)) }
 
-  // It's all punctuation, and this call lets the proofs know that.
-  leading_punctuation(sign + space)
-}
+pub spec fn is_letter(code: Int) -> Bool { char_of(code) is some(c) and not is_ignored(c) }
 
-// Takes the lone sign off a text's end, if the piece that follows starts with a different one.
-pub fn without_corrected_sign(text: Str, first_word: Str) -> Str {
-  claim result == text or result.bytes + lone_sign(text) == text
-
-  // No letter is lost, and no sign either if the piece has none to put in its place.
-  claim text.starts_with(result) and letters(result) == letters(text)
-  claim if opening_signs(first_word).is_empty() { result == text }
-
-  earlier = lone_sign(text)
-  if earlier.is_empty() { return text }
-
-  (newer, space) = unicode.split_prefix_where(leading_punctuation(first_word), is_sign)
-  if space.is_empty() or not space.chars.all(c => c.is_space()) { return text }
-
-  // A sign's own ending is only what's left of it after a cut.
-  if unicode.trim(earlier).ends_with(newer) { text } else { text.trim_suffix(earlier) }
-}
-
-// Writes out a word that's to follow text from another piece. Punctuation that they share, as when
-// both include the dash between them, isn't written again. A space is only added if it would
-// otherwise run into the word before it, as when "5" corrects the "five" of "2020,five".
-pub fn spell_after(preceding: Str, word: Str) -> Text {
-  spec unshared = word.bytes[shared_size(preceding, word)..]
-
-  claim result == unshared or result == " " + unshared
-  claim letters(result) == letters(word)
-
-  rest = word[shared_size(preceding, word)..]
-  proof letters_of_join(word[..shared_size(preceding, word)], rest)
-  prove letters(" ").is_empty()
-  if runs_into(preceding, rest) { " " + rest } else { rest }
-}
-
-// The most bytes of punctuation that the word begins with, and `preceding` ends with. Any run of
-// whitespace matches any other, since two pieces may wrap their lines differently.
-fn shared_size(preceding: Str, word: Str) -> Size {
-  claim word.is_boundary(result) and letters(word.bytes[..result]).is_empty()
-
-  // Nothing is left out that the text doesn't already have there.
-  claim unwrapped(utf8_chars(preceding)).ends_with(unwrapped(utf8_chars(word.bytes[..result])))
-
-  (worded, ending) = unicode.split_suffix_where(preceding, is_ignored)
-  prove preceding == worded.bytes + ending
-  proof unwrapping_keeps_the_end(utf8_chars(worded), utf8_chars(ending))
-  closing = single_spaced(ending)
-  punctuation = leading_punctuation(word)
-  var opening = "", size = 0, shared = 0
-  for c in punctuation.chars {
-    invariant size + _rest.size == punctuation.size and punctuation.bytes[size..] == _rest
-    invariant opening == unwrapped(utf8_chars(word.bytes[..size]))
-    invariant word.is_boundary(shared) and letters(word.bytes[..shared]).is_empty()
-    invariant closing.ends_with(unwrapped(utf8_chars(word.bytes[..shared])))
-
-    proof utf8_push(word.bytes[..size], Int(c))
-    prove word.bytes[..size + c.utf8_size()] == word.bytes[..size] + utf8_of(Int(c))
-    push_single_spaced(edit opening, c)
-    size += c.utf8_size()
-    if closing.ends_with(opening) and is_between_graphemes(word, size) {
-      proof utf8_chars_cut(punctuation, size)
-      shared = size
-    }
-  }
-
-  shared
-}
-
-fn single_spaced(text: Str) -> Text {
-  claim result == unwrapped(utf8_chars(text))
-
-  var spaced = ""
-  for c in text.chars { push_single_spaced(edit spaced, c) }
-
-  spaced
-}
-
-fn push_single_spaced(edit text: Text, c: Char) {
-  if not c.is_space() { text.push_char(c) } else if not text.ends_with(" ") { text.push(' ') }
-}
-
-fn leading_punctuation(word: Str) -> Text {
-  claim word.starts_with(result) and letters(result).is_empty()
-  claim utf8_chars(result) == opening_signs(word)
-
-  var found = ""
-  for c in word.chars {
-    invariant found + _rest == word and letters(found).is_empty()
-
-    if not is_ignored(c) { break }
-    proof utf8_push(found, Int(c))
-    found.push_char(c)
-  }
-
-  proof opening_signs_are(word, utf8_chars(found), utf8_chars(word.bytes[found.size..]))
-  found
-}
-
-// Only whole graphemes are shared, so that a sign isn't taken from under a mark, as in a keycap.
-fn is_between_graphemes(word: Str, at: Size) -> Bool {
-  word.is_boundary(at) and unicode.grapheme_start(word, at) == at
-}
-
-// Whether a word that's written straight after `preceding` wouldn't be read as a word of its own.
-fn runs_into(preceding: Str, word: Str) -> Bool {
-  (worded, punctuation) = unicode.split_suffix_where(preceding, c => is_ignored(c))
-  if worded.is_empty() or punctuation.chars.any(c => c.is_space()) { return false }
-
-  // Only the last letter matters, and the text before it may be very long.
-  ending = preceding.last_bytes(preceding.size - unicode.grapheme_start(worded, worded.size - 1))
-  split(ending + word).keys.last() != key_of(word)
-}
-
-// Divides what's between two words. The second gets punctuation that follows a space and touches
-// it, such as an opening quote. If there's no space, it can only take the sign that touches it.
-fn divide(between: Str, takes_sign: Bool) -> (Str, Str) {
-  claim result.0 + result.1 == between
-
-  (closing, opening) = unicode.split_suffix_where(between, c => not c.is_space())
-  if not closing.is_empty() { return (closing, opening) }
-  if takes_sign { unicode.split_suffix_where(between, is_sign) } else { (between, "") }
-}
-
-// Whether a word that ends with this may be in a script without spaces. A piece's first word may be
-// cut down to an accent, which doesn't say what script its letter was in.
-fn may_be_unspaced(last: Char, is_first_word: Bool) -> Bool {
-  is_mark = unicode.category(last) is :nonspacing_mark | :spacing_mark | :enclosing_mark
-  kind_of(last) == :unspaced or (is_first_word and is_mark)
-}
-
-// Whether a character can be part of a sign, which says something about the word after it.
-fn is_sign(c: Char) -> Bool {
-  c is '+' | '-' | '−' | '±' | '>' or unicode.category(c) == :currency_symbol
-}
-
-pub fn key_of(spelling: Str) -> Text { without_case(without_punctuation(spelling)) }
-
-// Turkish pairs "I" with "ı" and "İ" with "i", and other languages pair "I" with "i". The language
-// isn't known, so all four agree.
-fn without_case(word: Str) -> Text {
-  key = unicode.name_key(word)
-  if not key.contains("ı") and not key.contains("i\u{307}") { return key }
-  unicode.nfc(key.replace("ı", "i").replace("i\u{307}", "i"))
+pub spec fn char_of(code: Int) -> Char? {
+  if 0 <= code < 0x11_0000 { Char.of(u32(code)) } else { none }
 }
 
 // Two spellings with the same letters agree, whatever spaces and punctuation they have.
@@ -426,94 +316,6 @@ pub proof fn punctuation_is_ignored(a: Str, b: Str) {
   if without_punctuation(a) returns bare_a and without_punctuation(b) returns bare_b {
     utf8_back(bare_a, bare_b)
   }
-}
-
-fn without_punctuation(spelling: Str) -> Text {
-  claim never panics
-  claim utf8_chars(result) == letters(spelling)
-
-  var kept = ""
-  for c in spelling.chars {
-    invariant utf8_chars(kept) + letters(_rest) == letters(spelling)
-    invariant kept.size + _rest.size <= spelling.size
-
-    proof utf8_push(kept, Int(c))
-    if not is_ignored(c) { kept.push_char(c) }
-  }
-
-  kept
-}
-
-// Signs count as punctuation, since captions use them that way, as in ">>" for a new speaker.
-fn is_ignored(c: Char) -> Bool {
-  c.is_space()
-    or unicode.is_default_ignorable(c)
-    or (unicode.is_punctuation_or_symbol(c) and not is_picture(c))
-}
-
-// Emoji, musical notes, box drawing and the like.
-fn is_picture(c: Char) -> Bool { unicode.category(c) == :other_symbol }
-
-// The code points of a text that aren't spaces or punctuation. Digits and pictures are among them.
-pub spec fn letters(text: [u8]) -> [Int] { utf8_chars(text).filter(code => is_letter(code)) }
-
-spec fn is_letter(code: Int) -> Bool { char_of(code) is some(c) and not is_ignored(c) }
-
-// The code points before a word's first letter.
-pub spec fn opening_signs(word: [u8]) -> [Int] {
-  codes = utf8_chars(word)
-  codes[..codes.find_where(code => is_letter(code)) else codes.size]
-}
-
-spec fn after_signs(word: [u8]) -> [Int] { utf8_chars(word)[opening_signs(word).size..] }
-
-// Whether a word's opening signs are only the ending of another's, if it has any.
-spec fn has_fewer_signs(word: [u8], other: [u8]) -> Bool {
-  (part, whole) = (unwrapped(opening_signs(word)), unwrapped(opening_signs(other)))
-  part != whole and whole.ends_with(part)
-}
-
-// Whether a word is just as a piece has it, apart from opening signs that have scrolled off.
-pub spec fn is_spelled_as(word: [u8], newer: [u8]) -> Bool {
-  word == newer or (has_fewer_signs(newer, word) and after_signs(word) == after_signs(newer))
-}
-
-// Whether a word still has its earlier opening signs, if a newer piece only starts among or after
-// them.
-pub spec fn keeps_signs(earlier: [u8], newer: [u8], kept: [u8]) -> Bool {
-  had = unwrapped(opening_signs(earlier))
-  not had.ends_with(unwrapped(opening_signs(newer))) or unwrapped(opening_signs(kept)) == had
-}
-
-proof fn opening_signs_are(word: [u8], signs: [Int], rest: [Int]) {
-  require utf8_chars(word) == signs + rest, signs.filter(code => is_letter(code)).is_empty()
-  require rest.is_empty() or is_letter(rest[0])
-
-  claim opening_signs(word) == signs
-}
-
-// The text of these code points, with one space for each run of whitespace.
-pub spec fn unwrapped(codes: [Int]) -> [u8] {
-  last = codes.last() else return []
-  before = unwrapped(codes[..codes.size - 1])
-  c = char_of(last) else return before
-  if not c.is_space() { return before + utf8_of(last) }
-  if before.ends_with(" ") { before } else { before + " " }
-}
-
-spec fn char_of(code: Int) -> Char? {
-  if 0 <= code < 0x11_0000 { Char.of(u32(code)) } else { none }
-}
-
-proof fn unwrapping_keeps_the_end(front: [Int], end: [Int]) {
-  claim unwrapped(front + end).ends_with(unwrapped(end))
-
-  if end.size > 0 { unwrapping_keeps_the_end(front, end[..end.size - 1]) }
-}
-
-proof fn letters_of_join(a: [u8], b: [u8]) {
-  require is_utf8(a)
-  claim letters(a + b) == letters(a) + letters(b)
 }
 
 proof fn adding_to_last(before: [Text], after: [Text], added: [u8]) {

@@ -1,5 +1,6 @@
 import random
 import unicode
+import ./tests/characters { awkward_text, chars_in }
 
 test "case and punctuation are left out of the keys" {
   expect split("Don't STOP, U.S.A.!").keys == ["dont", "stop", "usa"]
@@ -13,18 +14,6 @@ test "every letter agrees with its other cases" {
     spelled = pair.map(code => "a{Char.of(u32(code)) else panic("a letter is a character")}b")
     expect split(spelled[0]).keys == split(spelled[1]).keys
   }
-}
-
-fn chars_in(category: Str) -> List<Char> {
-  ranges = unicode.category_ranges(category) else panic("it's a category")
-  var found = List<Char>()
-  for range in ranges.chunks(2) {
-    for code in range[0]..=range[1] {
-      found.push(Char.of(u32(code)) else panic("it's a character"))
-    }
-  }
-
-  found
 }
 
 // These conversions don't go through the folding that the keys use.
@@ -181,36 +170,6 @@ test "spaces and punctuation alone have no words" {
   expect split(each("", " \n\u{a0}", "...", ">> —")).keys.is_empty()
 }
 
-test "punctuation is only left out if the preceding text ends with it" {
-  expect spell_after("wait — ", "— go") == "go"
-  expect spell_after("wait — now ", "— go") == "— go"
-  expect spell_after("“Stop,” he said. ", "“Go") == "“Go"
-}
-
-test "no punctuation mark or sign is left out unless the preceding text ends with it" {
-  for mark in chars_in(each("P", "Sm", "Sc", "Sk")) {
-    expect spell_after("one ", "{mark}two") == "{mark}two"
-    expect spell_after("one{mark} ", "{mark}two") == "{mark}two"
-    expect spell_after("one {mark}\n", "{mark} two") == "two"
-  }
-}
-
-test "as much punctuation is left out as is shared, and no more" {
-  expect spell_after("wait...", "...go") == "go"
-  expect spell_after("wait..", "...go") == ".go"
-  expect spell_after("wait — ", "— “go") == "“go"
-}
-
-test "a letter is never left out, even if the preceding text ends with it" {
-  expect spell_after("谢", "谢") == "谢"
-  expect spell_after("- no ", "- no ") == "- no "
-}
-
-test "a sign that carries a mark is never left out" {
-  expect spell_after("好,", ",\u{301}") == ",\u{301}"
-  expect spell_after("press #", "#\u{fe0f}\u{20e3}") == "#\u{fe0f}\u{20e3}"
-}
-
 fn expect_nothing_lost(piece: Str) {
   found = split(piece)
   if found.keys.is_empty() {
@@ -221,12 +180,6 @@ fn expect_nothing_lost(piece: Str) {
 }
 
 test "the spellings add up to the piece" (piece: Text) { expect_nothing_lost(piece) }
-
-const awkward: List<Char> = "aÉ7 \r\n'.-“好ก👍─\u{301}\u{200d},\u{600}".char_list()
-
-fn awkward_text(picks: [u8]) -> Text {
-  picks.map(pick => "{awkward[Int(pick) % awkward.size]}").join("")
-}
 
 test "the spellings add up to a piece of awkward characters" (picks: List<u8>) {
   expect_nothing_lost(awkward_text(picks))
@@ -241,13 +194,5 @@ test "a space separates any two texts" (left_picks: List<u8>, right_picks: List<
   (left, right) = (awkward_text(left_picks), awkward_text(right_picks))
   for space in [" ", "\n", "\u{a0}", "\u{3000}"] {
     expect split(left + space + right).keys == split(left).keys + split(right).keys
-  }
-}
-
-test "nothing is added or left out between words that were written together" (picks: List<u8>) {
-  var written = ""
-  for word in split(awkward_text(picks)).spellings {
-    expect spell_after(written, word) == word
-    written.add(word)
   }
 }
