@@ -1,7 +1,7 @@
 // Lets a piece correct a sign that stands alone between spaces, as in "costs $ 5".
 
 import unicode
-import ./punctuation { leading_punctuation, opening_signs }
+import ./punctuation { opening_punctuation, opening_of }
 import ./words { is_sign, letters }
 
 // The sign that stands alone between spaces at a text's end, with the whitespace after it. It's
@@ -15,7 +15,7 @@ pub fn lone_sign(text: Str) -> Text {
   if space.is_empty() or sign.is_empty() or space_before.is_empty() { return "" }
 
   // It's all punctuation, and this call lets the proofs know that.
-  leading_punctuation(sign + space)
+  opening_punctuation(sign + space)
 }
 
 // Takes the lone sign off a text's end, if the piece that follows starts with a different one.
@@ -24,12 +24,12 @@ pub fn without_corrected_sign(text: Str, first_word: Str) -> Str {
 
   // No letter is lost, and no sign either if the piece has none to put in its place.
   claim text.starts_with(result) and letters(result) == letters(text)
-  claim if opening_signs(first_word).is_empty() { result == text }
+  claim if opening_of(first_word).is_empty() { result == text }
 
   earlier = lone_sign(text)
   if earlier.is_empty() { return text }
 
-  (newer, space) = unicode.split_prefix_where(leading_punctuation(first_word), is_sign)
+  (newer, space) = unicode.split_prefix_where(opening_punctuation(first_word), is_sign)
   if space.is_empty() or not space.chars.all(c => c.is_space()) { return text }
 
   // A sign's own ending is only what's left of it after a cut.

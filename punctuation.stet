@@ -4,22 +4,22 @@ import unicode
 import ./words { char_of, is_ignored, is_letter, letters }
 
 // Spells a word as a newer piece that starts with it does. If that piece has none of the word's
-// opening signs, or only their ending, the rest have scrolled off, and the earlier ones stay.
+// opening punctuation, or only its ending, the rest has scrolled off, and all of it stays.
 pub fn keep_opening(earlier: Str, newer: Str) -> Text {
-  claim if has_fewer_signs(newer, earlier) {
-    opening_signs(result) == opening_signs(earlier) and after_signs(result) == after_signs(newer)
+  claim if has_shorter_opening(newer, earlier) {
+    opening_of(result) == opening_of(earlier) and after_opening(result) == after_opening(newer)
   } else {
     result == newer
   }
 
   claim letters(result) == letters(newer)
-  claim keeps_signs(earlier, newer, result)
+  claim keeps_opening(earlier, newer, result)
 
   // Doing it twice changes nothing more.
   claim is_spelled_as(result, newer)
   claim if is_spelled_as(earlier, newer) { result == earlier } by { utf8_back(result, earlier) }
 
-  (opening, left) = (leading_punctuation(earlier), leading_punctuation(newer))
+  (opening, left) = (opening_punctuation(earlier), opening_punctuation(newer))
   (whole, part) = (single_spaced(opening), single_spaced(left))
   if part != whole and whole.ends_with(part) { opening + newer[left.size..] } else { newer }
 }
@@ -51,7 +51,7 @@ fn shared_size(preceding: Str, word: Str) -> Size {
   prove preceding == worded.bytes + ending
   proof unwrapping_keeps_the_end(utf8_chars(worded), utf8_chars(ending))
   closing = single_spaced(ending)
-  punctuation = leading_punctuation(word)
+  punctuation = opening_punctuation(word)
   var opening = "", size = 0, shared = 0
   for c in punctuation.chars {
     invariant size + _rest.size == punctuation.size and punctuation.bytes[size..] == _rest
@@ -72,7 +72,7 @@ fn shared_size(preceding: Str, word: Str) -> Size {
   shared
 }
 
-// Only whole graphemes are shared, so that a sign isn't taken from under a mark, as in a keycap.
+// Only whole graphemes are shared, so that a keycap's "#" isn't taken from under its mark.
 fn is_between_graphemes(word: Str, at: Size) -> Bool {
   word.is_boundary(at) and unicode.grapheme_start(word, at) == at
 }
@@ -87,9 +87,10 @@ fn runs_into(preceding: Str, word: Str) -> Bool {
   words.split(ending + word).keys.last() != words.key_of(word)
 }
 
-pub fn leading_punctuation(word: Str) -> Text {
+// The punctuation before a word's first letter, with any spaces in it.
+pub fn opening_punctuation(word: Str) -> Text {
   claim word.starts_with(result) and letters(result).is_empty()
-  claim utf8_chars(result) == opening_signs(word)
+  claim utf8_chars(result) == opening_of(word)
 
   var found = ""
   for c in word.chars {
@@ -100,7 +101,7 @@ pub fn leading_punctuation(word: Str) -> Text {
     found.push_char(c)
   }
 
-  proof opening_signs_are(word, utf8_chars(found), utf8_chars(word.bytes[found.size..]))
+  proof opening_is(word, utf8_chars(found), utf8_chars(word.bytes[found.size..]))
   found
 }
 
@@ -118,29 +119,30 @@ fn push_single_spaced(edit text: Text, c: Char) {
 }
 
 // The code points before a word's first letter.
-pub spec fn opening_signs(word: [u8]) -> [Int] {
+pub spec fn opening_of(word: [u8]) -> [Int] {
   codes = utf8_chars(word)
   codes[..codes.find_where(code => is_letter(code)) else codes.size]
 }
 
-spec fn after_signs(word: [u8]) -> [Int] { utf8_chars(word)[opening_signs(word).size..] }
+spec fn after_opening(word: [u8]) -> [Int] { utf8_chars(word)[opening_of(word).size..] }
 
-// Whether a word's opening signs are only the ending of another's, if it has any.
-spec fn has_fewer_signs(word: [u8], other: [u8]) -> Bool {
-  (part, whole) = (unwrapped(opening_signs(word)), unwrapped(opening_signs(other)))
+// Whether a word's opening punctuation is only the ending of another's, if it has any.
+spec fn has_shorter_opening(word: [u8], other: [u8]) -> Bool {
+  (part, whole) = (unwrapped(opening_of(word)), unwrapped(opening_of(other)))
   part != whole and whole.ends_with(part)
 }
 
-// Whether a word is just as a piece has it, apart from opening signs that have scrolled off.
+// Whether a word is just as a piece has it, apart from opening punctuation that has scrolled off.
 pub spec fn is_spelled_as(word: [u8], newer: [u8]) -> Bool {
-  word == newer or (has_fewer_signs(newer, word) and after_signs(word) == after_signs(newer))
+  word == newer
+    or (has_shorter_opening(newer, word) and after_opening(word) == after_opening(newer))
 }
 
-// Whether a word still has its earlier opening signs, if a newer piece only starts among or after
-// them.
-pub spec fn keeps_signs(earlier: [u8], newer: [u8], kept: [u8]) -> Bool {
-  had = unwrapped(opening_signs(earlier))
-  not had.ends_with(unwrapped(opening_signs(newer))) or unwrapped(opening_signs(kept)) == had
+// Whether a word still has its earlier opening punctuation, if a newer piece only starts within or
+// after it.
+pub spec fn keeps_opening(earlier: [u8], newer: [u8], kept: [u8]) -> Bool {
+  had = unwrapped(opening_of(earlier))
+  not had.ends_with(unwrapped(opening_of(newer))) or unwrapped(opening_of(kept)) == had
 }
 
 // The text of these code points, with one space for each run of whitespace.
@@ -152,11 +154,11 @@ spec fn unwrapped(codes: [Int]) -> [u8] {
   if before.ends_with(" ") { before } else { before + " " }
 }
 
-proof fn opening_signs_are(word: [u8], signs: [Int], rest: [Int]) {
-  require utf8_chars(word) == signs + rest, signs.filter(code => is_letter(code)).is_empty()
+proof fn opening_is(word: [u8], opening: [Int], rest: [Int]) {
+  require utf8_chars(word) == opening + rest, opening.filter(code => is_letter(code)).is_empty()
   require rest.is_empty() or is_letter(rest[0])
 
-  claim opening_signs(word) == signs
+  claim opening_of(word) == opening
 }
 
 proof fn unwrapping_keeps_the_end(front: [Int], end: [Int]) {

@@ -6,7 +6,7 @@ test "punctuation is only left out if the preceding text ends with it" {
   expect spell_after("“Stop,” he said. ", "“Go") == "“Go"
 }
 
-test "no punctuation mark or sign is left out unless the preceding text ends with it" {
+test "no punctuation mark or symbol is left out unless the preceding text ends with it" {
   for mark in chars_in(each("P", "Sm", "Sc", "Sk")) {
     expect spell_after("one ", "{mark}two") == "{mark}two"
     expect spell_after("one{mark} ", "{mark}two") == "{mark}two"
@@ -25,7 +25,7 @@ test "a letter is never left out, even if the preceding text ends with it" {
   expect spell_after("- no ", "- no ") == "- no "
 }
 
-test "a sign that carries a mark is never left out" {
+test "punctuation that carries a mark is never left out" {
   expect spell_after("好,", ",\u{301}") == ",\u{301}"
   expect spell_after("press #", "#\u{fe0f}\u{20e3}") == "#\u{fe0f}\u{20e3}"
 }

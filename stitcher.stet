@@ -47,7 +47,7 @@ pub type Outcome =
 // Where a piece that's joined is written. All but `late` hold an open word's place in `passage`.
 type Placement =
   | cut(Size)        // The piece starts in the middle of that word, which stays.
-  | respelled(Size)  // It starts by spelling that word again, which may keep its opening signs.
+  | respelled(Size)  // It starts by spelling that word again, which may keep its opening.
   | replaced(Size)   // It starts with another word in that one's place.
   | late(Size)       // This many of its words stand for settled text, and are left out.
 
@@ -194,7 +194,7 @@ pub fn Stitcher.feed(edit self, piece: Str) -> Outcome {
     @passage == (old @passage)[..at] + given.keys and @tail_start() == at
   }
 
-  // The piece is written as it was given, apart from the word's opening signs.
+  // The piece is written as it was given, apart from the word's opening punctuation.
   claim if result is :joined(used) and (old self).find_opened(given.keys, used) is some(at) {
     @open[1..] == given.spellings[1..]
       and @open[0] == punctuation.keep_opening((old self).spelling_at(at), given.spellings[0])
@@ -251,7 +251,7 @@ pub fn Stitcher.feed(edit self, piece: Str) -> Outcome {
 
   // Otherwise all of a piece that's joined within the tail is written, from the overlap's start,
   // from the first of the words that it closes up, or from the word before two that it removes.
-  // Only its first word's opening signs can differ.
+  // Only its first word's opening punctuation can differ.
   claim if result is :joined(used)
       and not @latest_is_cut
       and (old self).takes_all(given.keys, used) {
@@ -268,13 +268,13 @@ pub fn Stitcher.feed(edit self, piece: Str) -> Outcome {
       }
   }
 
-  // So a word never loses its opening signs only because the piece starts after them.
+  // So a word never loses its opening punctuation only because the piece starts after them.
   claim if result is :joined(used)
       and not @latest_is_cut
       and (old self).takes_all(given.keys, used) {
     start = old @passage.size - used.dropped - used.text_words
     if (old @passage)[start] == given.keys[0] or @tail_start() < start {
-      punctuation.keeps_signs((old self).spelling_at(@tail_start()), given.spellings[0], @open[0])
+      punctuation.keeps_opening((old self).spelling_at(@tail_start()), given.spellings[0], @open[0])
     }
   }
 
@@ -378,13 +378,13 @@ pub fn Stitcher.feed(edit self, piece: Str) -> Outcome {
     @open == (old self).spell_rest(given, given.keys.size - @open.size)
   }
 
-  // Unless that one was kept whole, it's respelled too, and keeps the signs that have scrolled off.
+  // Unless that one was kept whole, it's respelled too, and keeps punctuation that scrolled off.
   claim if result is :repeated and not @latest_is_cut and @open.size == given.keys.size {
     @open[0] == punctuation.keep_opening((old @open)[0], given.spellings[0])
-      and punctuation.keeps_signs((old @open)[0], given.spellings[0], @open[0])
+      and punctuation.keeps_opening((old @open)[0], given.spellings[0], @open[0])
   }
 
-  // Whatever became of the piece, its first word can only have gained opening signs.
+  // Whatever became of the piece, its first word can only have gained opening punctuation.
   claim if result is not :no_words and not @latest_is_cut and @open.size == given.keys.size {
     punctuation.is_spelled_as(@open[0], given.spellings[0])
   }

@@ -143,7 +143,7 @@ test "shared punctuation isn't doubled when its lines are wrapped differently" {
   expect stitched(["he said, “go home", ",\r\n“go home now"]).text() == "he said, “go home now"
 }
 
-test "a sign isn't left out as shared if the text doesn't have it there" {
+test "punctuation isn't left out as shared if the text doesn't have it there" {
   expect stitched(["it costs $40 a month", "$40 a month or more"]).text()
     == "it costs $40 a month or more"
 }
@@ -156,25 +156,25 @@ test "a piece that starts like the gap marker is kept whole" {
   expect stitched(["a b", "[...] c d"]).tail() == "[...] c d"
 }
 
-test "a word keeps the opening signs that have scrolled off, through any number of pieces" {
+test "a word keeps the opening punctuation that has scrolled off, through any number of pieces" {
   var captions = stitched(["It was -5 degrees out", "5 degrees out there"])
   expect captions.feed("5 degrees out there") == :repeated
   _ = captions.feed("5 degrees out there today")
   expect captions.settled == "It was " and captions.tail() == "-5 degrees out there today"
 }
 
-test "a word that keeps its opening signs takes the newer case and closing punctuation" {
+test "a word that keeps its opening punctuation takes the rest of its newer spelling" {
   captions = stitched([`she said ("go home now`, `"go home now") and`, `Go, home now") and left`])
   expect captions.text() == `she said ("Go, home now") and left`
 }
 
-test "a repeat keeps the opening signs too" {
+test "a repeat keeps the opening punctuation too" {
   var captions = stitched(["-5 degrees out"])
   expect captions.feed("5 degrees out.") == :repeated
   expect captions.text() == "-5 degrees out."
 }
 
-test "opening signs may have spaces in them, and be wrapped differently" {
+test "opening punctuation may have spaces in it, and be wrapped differently" {
   (piece, expected) = each(
     (`"How are you`, `>> "How are you`),
     (`> "How are you`, `>> "How are you`),
@@ -185,7 +185,7 @@ test "opening signs may have spaces in them, and be wrapped differently" {
   expect stitched([`>> "How are`, piece]).text() == expected
 }
 
-test "different opening signs win, and a later word or a corrected one can lose its signs" {
+test "different opening punctuation wins, and a later word or a corrected one can lose its own" {
   (piece, expected) = each(
     ("+5 degrees out there", "It was +5 degrees out there"),
     ("(-5 degrees out there", "It was (-5 degrees out there"),
@@ -198,14 +198,14 @@ test "different opening signs win, and a later word or a corrected one can lose 
     == "It was 6 degrees out there"
 }
 
-test "a repeat doesn't keep the signs of a later word, even if it's the first that's open" {
+test "a repeat doesn't keep the punctuation of a later word, even if it's the first that's open" {
   var captions =
     stitched(["It was -5 degrees out", "-5 degrees out there", "was -5 degrees out there"])
   expect captions.feed("was 5 degrees out there") == :repeated
   expect captions.settled == "It was " and captions.tail() == "5 degrees out there"
 }
 
-test "a number has its own opening sign in a script without spaces" {
+test "a number has its own sign in a script without spaces" {
   (first, expected) = each(("+5", "+5"), ("3", "3"), ("5", "-5"), ("-5", "-5"))
   expect_joined(
     ["明天的气温是-5度左右吧", "{first}度左右吧，请注意"],
@@ -502,7 +502,7 @@ test "words are closed up whatever their number, case and punctuation" {
     == "the {closed} is a big place now"
 }
 
-test "a word that's closed up keeps its opening signs, unless the piece has different ones" {
+test "a closed-up word keeps its opening punctuation, unless the piece's is different" {
   (opening, expected) = each(("", "(“"), ("“", "(“"), ("[", "["))
   expect stitched(["an (“e-mail to the office", "{opening}email to the office today"]).text()
     == "an {expected}email to the office today"
@@ -535,7 +535,7 @@ test "first words that open up an open word replace it alone" {
     == "do not email the report [...] e-mail the report today"
 }
 
-test "a word that's opened up keeps its opening signs, and its first part isn't an ending" {
+test "an opened-up word keeps its opening punctuation, and its first part isn't an ending" {
   earlier = "We got the “email from the bank late last night"
   piece = "e-mail from the bank late last night” too"
   expect_joined([earlier, piece], "We got the ", "“{piece}")
@@ -622,7 +622,7 @@ test "a first word isn't doubled when the two words after it are removed" {
   expect captions.feed(piece) == :joined(Overlap { text_words: 11, piece_words: 11, edits: 2 })
 }
 
-test "that first word keeps its opening signs, and can correct a lone one" {
+test "that first word keeps its opening punctuation, and can correct a lone one" {
   (older, newer, kept) = each(("", "", ""), ("“", "", "“"), ("“", "(", "("))
   piece = "I think we should all go home now"
   expect_joined(["{older}I um uh think we should all go home", newer + piece], "", kept + piece)
@@ -724,7 +724,7 @@ test "no later piece is compared with words from before an end" {
   expect captions.gaps == [25]
 }
 
-test "an end settles a cut word as it's written, and a new utterance shares no signs with it" {
+test "an end settles a cut word as it's written, and a new utterance shares no punctuation" {
   var captions = stitched(["so — the quick brown fox jumps", "ick brown fox jumps —"])
   captions.end_utterance()
   expect captions.feed("ICK brown fox jumps") == :repeated
@@ -769,7 +769,7 @@ test "drafts are kept at a gap, and at an end" {
   expect captions.settled == "we will meet at the station [...] bring a warm coat"
 }
 
-test "the rules for signs, cuts and closed-up words apply once drafts are dropped" {
+test "the rules for punctuation, cuts and closed-up words apply once drafts are dropped" {
   (earlier, piece, dropped, expected) = each(
     (
       "It was -5 degrees out at tea for tree",
@@ -884,7 +884,7 @@ test "the first guesses after an end or a gap are replaced, and nothing before t
   expect captions.tail() == "bring a" and captions.gaps == [42]
 }
 
-test "a redraft is exactly the piece, with no earlier signs or cut word" {
+test "a redraft is exactly the piece, with no earlier punctuation or cut word" {
   expect stitched(["-5", " 5 degrees\n"], drafting).text() == "5 degrees"
   expect stitched(["she", "he went"], drafting).text() == "he went"
   expect stitched(["quick b c d", "ick b c d", "quick x", "Quick x"], drafting).text() == "Quick x"

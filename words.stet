@@ -117,7 +117,7 @@ fn is_same_word(before: Char, between: Str, after: Char) -> Bool {
   }
 }
 
-// Khmer and Burmese have a sign that stacks the next letter under the last. A whole stack is one
+// Khmer and Burmese have a mark that stacks the next letter under the last. A whole stack is one
 // grapheme, but what's left of it after a cut isn't, and still has to be one word.
 fn is_stacked(word: Str, between: Str, after: Char) -> Bool {
   between.is_empty()
@@ -285,7 +285,7 @@ pub spec fn is_row(parts: [Text], from: Int, end: Int, whole: [u8]) -> Bool {
 // The keys, with each accent taken off its letter, since the next key may begin with one.
 pub fn decomposed(keys: [Text]) -> List<Text> { keys.map(key => unicode.nfd(key)) }
 
-// Signs count as punctuation, since captions use them that way, as in ">>" for a new speaker.
+// Symbols count as punctuation, since captions use them that way, as in ">>" for a new speaker.
 pub fn is_ignored(c: Char) -> Bool {
   c.is_space()
     or unicode.is_default_ignorable(c)

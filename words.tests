@@ -30,7 +30,7 @@ test "every letter agrees with what it's converted to" {
   }
 }
 
-test "no punctuation mark or sign around a word changes its key" {
+test "no punctuation mark or symbol around a word changes its key" {
   for mark in chars_in(each("P", "Sm", "Sc", "Sk")) {
     expect split("{mark}one{mark} {mark}two{mark}").keys == ["one", "two"]
   }
@@ -50,7 +50,7 @@ test "a word's ending ignores case and punctuation, and may start at an accent" 
   expect is_ending_of(key_of(part), key_of(whole))
 }
 
-// The letters of a script, with the marks that they can carry in any order, and the sign that
+// The letters of a script, with the marks that they can carry in any order, and the one that
 // stacks one on another.
 data Alphabet { letters: Text, marks: Text, stacker: Text = "" }
 

@@ -23,8 +23,8 @@ table Style | inside: Str | after: Str {
 }
 
 // Some are the start or the end of another. None is in a Style, so a join never shares them.
-table Opening | signs: Str {
-  unsigned    | ""
+table Opening | before: Str {
+  plain       | ""
   bracket     | "("
   quote       | "“"
   both        | "(“"
@@ -34,7 +34,7 @@ table Opening | signs: Str {
 data Spelling { word: Word, opening: Opening, style: Style, is_upper: Bool }
 
 // A word as a piece has it. `rest` is its letters and what follows them.
-data Written { word: Word, signs: Text, rest: Text }
+data Written { word: Word, opening: Text, rest: Text }
 
 // The model's time grows with the fourth power of the number of words.
 type Piece = List<Spelling> where it.size <= 12
@@ -82,7 +82,7 @@ fn Model.feed(edit self, spellings: [Written], options: Options) {
     if @is_ended { return }
     for k in Int(@is_first_kept)..@tail.size {
       at = piece.size - @tail.size + k
-      @tail[k] = if at == 0 { signed_like(@tail[k], spellings[0]) } else { spellings[at] }
+      @tail[k] = if at == 0 { with_opening_of(@tail[k], spellings[0]) } else { spellings[at] }
     }
 
     return
@@ -135,7 +135,7 @@ fn Model.join(edit self, spellings: [Written], i: Int, j: Int, options: Options)
           and plain_edits(text[start..k + 1], piece[..n]) + plain_edits(text[k + 1..], piece[n..j])
             <= edits {
         @settled = written[..k]
-        @tail = [signed_like(written[k], spellings[0])] + spellings[1..]
+        @tail = [with_opening_of(written[k], spellings[0])] + spellings[1..]
         return
       }
     }
@@ -200,7 +200,7 @@ fn Model.join(edit self, spellings: [Written], i: Int, j: Int, options: Options)
 
     @settled = written[..min(start, rows.min() else start)]
     @tail = spellings
-    if rows.min() is some(first) { @tail[0] = signed_like(written[first], spellings[0]) }
+    if rows.min() is some(first) { @tail[0] = with_opening_of(written[first], spellings[0]) }
   } else {
     (late, open) = (bare(@settled[text.size - i..]), bare(@tail))
     costs =
@@ -216,9 +216,9 @@ fn is_only_ending(part: Word, whole: Word) -> Bool {
   part != whole and whole.name.ends_with(part.name)
 }
 
-fn signed_like(earlier: Written, newer: Written) -> Written {
-  if earlier.signs.ends_with(newer.signs) {
-    Written { ..newer, signs: earlier.signs }
+fn with_opening_of(earlier: Written, newer: Written) -> Written {
+  if earlier.opening.ends_with(newer.opening) {
+    Written { ..newer, opening: earlier.opening }
   } else {
     newer
   }
@@ -267,15 +267,15 @@ fn write(piece: [Spelling]) -> List<Written> {
     var rest = if spelling.is_upper { letters.upper_ascii() } else { letters }
     rest.add(spelling.style.after)
 
-    // Without a space, the next word's signs would close this one.
-    if piece.get(i + 1) is some(next) and next.opening != :unsigned { rest.add(" ") }
-    words.push(Written { word: spelling.word, signs: spelling.opening.signs, rest })
+    // Without a space, the next word's opening would close this one.
+    if piece.get(i + 1) is some(next) and next.opening != :plain { rest.add(" ") }
+    words.push(Written { word: spelling.word, opening: spelling.opening.before, rest })
   }
 
   words
 }
 
-fn spelled(words: [Written]) -> Text { words.map(word => word.signs + word.rest).join("") }
+fn spelled(words: [Written]) -> Text { words.map(word => word.opening + word.rest).join("") }
 
 fn feed_both(edit captions: Stitcher, edit model: Model, piece: [Spelling]) {
   _ = captions.feed(spelled(write(piece)))
@@ -491,15 +491,15 @@ test "no word is made up when a piece scrolls back, to wherever in a word" (seed
   expect captions.text() == speech
 }
 
-// Each word has up to three signs at each end, and some have a sign that stands alone before them.
-fn draw_signed_speech(edit rng: random.Rng) -> List<Char> {
-  signs = `"'([*-+$#<>“«¿…—.,`.char_list()
+// Each word has up to three punctuation marks at each end, and some have a lone one before them.
+fn draw_punctuated_speech(edit rng: random.Rng) -> List<Char> {
+  marks = `"'([*-+$#<>“«¿…—.,`.char_list()
   var speech = List<Char>()
   for i in 0..40 {
-    if rng.below(4) == 0 { speech.extend([signs[rng.below(signs.size)], ' ']) }
-    for _ in 0..rng.below(4) { speech.push(signs[rng.below(signs.size)]) }
+    if rng.below(4) == 0 { speech.extend([marks[rng.below(marks.size)], ' ']) }
+    for _ in 0..rng.below(4) { speech.push(marks[rng.below(marks.size)]) }
     speech.extend("w{i}x".char_list())
-    for _ in 0..rng.below(4) { speech.push(signs[rng.below(signs.size)]) }
+    for _ in 0..rng.below(4) { speech.push(marks[rng.below(marks.size)]) }
     speech.push(' ')
   }
 
@@ -508,9 +508,11 @@ fn draw_signed_speech(edit rng: random.Rng) -> List<Char> {
 
 fn text_of(chars: [Char]) -> Text { chars.map(c => "{c}").join("") }
 
-test "a speech keeps every sign on a ticker that moves a few characters at a time" (seed: u64) {
+test "a speech keeps its punctuation on a ticker that moves a few characters at a time" (
+  seed: u64,
+) {
   var rng = random.new(seed), captions = Stitcher.new(), start = 0
-  speech = draw_signed_speech(edit rng)
+  speech = draw_punctuated_speech(edit rng)
   while start + 120 < speech.size {
     _ = captions.feed(text_of(speech[start..start + 120]))
     start += rng.below(4)
@@ -539,9 +541,9 @@ test "no letter is doubled or lost when each piece closes up its first word" (se
 
 test "a speech keeps just its own punctuation, however each piece is wrapped" (seed: u64) {
   var rng = random.new(seed), captions = Stitcher.new(), speech = List<Text>()
-  (signs, spaces) = ([">>", "—", "-", "...", "}"], [" ", "  ", "\n", "\r\n", "\n\t", "\u{a0}"])
+  (marks, spaces) = ([">>", "—", "-", "...", "}"], [" ", "  ", "\n", "\r\n", "\n\t", "\u{a0}"])
   for i in 0..40 {
-    for _ in 0..rng.below(3) { speech.push(signs[rng.below(signs.size)]) }
+    for _ in 0..rng.below(3) { speech.push(marks[rng.below(marks.size)]) }
     speech.push(if rng.below(3) == 0 { "\"word{i}\"" } else { "word{i}" })
   }
 
