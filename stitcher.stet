@@ -15,6 +15,7 @@ import ./distance
 import ./lone_sign
 import ./overlap { Minimums }
 import ./punctuation
+import ./rows { Rows }
 import ./words { Words }
 
 pub type DraftCount = Int where 0 <= it <= 20
@@ -537,7 +538,7 @@ spec fn Stitcher.is_opened_at(self, at: Int, count: Int, piece: [Text], used: Ov
     and used.edits >= 2
     and used.divides_at(@remaining(used), piece, at + 1, count)
     and @passage[start] != piece[0]
-    and words.decomposed(piece)[..count].join("") == unicode.nfd(@passage[at])
+    and rows.spells(piece, 0, count, @passage[at])
 }
 
 // Whether piece[from..end] are parts of the last settled word, which this overlap could count as
@@ -547,7 +548,8 @@ spec fn Stitcher.are_late_parts(self, from: Int, end: Int, piece: [Text], used: 
     and used.edits > 0
     and from < used.piece_words
     and used.divides_at(@remaining(used), piece, @tail_start(), min(end, used.piece_words))
-    and words.is_row(words.decomposed(piece), from, end, unicode.nfd(@passage[@tail_start() - 1]))
+    and from + 2 <= end
+    and rows.spells(piece, from, end, @passage[@tail_start() - 1])
 }
 
 // Whether the piece's first word isn't the overlap's, but is the open word two before it, and the
@@ -825,8 +827,7 @@ fn Stitcher.find_opened(self, piece: [Text], found: Overlap) -> Size? {
   if found.edits < 2 or text[start] == piece[0] { return none }
 
   (earlier, first_open) = (text[start..], max(start, @tail_start()))
-  (parts, wholes) = (words.decomposed(piece), words.decomposed(text[first_open..]))
-  var letters = copy parts[0]
+  (parts, wholes) = (Rows.of(piece), rows.decomposed(text[first_open..]))
   var opened: Size? = none
   spec var opened_by = 0
   for count in 2..found.piece_words + 1 {
@@ -836,9 +837,8 @@ fn Stitcher.find_opened(self, piece: [Text], found: Overlap) -> Size? {
       }
     }
 
-    letters.add(parts[count - 1])
-    prove letters == parts[..count].join("")
-    if not wholes.has(letters) { continue }
+    letters = parts.letters(0, count)
+    if not wholes.any(whole => whole.bytes == letters) { continue }
 
     // One pass serves every word with these letters, however many the overlap has.
     rest = piece[count..found.piece_words]
@@ -856,7 +856,7 @@ fn Stitcher.find_opened(self, piece: [Text], found: Overlap) -> Size? {
         if @is_opened_at(k, count, piece, found) { opened is some(last) and k <= last }
       }
 
-      if wholes[at - first_open] != letters { continue }
+      if wholes[at - first_open].bytes != letters { continue }
       first_edits = distance.between(text[start..at + 1], piece[..count])
       rest_edits = distance.to_beginnings(steps, earlier, at + 1 - start, rest)[rest.size]
       proof distance.is_symmetric(text[at + 1..], rest)
@@ -890,7 +890,7 @@ fn Stitcher.find_late_parts(self, piece: [Text], found: Overlap) -> Size? {
   start = text.size - found.text_words
   if tail_start == 0 or start > tail_start or found.edits == 0 { return none }
 
-  ends = words.row_ends(piece, found.piece_words, text[tail_start - 1])
+  ends = rows.find_ends(piece, found.piece_words, text[tail_start - 1])
   if ends.is_empty() { return none }
 
   edits =
@@ -933,7 +933,7 @@ fn Stitcher.find_cut(self, piece: [Text], found: Overlap) -> Size? {
 fn Stitcher.find_respelled(self, first: Str, overlap_start: Size) -> Size? {
   require @tail_start() <= overlap_start < @passage.size
 
-  spec parts = words.decomposed(@passage[@tail_start()..overlap_start + 1])
+  spec parts = rows.decomposed(@passage[@tail_start()..overlap_start + 1])
 
   // Words are only closed up if they're open, and have just the first word's letters.
   claim if @passage[overlap_start] == first { result == overlap_start }
@@ -950,7 +950,7 @@ fn Stitcher.find_respelled(self, first: Str, overlap_start: Size) -> Size? {
   }
 
   if @passage[overlap_start] == first { return overlap_start }
-  @tail_start() + try words.find_parts(@passage[@tail_start()..overlap_start + 1], first)
+  @tail_start() + try rows.find_start(@passage[@tail_start()..overlap_start + 1], first)
 }
 
 // Whether the piece's first word is only the ending of the last settled word, and can be counted as

@@ -195,96 +195,6 @@ pub fn is_ending_of(part: Str, whole: Str) -> Bool {
   part != whole and unicode.nfd(whole).ends_with(unicode.nfd(rest))
 }
 
-// Finds where the last keys start that together have just the letters of `whole`, as "e" and "mail"
-// do of "email".
-pub fn find_parts(keys: [Text], whole: Str) -> Size? {
-  claim if result is some(from) {
-    from < keys.size and decomposed(keys)[from..].join("") == unicode.nfd(whole)
-  }
-
-  claim every from in 0..keys.size {
-    if decomposed(keys)[from..].join("") == unicode.nfd(whole) {
-      result is some(found) and from <= found
-    }
-  }
-
-  (parts, target) = (decomposed(keys), unicode.nfd(whole))
-  var rest = target.bytes
-  for at, part in reverse parts {
-    invariant rest + parts[at..].join("") == target
-
-    // Every longer row of parts ends with this one, so if this doesn't fit, none does.
-    prove parts[at..].join("") == part + parts[at + 1..].join("")
-    prove every from in 0..=at {
-      parts[from..].join("") == parts[from..at].join("") + parts[at..].join("")
-    }
-
-    rest = try rest.strip_suffix(part)
-    if rest.is_empty() { return at }
-  }
-
-  none
-}
-
-// Finds the end of each row of two or more keys that has just the letters of `whole`, and starts
-// among the first `starts` of them.
-pub fn row_ends(keys: [Text], starts: Size, whole: Str) -> List<Size> {
-  require starts <= keys.size
-
-  claim every end in result {
-    any from in 0..starts { is_row(decomposed(keys), from, end, unicode.nfd(whole)) }
-  }
-
-  claim every from in 0..starts {
-    every end in 0..=keys.size {
-      if is_row(decomposed(keys), from, end, unicode.nfd(whole)) { result.has(end) }
-    }
-  }
-
-  (parts, target) = (decomposed(keys), unicode.nfd(whole))
-  var ends = List<Size>()
-  for from in 0..starts {
-    invariant every end in ends {
-      any k in 0..starts { is_row(parts, k, end, target) }
-    }
-
-    invariant every k in 0..from {
-      every end in 0..=keys.size {
-        if is_row(parts, k, end, target) { ends.has(end) }
-      }
-    }
-
-    spec earlier = ends
-    var rest = target.bytes
-    for at in from..parts.size {
-      invariant parts[from..at].join("") + rest == target
-      invariant every end in earlier { ends.has(end) }
-      invariant every end in 0..=at {
-        if is_row(parts, from, end, target) { ends.has(end) }
-      }
-
-      // Every longer row starts with this one, so if this doesn't fit, none does.
-      prove parts[from..at + 1].join("") == parts[from..at].join("") + parts[at]
-      prove every end in at + 1..=parts.size {
-        parts[from..end].join("") == parts[from..at + 1].join("") + parts[at + 1..end].join("")
-      }
-
-      rest = rest.strip_prefix(parts[at]) else break
-      if rest.is_empty() and at > from { ends.push(at + 1) }
-    }
-  }
-
-  ends
-}
-
-// Whether parts[from..end] are two or more, and add up to `whole`.
-pub spec fn is_row(parts: [Text], from: Int, end: Int, whole: [u8]) -> Bool {
-  0 <= from and from + 2 <= end <= parts.size and parts[from..end].join("") == whole
-}
-
-// The keys, with each accent taken off its letter, since the next key may begin with one.
-pub fn decomposed(keys: [Text]) -> List<Text> { keys.map(key => unicode.nfd(key)) }
-
 // Symbols count as punctuation, since captions use them that way, as in ">>" for a new speaker.
 pub fn is_ignored(c: Char) -> Bool {
   c.is_space()
