@@ -127,273 +127,71 @@ pub fn Stitcher.text(self) -> Text {
 pub fn Stitcher.feed(edit self, piece: Str) -> Outcome {
   spec given = words.split(piece)
 
-  // The minimums and the marker below are the ones that the user chose.
-  claim @options == old @options
-
-  // Nothing that has settled ever changes.
-  claim @settled.starts_with(old @settled)
+  // Nothing that has settled ever changes, and nor do the options that the user chose.
+  claim @settled.starts_with(old @settled) and @options == old @options
   claim if result is not :after_gap { @gaps == old @gaps }
 
-  // Pieces are only joined at an overlap that meets the minimums, and only drafts are dropped.
-  claim if result is :joined(used) { (old self).accepts(given.keys, used) }
-
-  // So a join never rests on too few words, or rewrites more of them than the options allow.
+  // A join never rests on too few words, or rewrites more of them than the options allow.
   claim if result is :joined(used) {
     min(used.text_words, used.piece_words) >= @options.min_words
       and 100 * used.edits
         <= (100 - @options.min_agreement) * max(used.text_words, used.piece_words)
   }
 
-  // No overlap that meets the minimums is missed, or passed over for a worse one or for one that
-  // drops more drafts.
-  claim every other: Overlap {
-    if (old self).accepts(given.keys, other) {
-      result is :repeated or (result is :joined(used) and (old self).prefers(used, other))
-    }
-  }
-
-  // So a join is never shorter than an exact match, which would leave some of its words doubled.
+  // It's never shorter than an exact match, which would leave some of that match's words doubled.
   claim every exact: Overlap {
-    if exact.dropped <= min(@options.draft_words, old @open.size)
-        and exact.is_between((old self).remaining(exact), given.keys)
-        and exact.edits == 0
-        and exact.piece_words >= @options.min_words {
-      result is :repeated
-        or (result is :joined(used)
-          and (used.dropped < exact.dropped
-            or (used.dropped == exact.dropped
-              and min(used.text_words, used.piece_words) >= exact.piece_words)))
+    if (old self).matches_exactly(given.keys, exact) {
+      result is :repeated or (result is :joined(used) and covers(used, exact))
     }
   }
 
-  // Whatever the rules below say, a join that revises nothing loses no word and doubles none.
+  // A join that revises nothing loses no word and doubles none.
   claim if result is :joined(used) and used.edits == 0 {
     @passage == (old self).remaining(used) + given.keys[used.piece_words..]
   }
 
-  // The words that leave the tail's front settle, less a lone sign that the piece corrects, and
-  // nothing else does.
-  claim if result is :joined(_) {
-    written = (old self).spell_open(@tail_start() - (old self).tail_start())
-    if @latest_is_cut {
-      @settled == old @settled + written
-    } else {
-      @settled == old @settled + lone_sign.without_corrected_sign(written, given.spellings[0])
-    }
+  // A new piece that isn't joined becomes the tail, just as it was given.
+  claim if result is :started | :redrafted | :after_gap {
+    @passage == given.keys
+      and @open == given.spellings
+      and if @tail() returns tail { tail == unicode.trim(piece) }
   }
 
-  // A sign is left open just when one was taken off the words that settled last.
-  claim if result is :joined(_) and @tail_start() > (old self).tail_start() {
-    written = (old self).spell_open(@tail_start() - (old self).tail_start())
-    @is_sign_open == (@settled.size < old @settled.size + written.size)
+  // The first of these rules that fits decides what becomes of the piece.
+  claim if given.keys.is_empty() {
+    result is :no_words
+  } else if given.keys == old @latest {
+    result is :repeated
+  } else if not (old self).is_in_utterance() {
+    result is :started
+  } else if (old self).has_overlap(given.keys) {
+    result is :joined(used) and (old self).is_best(given.keys, used)
+  } else if (old self).is_first_guess_at(given.keys) {
+    result is :redrafted
   } else {
-    @is_sign_open == old @is_sign_open
+    result is :after_gap
   }
 
-  // Opening up an open word loses no word before it, and none of its parts.
-  claim if result is :joined(used) and (old self).find_opened(given.keys, used) is some(at) {
-    @passage == (old @passage)[..at] + given.keys and @tail_start() == at
+  // This is what each of those does to the text that was there.
+  claim match result {
+    :no_words => identical(self, old self) and words.letters(unicode.trim(piece)).is_empty()
+    :repeated => @settled == old @settled and @is_respelled(old self, given)
+    :started => @settled
+      == old @settled + if old @needs_separator { @options.separator } else { "" }
+    :joined(used) => @is_joined(old self, given, (old self).place(given.keys, used))
+    :redrafted => @settled == old @settled
+      and (old @passage)[..max(0, old @passage.size - @options.draft_words)].is_prefix_of(@passage)
+    :after_gap => @settled == (old self).text() + @options.gap_marker
+      and @gaps == old @gaps + [(old self).text().size]
   }
-
-  // The piece is written as it was given, apart from the word's opening punctuation.
-  claim if result is :joined(used) and (old self).find_opened(given.keys, used) is some(at) {
-    @open[1..] == given.spellings[1..]
-      and @open[0] == punctuation.keep_opening((old self).spelling_at(at), given.spellings[0])
-  }
-
-  // Otherwise, opening up the last settled word adds none of its parts, and settles nothing.
-  claim if result is :joined(used)
-      and (old self).find_opened(given.keys, used) is none
-      and (old self).find_late_parts(given.keys, used) is some(end) {
-    @open == (old self).spell_rest(given, end) and @tail_start() == (old self).tail_start()
-  }
-
-  // Failing both, no word is lost to a cut, wherever in the overlap it is, nor any word before it.
-  claim every at in 0..old @passage.size {
-    if result is :joined(used)
-        and not (old self).opens_up(given.keys, used)
-        and (old self).is_cut_at(at, given.keys, used) {
-      (old @passage)[..at + 1].is_prefix_of(@passage)
-    }
-  }
-
-  // So a whole word is never replaced by its own ending, and that's the only reason to keep one.
-  claim every at in 0..old @passage.size {
-    if result is :joined(used)
-        and not (old self).opens_up(given.keys, used)
-        and (old self).is_cut_at(at, given.keys, used) {
-      @latest_is_cut
-    }
-  }
-
-  claim if result is :joined(used) and @latest_is_cut {
-    (old self).is_cut_at(@tail_start(), given.keys, used)
-  }
-
-  // It stays open, as it was written, and is what later pieces are compared with. The rest of the
-  // piece follows it.
-  claim if result is :joined(_) and @latest_is_cut {
-    @open == [(old @open)[@tail_start() - (old self).tail_start()]] + given.spellings[1..]
-      and @passage == (old @passage)[..@tail_start() + 1] + given.keys[1..]
-  }
-
-  // Nor does a repeat of that piece replace it, however the repeat is spelled.
-  claim if result is :repeated and old @latest_is_cut {
-    @latest_is_cut and @open[0] == (old @open)[0] and @passage == old @passage
-  }
-
-  // A scrap of the last settled word is left out, and the rest of the piece replaces the tail.
-  claim if result is :joined(used)
-      and not @latest_is_cut
-      and not (old self).opens_up(given.keys, used)
-      and (old self).is_scrap(given.keys, used) {
-    @open == (old self).spell_rest(given, 1) and @tail_start() == (old self).tail_start()
-  }
-
-  // Otherwise all of a piece that's joined within the tail is written, from the overlap's start,
-  // from the first of the words that it closes up, or from the word before two that it removes.
-  // Only its first word's opening punctuation can differ.
-  claim if result is :joined(used)
-      and not @latest_is_cut
-      and (old self).takes_all(given.keys, used) {
-    start = old @passage.size - used.dropped - used.text_words
-    @open.size == given.keys.size
-      and @open[1..] == given.spellings[1..]
-      and match (old self).find_respelled(given.keys[0], start) {
-        some(at) => @tail_start() == at
-          and @open[0] == punctuation.keep_opening((old self).spelling_at(at), given.spellings[0])
-        none if (old self).is_removal(given.keys, used) => @tail_start() == start - 2
-          and @open[0]
-            == punctuation.keep_opening((old self).spelling_at(start - 2), given.spellings[0])
-        none => @tail_start() == start and @open[0] == given.spellings[0]
-      }
-  }
-
-  // So a word never loses its opening punctuation only because the piece starts after them.
-  claim if result is :joined(used)
-      and not @latest_is_cut
-      and (old self).takes_all(given.keys, used) {
-    start = old @passage.size - used.dropped - used.text_words
-    if (old @passage)[start] == given.keys[0] or @tail_start() < start {
-      punctuation.keeps_opening((old self).spelling_at(@tail_start()), given.spellings[0], @open[0])
-    }
-  }
-
-  // If any other overlap reaches into settled text, only words that are in it can be left out.
-  claim if result is :joined(used)
-      and not @latest_is_cut
-      and not (old self).opens_up(given.keys, used)
-      and used.text_words + used.dropped > old @open.size {
-    @open == (old self).spell_rest(given, given.keys.size - @open.size)
-      and @open.size >= given.keys.size - used.piece_words
-      and @tail_start() == (old self).tail_start()
-  }
-
-  // Those are left out where that takes the fewest edits, and never on a tie.
-  claim if result is :joined(used)
-      and not @latest_is_cut
-      and not (old self).opens_up(given.keys, used)
-      and used.text_words + used.dropped > old @open.size {
-    end = old @passage.size - used.dropped
-    overlap.is_dividing_point(
-      (old @passage)[end - used.text_words..old @passage.size - old @open.size],
-      (old @passage)[old @passage.size - old @open.size..end],
-      given.keys[..used.piece_words],
-      given.keys.size - @open.size,
-    )
-  }
-
-  // The next piece is compared with the words that settled, and then those that this one left open.
-  claim if result is :joined(_) and not @latest_is_cut {
-    @passage == (old @passage)[..@tail_start()] + given.keys.last_items(@open.size)
-  }
-
-  claim if result is :started | :redrafted | :after_gap { @passage == given.keys }
-  claim if result is :repeated { @passage == old @passage }
-  claim if result is not :no_words { @latest == given.keys }
-
-  // The first piece with words starts the text without a gap, as does the first after an end or a
-  // cancel that isn't a repeat, and no other does. It has a separator before it if one is needed.
-  claim (result is :started)
-    == (not (old self).is_in_utterance()
-      and not given.keys.is_empty()
-      and given.keys != old @latest)
-  claim if result is :started {
-    @settled == if old @needs_separator { old @settled + @options.separator } else { old @settled }
-  }
-
-  claim @needs_separator == (old @needs_separator or result is :started)
 
   // No piece ends an utterance, and until the next one starts, nothing changes.
   claim @is_in_utterance() == ((old self).is_in_utterance() or result is :started)
   claim if not @is_in_utterance() { identical(self, old self) }
+  claim @needs_separator == (old @needs_separator or result is :started)
 
-  // A piece that isn't joined is a redraft just if the text is a first guess that it fits.
-  claim if result is :redrafted | :after_gap {
-    firm_words = max(0, old @open.size - @options.draft_words)
-    (result is :redrafted)
-      == (@options.draft_words > 0
-        and old @open.size == old @passage.size
-        and firm_words < @options.min_words
-        and (old @passage)[..firm_words].is_prefix_of(given.keys))
-  }
-
-  // A redraft settles nothing, and loses no word but drafts.
-  claim if result is :redrafted {
-    @settled == old @settled
-      and (old @passage)[..max(0, old @passage.size - @options.draft_words)].is_prefix_of(@passage)
-  }
-
-  // Without drafts, no piece drops a word to be joined, or is a redraft.
-  claim if @options.draft_words == 0 {
-    result is not :redrafted and if result is :joined(used) { used.dropped == 0 }
-  }
-
-  // A gap loses nothing on either side, not even a draft.
-  claim if result is :started | :redrafted | :after_gap { @open == given.spellings }
-  claim if result is :started | :redrafted | :after_gap and @tail() returns tail {
-    tail == unicode.trim(piece)
-  }
-
-  claim if result is :after_gap {
-    @settled == (old self).text() + @options.gap_marker
-      and @gaps == old @gaps + [(old self).text().size]
-  }
-
-  // A piece is only skipped if it has the latest piece's words, or none.
-  claim (result is :repeated) == (not given.keys.is_empty() and given.keys == old @latest)
-  claim if result is :repeated { @settled == old @settled and @open.size == old @open.size }
-  claim (result is :no_words) == given.keys.is_empty()
-  claim if result is :no_words { words.letters(unicode.trim(piece)).is_empty() }
-  claim if result is :no_words { identical(self, old self) }
-
-  // A repeat brings its case and punctuation to every open word but the piece's first.
-  claim if result is :repeated {
-    @latest_is_cut == old @latest_is_cut
-      and if @latest_is_cut or @open.size == given.keys.size {
-        @open[1..] == given.spellings.last_items(@open.size - 1)
-      }
-  }
-
-  claim if result is :repeated and not @latest_is_cut and @open.size < given.keys.size {
-    @open == (old self).spell_rest(given, given.keys.size - @open.size)
-  }
-
-  // Unless that one was kept whole, it's respelled too, and keeps punctuation that scrolled off.
-  claim if result is :repeated and not @latest_is_cut and @open.size == given.keys.size {
-    @open[0] == punctuation.keep_opening((old @open)[0], given.spellings[0])
-      and punctuation.keeps_opening((old @open)[0], given.spellings[0], @open[0])
-  }
-
-  // Whatever became of the piece, its first word can only have gained opening punctuation.
-  claim if result is not :no_words and not @latest_is_cut and @open.size == given.keys.size {
-    punctuation.is_spelled_as(@open[0], given.spellings[0])
-  }
-
-  // If that word was left out, the tail is spelled just as a repeat would spell it.
-  claim if result is not :no_words and not @latest_is_cut and @open.size < given.keys.size {
-    @open == @spell_rest(given, given.keys.size - @open.size)
-  }
+  // A repeat of this piece would be known as one, and would find nothing to respell.
+  claim if result is not :no_words { @latest == given.keys and @is_up_to_date(given) }
 
   incoming = words.split(piece)
   if incoming.keys.is_empty() { return :no_words }
@@ -501,12 +299,128 @@ spec fn Stitcher.accepts(self, piece: [Text], used: Overlap) -> Bool {
     and used.meets(@options.minimums())
 }
 
+spec fn Stitcher.has_overlap(self, piece: [Text]) -> Bool {
+  any found: Overlap { @accepts(piece, found) }
+}
+
+// Whether this overlap is accepted, and no better one is.
+spec fn Stitcher.is_best(self, piece: [Text], used: Overlap) -> Bool {
+  @accepts(piece, used) and every other: Overlap {
+    if @accepts(piece, other) { @prefers(used, other) }
+  }
+}
+
 // Whether one overlap drops fewer drafts than another, or as many and ranks at least as high.
 spec fn Stitcher.prefers(self, used: Overlap, other: Overlap) -> Bool {
   used.dropped < other.dropped
     or (used.dropped == other.dropped
       and used.dropped <= @open.size
       and other.rank(@open.size - used.dropped) <= used.rank(@open.size - used.dropped))
+}
+
+// Whether this overlap only drops drafts, and is long enough with no word revised.
+spec fn Stitcher.matches_exactly(self, piece: [Text], exact: Overlap) -> Bool {
+  exact.dropped <= min(@options.draft_words, @open.size)
+    and exact.is_between(@remaining(exact), piece)
+    and exact.edits == 0
+    and exact.piece_words >= @options.min_words
+}
+
+// Whether an overlap drops fewer drafts than an exact one, or as many and is at least as long.
+spec fn covers(used: Overlap, exact: Overlap) -> Bool {
+  used.dropped < exact.dropped
+    or (used.dropped == exact.dropped
+      and min(used.text_words, used.piece_words) >= exact.piece_words)
+}
+
+// Whether nothing has settled, and the words that aren't drafts are few and start the piece.
+spec fn Stitcher.is_first_guess_at(self, piece: [Text]) -> Bool {
+  firm_words = max(0, @open.size - @options.draft_words)
+  @options.draft_words > 0
+    and @open.size == @passage.size
+    and firm_words < @options.min_words
+    and @passage[..firm_words].is_prefix_of(piece)
+}
+
+// Whether the open words are already spelled as a repeat of this piece would spell them.
+spec fn Stitcher.is_up_to_date(self, piece: Words) -> Bool {
+  left_out = piece.keys.size - @open.size
+  if left_out < 0 or piece.keys.is_empty() { return false }
+  if @latest_is_cut {
+    @open[1..] == piece.spellings[left_out + 1..]
+  } else if left_out == 0 {
+    punctuation.is_spelled_as(@open[0], piece.spellings[0]) and @open[1..] == piece.spellings[1..]
+  } else {
+    @open == @spell_rest(piece, left_out)
+  }
+}
+
+// Whether this is `before`, with the case and punctuation that a repeat has for its open words.
+spec fn Stitcher.is_respelled(self, before: Stitcher, piece: Words) -> Bool {
+  left_out = piece.keys.size - before.open.size
+  @passage == before.passage
+    and @open.size == before.open.size
+    and @latest_is_cut == before.latest_is_cut
+    and @last_settled == before.last_settled
+    and @is_sign_open == before.is_sign_open
+    and left_out >= 0
+    and (@open == before.open or not before.is_up_to_date(piece))
+    and if before.latest_is_cut {
+      @open[0] == before.open[0] and @open[1..] == piece.spellings[left_out + 1..]
+    } else if left_out == 0 {
+      @is_spelled_like(before, before.tail_start(), piece)
+    } else {
+      @open == before.spell_rest(piece, left_out)
+    }
+}
+
+// Whether this is `before`, with the piece written where it was placed.
+spec fn Stitcher.is_joined(self, before: Stitcher, piece: Words, placement: Placement) -> Bool {
+  if piece.keys.is_empty() or not @has_settled(before, piece) { return false }
+  @latest_is_cut == (placement is :cut(_)) and match placement {
+    :cut(at) => @tail_start() == at
+      and at < before.passage.size
+      and @passage == before.passage[..at + 1] + piece.keys[1..]
+      and @open == [before.open[at - before.tail_start()]] + piece.spellings[1..]
+    :respelled(at) => @tail_start() == at
+      and @passage == before.passage[..at] + piece.keys
+      and @is_spelled_like(before, at, piece)
+    :replaced(at) => @tail_start() == at
+      and @passage == before.passage[..at] + piece.keys
+      and @open == piece.spellings
+    :late(count) => @tail_start() == before.tail_start()
+      and count <= piece.keys.size
+      and @passage == before.passage[..@tail_start()] + piece.keys[count..]
+      and @open == before.spell_rest(piece, count)
+  }
+}
+
+// Whether the open words are the piece's, with any punctuation that scrolled off the word at `at`.
+spec fn Stitcher.is_spelled_like(self, before: Stitcher, at: Int, piece: Words) -> Bool {
+  before.tail_start() <= at < before.passage.size
+    and 0 < @open.size
+    and @open.size == piece.spellings.size
+    and @open[0] == punctuation.keep_opening(before.spelling_at(at), piece.spellings[0])
+    and @open[1..] == piece.spellings[1..]
+}
+
+// Whether just the words that left the tail's front have settled, less a lone sign that the piece
+// corrects. A sign is left open just when one was taken off them.
+spec fn Stitcher.has_settled(self, before: Stitcher, piece: Words) -> Bool {
+  count = @tail_start() - before.tail_start()
+  if count < 0 or count > before.open.size or piece.keys.is_empty() { return false }
+  if count == 0 {
+    return @settled == before.settled and @is_sign_open == before.is_sign_open
+  }
+
+  written = before.spell_open(count)
+  kept = if @latest_is_cut {
+    written
+  } else {
+    lone_sign.without_corrected_sign(written, piece.spellings[0])
+  }
+
+  @settled == before.settled + kept and @is_sign_open == (kept.size < written.size)
 }
 
 // Whether passage[at] is an open word, and this overlap would put its own ending in its place.
@@ -522,11 +436,6 @@ spec fn Stitcher.is_scrap(self, piece: [Text], used: Overlap) -> Bool {
     and @tail_start() > 0
     and used.adds_first(@remaining(used), piece)
     and words.is_ending_of(piece[0], @passage[@tail_start() - 1])
-}
-
-// Whether the piece opens up an open word or the last settled one, which outranks every other rule.
-spec fn Stitcher.opens_up(self, piece: [Text], used: Overlap) -> Bool {
-  @find_opened(piece, used) is not none or @find_late_parts(piece, used) is not none
 }
 
 // Whether passage[at] is an open word, which this overlap could replace with its parts: the first
@@ -563,13 +472,6 @@ spec fn Stitcher.is_removal(self, piece: [Text], used: Overlap) -> Bool {
     and longer[2] != piece[0]
     and agreeing >= @options.min_words
     and 100 * agreeing >= @options.min_agreement * size
-}
-
-// Whether this overlap opens up no word, and leaves out none for the sake of settled text.
-spec fn Stitcher.takes_all(self, piece: [Text], used: Overlap) -> Bool {
-  used.text_words + used.dropped <= @open.size
-    and not @opens_up(piece, used)
-    and not @is_scrap(piece, used)
 }
 
 // The spelling of the open word whose key is passage[at].
@@ -639,6 +541,7 @@ fn Stitcher.respell(edit self, piece: Words) {
   proved require piece.keys == @latest and not @latest.is_empty()
 
   claim if not @is_in_utterance() { identical(self, old self) }
+  claim @is_respelled(old self, piece) and @is_up_to_date(piece)
 
   @open = if @latest_is_cut {
     @open[..1] + piece.spellings.last_items(@open.size - 1)
@@ -684,12 +587,8 @@ fn Stitcher.join(edit self, take piece: Words, found: Overlap) {
   require found.dropped <= @open.size, 1 <= found.text_words <= @passage.size - found.dropped
   require 1 <= found.piece_words <= piece.keys.size
 
-  claim if @latest_is_cut {
-    @settled == old @settled + (old self).spell_open(@tail_start() - (old self).tail_start())
-  } else {
-    written = (old self).spell_open(@tail_start() - (old self).tail_start())
-    @settled == old @settled + lone_sign.without_corrected_sign(written, (old piece).spellings[0])
-  }
+  claim @is_joined(old self, old piece, (old self).place((old piece).keys, found))
+  claim @is_up_to_date(old piece)
 
   tail_start = @tail_start()
   placement = @place(piece.keys, found)
@@ -733,6 +632,34 @@ fn Stitcher.place(self, piece: [Text], found: Overlap) -> Placement {
   claim match result {
     :cut(at) | :respelled(at) | :replaced(at) => @tail_start() <= at < @passage.size
     :late(count) => count <= piece.size
+  }
+
+  // Each rule only applies if none before it does.
+  spec from = @remaining(found).size - found.text_words
+  claim if @find_opened(piece, found) is some(at) {
+    result == :respelled(at)
+  } else if @find_late_parts(piece, found) is some(end) {
+    result == :late(end)
+  } else if any at in 0..@passage.size { @is_cut_at(at, piece, found) } {
+    result is :cut(last)
+      and @is_cut_at(last, piece, found)
+      and every at in last + 1..@passage.size { not @is_cut_at(at, piece, found) }
+  } else if @is_scrap(piece, found) {
+    result == :late(1)
+  } else if from < @tail_start() {
+    result is :late(count)
+      and overlap.is_dividing_point(
+        @passage[from..@tail_start()],
+        @remaining(found)[@tail_start()..],
+        piece[..found.piece_words],
+        count,
+      )
+  } else if @find_respelled(piece[0], from) is some(at) {
+    result == :respelled(at)
+  } else if @is_removal(piece, found) {
+    result == :respelled(from - 2)
+  } else {
+    result == :replaced(from)
   }
 
   // No rule moves a piece whose overlap is exact.
