@@ -7,7 +7,8 @@ pub type Percent = Int where 1 <= it <= 100
 
 // The last text_words of the text and the first piece_words of the piece are the same, apart from
 // `edits` words that were replaced, added or removed. That's once `dropped` drafts have been taken
-// off the text's end, and they count toward nothing else.
+// off the text's end, and they count toward nothing else. So each method here takes the text
+// without them.
 pub data Overlap { text_words: Size, piece_words: Size, edits: Size, dropped: Size = 0 }
 
 // How many words of an overlap have to agree, and what share of its longer side.
@@ -38,8 +39,7 @@ internal fn Overlap.rank(self, open_words: Size) -> (i128, Bool, Int, Int) {
   (@score(), @text_words <= open_words, @text_words, @piece_words)
 }
 
-// Whether the overlap is one that this text and this piece really have. Here and in the next two,
-// the text is what's left once the drafts are dropped.
+// Whether the overlap is one that this text and this piece really have.
 internal spec fn Overlap.is_between(self, text: [Text], piece: [Text]) -> Bool {
   @text_words <= text.size
     and @piece_words <= piece.size

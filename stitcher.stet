@@ -14,8 +14,8 @@ import unicode
 import ./distance
 import ./lone_sign
 import ./overlap { Minimums }
+import ./placement { Join, Placement }
 import ./punctuation
-import ./rows { Rows }
 import ./words { Words }
 
 pub type DraftCount = Int where 0 <= it <= 20
@@ -44,13 +44,6 @@ pub type Outcome =
   | after_gap        // No overlap was good enough, so all of it follows a gap marker.
   | repeated         // It had the same words as the piece before, and added none.
   | no_words         // It was only spaces and punctuation, and nothing changed.
-
-// Where a piece that's joined is written. All but `late` hold an open word's place in `passage`.
-type Placement =
-  | cut(Size)        // The piece starts in the middle of that word, which stays.
-  | respelled(Size)  // It starts by spelling that word again, which may keep its opening.
-  | replaced(Size)   // It starts with another word in that one's place.
-  | late(Size)       // This many of its words stand for settled text, and are left out.
 
 pub type Stitcher {
   pub readonly options: Options,
@@ -178,7 +171,7 @@ pub fn Stitcher.feed(edit self, piece: Str) -> Outcome {
     :repeated => @settled == old @settled and @is_respelled(old self, given)
     :started => @settled
       == old @settled + if old @needs_separator { @options.separator } else { "" }
-    :joined(used) => @is_joined(old self, given, (old self).place(given.keys, used))
+    :joined(used) => @is_joined(old self, given, (old self).join_of(given.keys, used).place())
     :redrafted => @settled == old @settled
       and (old @passage)[..max(0, old @passage.size - @options.draft_words)].is_prefix_of(@passage)
     :after_gap => @settled == (old self).text() + @options.gap_marker
@@ -382,13 +375,13 @@ spec fn Stitcher.is_joined(self, before: Stitcher, piece: Words, placement: Plac
       and at < before.passage.size
       and @passage == before.passage[..at + 1] + piece.keys[1..]
       and @open == [before.open[at - before.tail_start()]] + piece.spellings[1..]
-    :respelled(at) => @tail_start() == at
+    :same_word(at) => @tail_start() == at
       and @passage == before.passage[..at] + piece.keys
       and @is_spelled_like(before, at, piece)
-    :replaced(at) => @tail_start() == at
+    :other_word(at) => @tail_start() == at
       and @passage == before.passage[..at] + piece.keys
       and @open == piece.spellings
-    :late(count) => @tail_start() == before.tail_start()
+    :left_out(count) => @tail_start() == before.tail_start()
       and count <= piece.keys.size
       and @passage == before.passage[..@tail_start()] + piece.keys[count..]
       and @open == before.spell_rest(piece, count)
@@ -421,57 +414,6 @@ spec fn Stitcher.has_settled(self, before: Stitcher, piece: Words) -> Bool {
   }
 
   @settled == before.settled + kept and @is_sign_open == (kept.size < written.size)
-}
-
-// Whether passage[at] is an open word, and this overlap would put its own ending in its place.
-spec fn Stitcher.is_cut_at(self, at: Int, piece: [Text], used: Overlap) -> Bool {
-  at >= @tail_start()
-    and used.puts_first_at(@remaining(used), piece, at)
-    and words.is_ending_of(piece[0], @passage[at])
-}
-
-// Whether this overlap could add the ending of the last settled word straight after that word.
-spec fn Stitcher.is_scrap(self, piece: [Text], used: Overlap) -> Bool {
-  used.text_words + used.dropped == @open.size
-    and @tail_start() > 0
-    and used.adds_first(@remaining(used), piece)
-    and words.is_ending_of(piece[0], @passage[@tail_start() - 1])
-}
-
-// Whether passage[at] is an open word, which this overlap could replace with its parts: the first
-// `count` words of the piece. That takes at least two edits.
-spec fn Stitcher.is_opened_at(self, at: Int, count: Int, piece: [Text], used: Overlap) -> Bool {
-  start = @remaining(used).size - used.text_words
-  max(start, @tail_start()) <= at
-    and count >= 2
-    and used.edits >= 2
-    and used.divides_at(@remaining(used), piece, at + 1, count)
-    and @passage[start] != piece[0]
-    and rows.spells(piece, 0, count, @passage[at])
-}
-
-// Whether piece[from..end] are parts of the last settled word, which this overlap could count as
-// the end of the settled text. An exact overlap revises no word.
-spec fn Stitcher.are_late_parts(self, from: Int, end: Int, piece: [Text], used: Overlap) -> Bool {
-  @tail_start() > 0
-    and used.edits > 0
-    and from < used.piece_words
-    and used.divides_at(@remaining(used), piece, @tail_start(), min(end, used.piece_words))
-    and from + 2 <= end
-    and rows.spells(piece, from, end, @passage[@tail_start() - 1])
-}
-
-// Whether the piece's first word isn't the overlap's, but is the open word two before it, and the
-// overlap from there meets the minimums too.
-spec fn Stitcher.is_removal(self, piece: [Text], used: Overlap) -> Bool {
-  if used.text_words + used.dropped + 2 > @open.size { return false }
-  longer = @remaining(used).last_items(used.text_words + 2)
-  size = max(longer.size, used.piece_words)
-  agreeing = size - distance.edit_distance(longer, piece[..used.piece_words])
-  longer[0] == piece[0]
-    and longer[2] != piece[0]
-    and agreeing >= @options.min_words
-    and 100 * agreeing >= @options.min_agreement * size
 }
 
 // The spelling of the open word whose key is passage[at].
@@ -587,11 +529,11 @@ fn Stitcher.join(edit self, take piece: Words, found: Overlap) {
   require found.dropped <= @open.size, 1 <= found.text_words <= @passage.size - found.dropped
   require 1 <= found.piece_words <= piece.keys.size
 
-  claim @is_joined(old self, old piece, (old self).place((old piece).keys, found))
+  claim @is_joined(old self, old piece, (old self).join_of((old piece).keys, found).place())
   claim @is_up_to_date(old piece)
 
   tail_start = @tail_start()
-  placement = @place(piece.keys, found)
+  placement = @join_of(piece.keys, found).place()
   match placement {
     :cut(at) => {
       @settle(at - tail_start, replacement: none)
@@ -599,8 +541,8 @@ fn Stitcher.join(edit self, take piece: Words, found: Overlap) {
       @passage.extend(piece.keys[1..])
       @open = [@open[at - tail_start]] + piece.spellings[1..]
     }
-    :respelled(at) | :replaced(at) => {
-      first = if placement is :respelled(_) {
+    :same_word(at) | :other_word(at) => {
+      first = if placement is :same_word(_) {
         punctuation.keep_opening(@open[at - tail_start], piece.spellings[0])
       } else {
         piece.spellings[0]
@@ -612,7 +554,7 @@ fn Stitcher.join(edit self, take piece: Words, found: Overlap) {
       @passage.extend(piece.keys)
       @open = [first] + piece.spellings[1..]
     }
-    :late(count) => {
+    :left_out(count) => {
       rest = @spell_rest(piece, count)
       @passage.truncate(tail_start)
       @passage.extend(piece.keys[count..])
@@ -624,69 +566,18 @@ fn Stitcher.join(edit self, take piece: Words, found: Overlap) {
   @latest_is_cut = placement is :cut(_)
 }
 
-// Places the piece by the first rule that fits.
-fn Stitcher.place(self, piece: [Text], found: Overlap) -> Placement {
+// What the rules for placing a piece need to know.
+fn Stitcher.join_of(self, piece: [Text], found: Overlap) -> Join {
   require found.dropped <= @open.size, 1 <= found.text_words <= @passage.size - found.dropped
   require 1 <= found.piece_words <= piece.size
 
-  claim match result {
-    :cut(at) | :respelled(at) | :replaced(at) => @tail_start() <= at < @passage.size
-    :late(count) => count <= piece.size
-  }
+  // The claims on `feed` share this, so they wouldn't notice if it gave the rules other words.
+  claim result.text == @remaining(found) and result.tail_start + @open.size == @passage.size
+  claim result.piece == piece and result.found == found and result.minimums == @options.minimums()
 
-  // Each rule only applies if none before it does.
-  spec from = @remaining(found).size - found.text_words
-  claim if @find_opened(piece, found) is some(at) {
-    result == :respelled(at)
-  } else if @find_late_parts(piece, found) is some(end) {
-    result == :late(end)
-  } else if any at in 0..@passage.size { @is_cut_at(at, piece, found) } {
-    result is :cut(last)
-      and @is_cut_at(last, piece, found)
-      and every at in last + 1..@passage.size { not @is_cut_at(at, piece, found) }
-  } else if @is_scrap(piece, found) {
-    result == :late(1)
-  } else if from < @tail_start() {
-    result is :late(count)
-      and overlap.is_dividing_point(
-        @passage[from..@tail_start()],
-        @remaining(found)[@tail_start()..],
-        piece[..found.piece_words],
-        count,
-      )
-  } else if @find_respelled(piece[0], from) is some(at) {
-    result == :respelled(at)
-  } else if @is_removal(piece, found) {
-    result == :respelled(from - 2)
-  } else {
-    result == :replaced(from)
-  }
-
-  // No rule moves a piece whose overlap is exact.
-  claim if found.edits == 0
-      and @remaining(found).last_items(found.text_words) == piece[..found.piece_words] {
-    first = @remaining(found).size - found.text_words
-    if first >= @tail_start() {
-      result is :respelled(at) and at == first
-    } else {
-      result is :late(count) and count == @tail_start() - first
-    }
-  }
-
-  if @find_opened(piece, found) is some(at) { return :respelled(at) }
-  if @find_late_parts(piece, found) is some(end) { return :late(end) }
-  if @find_cut(piece, found) is some(at) { return :cut(at) }
-  if @starts_with_scrap(piece, found) { return :late(1) }
-
-  start = @remaining(found).size - found.text_words
-  if start < @tail_start() {
-    (settled, open) = (@passage[start..@tail_start()], @remaining(found)[@tail_start()..])
-    return :late(overlap.dividing_point(settled, open, piece[..found.piece_words]))
-  }
-
-  if @find_respelled(piece[0], start) is some(at) { return :respelled(at) }
-  if @removes_two(piece, found) { return :respelled(start - 2) }
-  :replaced(start)
+  text = @remaining(found)
+  start = text.size - found.text_words
+  Join { text, tail_start: @tail_start(), start, piece, found, minimums: @options.minimums() }
 }
 
 // Adds the first `count` open words to the settled text. The piece's word that replaces the next
@@ -709,209 +600,27 @@ fn Stitcher.settle(edit self, count: Size, replacement: Str?) {
 
 // Spells the piece's words after those that stand for settled text. A lone sign is spelled with the
 // word before it, so one that's still open has to be brought along.
-fn Stitcher.spell_rest(self, piece: Words, late_words: Size) -> List<Text> {
-  require late_words <= piece.spellings.size
+fn Stitcher.spell_rest(self, piece: Words, left_out: Size) -> List<Text> {
+  require left_out <= piece.spellings.size
 
   // Every word is as the piece has it, but for that sign.
-  claim result.size == piece.spellings.size - late_words
-  claim if not @is_sign_open or late_words == 0 { result == piece.spellings[late_words..] }
-  claim if @is_sign_open and late_words > 0 and not result.is_empty() {
-    result[1..] == piece.spellings[late_words + 1..]
+  claim result.size == piece.spellings.size - left_out
+  claim if not @is_sign_open or left_out == 0 { result == piece.spellings[left_out..] }
+  claim if @is_sign_open and left_out > 0 and not result.is_empty() {
+    result[1..] == piece.spellings[left_out + 1..]
       and result[0]
-        == lone_sign.lone_sign(piece.spellings[late_words - 1]) + piece.spellings[late_words]
+        == lone_sign.lone_sign(piece.spellings[left_out - 1]) + piece.spellings[left_out]
   }
 
-  claim every i, spelling in result { words.key_of(spelling) == piece.keys[late_words + i] }
+  claim every i, spelling in result { words.key_of(spelling) == piece.keys[left_out + i] }
 
-  var rest = copy piece.spellings[late_words..]
-  if @is_sign_open and 0 < late_words < piece.spellings.size {
-    rest[0] = lone_sign.lone_sign(piece.spellings[late_words - 1]) + rest[0]
-    proof words.punctuation_is_ignored(rest[0], piece.spellings[late_words])
+  var rest = copy piece.spellings[left_out..]
+  if @is_sign_open and 0 < left_out < piece.spellings.size {
+    rest[0] = lone_sign.lone_sign(piece.spellings[left_out - 1]) + rest[0]
+    proof words.punctuation_is_ignored(rest[0], piece.spellings[left_out])
   }
 
   rest
-}
-
-// Finds the last open word in `passage` that the piece's first words open up, as "e-mail" does
-// "email". The overlap may start before it, since two words can as well replace two as one.
-fn Stitcher.find_opened(self, piece: [Text], found: Overlap) -> Size? {
-  require found.dropped <= @open.size, 1 <= found.text_words <= @passage.size - found.dropped
-  require 1 <= found.piece_words <= piece.size
-
-  claim if result is some(at) { @tail_start() <= at < @passage.size }
-  claim if result is some(at) {
-    any count in 0..=piece.size { @is_opened_at(at, count, piece, found) }
-  }
-
-  claim every at in 0..@passage.size {
-    every count in 0..=piece.size {
-      if @is_opened_at(at, count, piece, found) { result is some(last) and at <= last }
-    }
-  }
-
-  text = @remaining(found)
-  start = text.size - found.text_words
-  if found.edits < 2 or text[start] == piece[0] { return none }
-
-  (earlier, first_open) = (text[start..], max(start, @tail_start()))
-  (parts, wholes) = (Rows.of(piece), rows.decomposed(text[first_open..]))
-  var opened: Size? = none
-  spec var opened_by = 0
-  for count in 2..found.piece_words + 1 {
-    invariant every k in 0..@passage.size {
-      every n in 0..count {
-        if @is_opened_at(k, n, piece, found) { opened is some(last) and k <= last }
-      }
-    }
-
-    letters = parts.letters(0, count)
-    if not wholes.any(whole => whole.bytes == letters) { continue }
-
-    // One pass serves every word with these letters, however many the overlap has.
-    rest = piece[count..found.piece_words]
-    steps = distance.steps_between(earlier, rest)
-    spec before = opened
-    for at in (opened else first_open)..text.size {
-      invariant if opened is some(last) {
-        first_open <= last <= at
-          and last < text.size
-          and @is_opened_at(last, opened_by, piece, found)
-      }
-
-      invariant if before is some(k) { opened is some(last) and k <= last }
-      invariant every k in 0..at {
-        if @is_opened_at(k, count, piece, found) { opened is some(last) and k <= last }
-      }
-
-      if wholes[at - first_open].bytes != letters { continue }
-      first_edits = distance.between(text[start..at + 1], piece[..count])
-      rest_edits = distance.to_beginnings(steps, earlier, at + 1 - start, rest)[rest.size]
-      proof distance.is_symmetric(text[at + 1..], rest)
-      if first_edits + rest_edits <= found.edits {
-        opened = at
-        spec opened_by = count
-      }
-    }
-  }
-
-  opened
-}
-
-// Finds the end of the piece's first row of words that opens up the last settled word, as "can not"
-// does "cannot". If the overlap has no open words, it may end before the row does.
-fn Stitcher.find_late_parts(self, piece: [Text], found: Overlap) -> Size? {
-  require found.dropped <= @open.size, 1 <= found.text_words <= @passage.size - found.dropped
-  require found.piece_words <= piece.size
-
-  claim if result is some(end) {
-    any from in 0..end { @are_late_parts(from, end, piece, found) }
-  }
-
-  claim every end in 0..=piece.size {
-    every from in 0..end {
-      if @are_late_parts(from, end, piece, found) { result is not none }
-    }
-  }
-
-  (text, tail_start) = (@remaining(found), @tail_start())
-  start = text.size - found.text_words
-  if tail_start == 0 or start > tail_start or found.edits == 0 { return none }
-
-  ends = rows.find_ends(piece, found.piece_words, text[tail_start - 1])
-  if ends.is_empty() { return none }
-
-  edits =
-    overlap.edits_by_point(text[start..tail_start], text[tail_start..], piece[..found.piece_words])
-  ends.first_where(end => edits[min(end, found.piece_words)] <= found.edits)
-}
-
-// Finds the open word in `passage` that the piece starts in the middle of. It needn't be the
-// overlap's first, since the "at" that's left of "at that" agrees with the word before. Looking
-// like an ending isn't enough, since the "is" of "is this what" only adds a word to "this what".
-fn Stitcher.find_cut(self, piece: [Text], found: Overlap) -> Size? {
-  require found.text_words + found.dropped <= @passage.size, 1 <= found.piece_words <= piece.size
-
-  claim if result is some(cut) { @is_cut_at(cut, piece, found) }
-  claim every at in 0..@passage.size {
-    if @is_cut_at(at, piece, found) { result is some(cut) and at <= cut }
-  }
-
-  start = @remaining(found).size - found.text_words
-  (earlier, rest) = (@remaining(found)[start..], piece[1..found.piece_words])
-
-  // Each word that the overlap has before the cut one takes an edit.
-  candidates = earlier.first_items(found.edits + 1)
-  if not candidates.any(word => words.is_ending_of(piece[0], word)) { return none }
-
-  steps = distance.steps_between(earlier, rest)
-  for at in reverse max(start, @tail_start())..start + candidates.size {
-    if not words.is_ending_of(piece[0], @passage[at]) { continue }
-    first_edits = distance.between(@passage[start..at + 1], piece[..1])
-    rest_edits = distance.to_beginnings(steps, earlier, at + 1 - start, rest)[rest.size]
-    if first_edits + rest_edits == found.edits { return at }
-  }
-
-  none
-}
-
-// Finds the open word in `passage` that the piece's first word spells again, or the first of
-// several that it closes up. They end with the overlap's first word. If an open word comes before
-// that one, the piece's word is never just added, since that overlap would lose to a longer one.
-fn Stitcher.find_respelled(self, first: Str, overlap_start: Size) -> Size? {
-  require @tail_start() <= overlap_start < @passage.size
-
-  spec parts = rows.decomposed(@passage[@tail_start()..overlap_start + 1])
-
-  // Words are only closed up if they're open, and have just the first word's letters.
-  claim if @passage[overlap_start] == first { result == overlap_start }
-  claim if result is some(at) { @tail_start() <= at <= overlap_start }
-  claim if result is some(at) and @passage[overlap_start] != first {
-    parts[at - @tail_start()..].join("") == unicode.nfd(first)
-  }
-
-  // No such words are missed.
-  claim every from in 0..parts.size {
-    if parts[from..].join("") == unicode.nfd(first) {
-      result is some(at) and @tail_start() + from <= at
-    }
-  }
-
-  if @passage[overlap_start] == first { return overlap_start }
-  @tail_start() + try rows.find_start(@passage[@tail_start()..overlap_start + 1], first)
-}
-
-// Whether the piece's first word is only the ending of the last settled word, and can be counted as
-// added before the tail. That includes a tie, since the "is" that's left of "this is" agrees with
-// the word after. An overlap that starts anywhere else pairs such an ending with its word.
-fn Stitcher.starts_with_scrap(self, piece: [Text], found: Overlap) -> Bool {
-  require found.dropped <= @open.size, 1 <= found.piece_words <= piece.size
-
-  claim result == @is_scrap(piece, found)
-
-  start = @tail_start()
-  found.text_words + found.dropped == @open.size
-    and start > 0
-    and found.edits > 0
-    and words.is_ending_of(piece[0], @passage[start - 1])
-    and found.edits == 1 + distance.between(@remaining(found)[start..], piece[1..found.piece_words])
-}
-
-// Whether the piece's first word is the open word two before the overlap, with two words removed
-// after it. The best overlap starts too late then, since replacing one word takes fewer edits.
-fn Stitcher.removes_two(self, piece: [Text], found: Overlap) -> Bool {
-  require found.dropped <= @open.size, 1 <= found.text_words <= @passage.size - found.dropped
-  require 1 <= found.piece_words <= piece.size
-
-  claim result == @is_removal(piece, found)
-
-  text = @remaining(found)
-  start = text.size - found.text_words
-  if start - 2 < @tail_start() or text[start] == piece[0] or text[start - 2] != piece[0] {
-    return false
-  }
-
-  edits = distance.between(text[start - 2..], piece[..found.piece_words])
-  Overlap { ..found, text_words: found.text_words + 2, edits }.meets(@options.minimums())
 }
 
 // Settles the tail, and leaves no words for a later piece to overlap.
