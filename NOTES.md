@@ -31,7 +31,7 @@
 - An overlap may reach into settled text, where its corrections are ignored, but never across a gap, an end or a cancel.
 - Words agree whole or not at all, and accents count. A word that's cut off at a piece's end counts as newer wording.
 - "I", "i", "İ" and "ı" all agree, since Turkish pairs them differently from other languages. So "kır" agrees with "kir".
-- Unless README.md's rules for opened-up or removed words fit, a piece's first word replaces the first word of the text's side of the overlap, or is added if that takes fewer edits. It also replaces any words that are removed straight after that one, so it can be a cut of them. If it's the ending of several, the last stays open and the others settle.
+- Unless README.md's rules for broken-up or removed words fit, a piece's first word replaces the first word of the text's side of the overlap, or is added if that takes fewer edits. It also replaces any words that are removed straight after that one, so it can be a cut of them. If it's the ending of several, the last stays open and the others settle.
 - But a first word that's the ending of the last settled word counts as added on a tie too, and is left out with its punctuation. It's kept if it takes fewer edits to replace an open word, so after a settled "this", "is" can still correct "was". On a tie, a piece that corrects that "was" to "is not" loses its "is".
 - Accents at the very start of a piece have lost their letter, so they aren't compared when telling whether its first word is an ending.
 - Such an accent may be all that's left of a word in a script without spaces, so a number straight after it takes its sign as it would there.
@@ -40,7 +40,7 @@
 - The sign that replaces a lone one is the next word's opening punctuation, and stays open. It can be corrected again, even by a piece that scrolls back, and it goes if that word is corrected without it. It isn't written if the text already ends with it, so "- $ 5" and then "- 5" give "- 5".
 - A first word that closes up several words keeps the opening punctuation of the first of them, just as if it agreed with that one.
 - Words aren't closed up if the piece also adds a word straight after them, since that's what replaces the last part. So "the U. S. A. is a big place for us all" and then "USA really is a big place for us all now" give "the U. USA really is a big place for us all now".
-- If a piece's first words could open up any of several open words, they replace the last of them, and the others settle.
+- If a piece's first words could break up any of several open words, they replace the last of them, and the others settle.
 - If several rows of a piece could stand for the last settled word, the first does. A row has to start within the overlap, and is left out whole even if the overlap ends inside it, as it does when no open word is left.
 - A repeat brings its case and punctuation to every open word, except a word that was kept whole and opening punctuation that has scrolled off.
 - Spaces and punctuation separate words, except an apostrophe or a period inside a word, and a comma between digits of any script. So "well-known" agrees with "well known", but "e-mail" doesn't with "email", even where that closes it up.

@@ -519,12 +519,12 @@ test "words aren't closed up if one of them has settled" {
   expect captions.settled == "the U. S. " and captions.tail() == "USA is a big place now"
 }
 
-test "a word that's opened up doesn't agree with the closed one" {
+test "a word that's broken up doesn't agree with the closed one" {
   expect stitched(["send an email to the office", "e-mail to the office today"]).text()
     == "send an email to the office [...] e-mail to the office today"
 }
 
-test "first words that open up an open word replace it alone" {
+test "first words that break up an open word replace it alone" {
   earlier = "Please do not email the report to the whole office"
   piece = "e-mail the report to the whole office today"
   expect_joined([earlier, piece], "Please do not ", piece)
@@ -535,21 +535,21 @@ test "first words that open up an open word replace it alone" {
     == "do not email the report [...] e-mail the report today"
 }
 
-test "an opened-up word keeps its opening punctuation, and its first part isn't an ending" {
+test "a broken-up word keeps its opening punctuation, and its first part isn't an ending" {
   earlier = "We got the “email from the bank late last night"
   piece = "e-mail from the bank late last night” too"
   expect_joined([earlier, piece], "We got the ", "“{piece}")
   expect_joined([earlier, "email from the bank late last night", piece], "We got the ", "“{piece}")
 }
 
-test "first words that could open up either of two words replace the later one" {
+test "first words that could break up either of two words replace the later one" {
   (words, first, settled) =
     each(("so US USA", "U. S. A.", "so US "), ("email email", "e-mail him", "email "))
   piece = "{first} b c d f g h i j k l"
   expect_joined(["{words} b c d f g h i j k", piece], settled, piece)
 }
 
-test "first words don't open up a word if that takes more edits, or the first of them agrees" {
+test "first words don't break up a word if that takes more edits, or the first of them agrees" {
   (earlier, piece) = each(
     ("so email us b c d f g h", "e-mail b c d f g h i"),
     ("so a very along b c d f g h i j k", "a long b c d f g h i j k l"),
@@ -558,11 +558,11 @@ test "first words don't open up a word if that takes more edits, or the first of
   expect_joined([earlier, piece], "so ", piece)
 }
 
-test "a cut word isn't opened up just because the next word makes up its letters" {
+test "a cut word isn't broken up just because the next word makes up its letters" {
   expect_joined(["a murmur mur b c d f g", "mur mur b c d f g h"], "a ", "murmur mur b c d f g h")
 }
 
-test "words that open up the last settled word are left out, with any before them" {
+test "words that break up the last settled word are left out, with any before them" {
   earlier = "She said I cannot come to the party this weekend"
   (settled, tail) = ("She said I cannot ", "come to the party this weekend at all")
   for start in ["I ", "", "She said I "] {
@@ -592,7 +592,7 @@ test "they're left out even if the overlap ends among them" {
   )
 }
 
-test "they're kept if they open up an open word, or it takes fewer edits" {
+test "they're kept if they break up an open word, or it takes fewer edits" {
   tail = "{each("cannot", "can not", "will not", "can")} b c d f g h"
   piece = "can not b c d f g h i"
   expect_joined(["I cannot {tail}", tail, piece], "I cannot ", piece)
@@ -798,7 +798,7 @@ test "the rules for punctuation, cuts and closed-up words apply once drafts are 
   expect captions.text() == expected
 }
 
-test "a word can be opened up, or a lone sign replaced, once drafts are dropped" {
+test "a word can be broken up, or a lone sign replaced, once drafts are dropped" {
   (settled, open, piece, dropped) = each(
     (
       "Please do not ",
@@ -814,7 +814,7 @@ test "a word can be opened up, or a lone sign replaced, once drafts are dropped"
     and used.dropped == dropped
 }
 
-test "a scrap of the last settled word is left out once drafts are dropped" {
+test "the ending of the last settled word is left out once drafts are dropped" {
   var captions = stitched(["so this is what", "is what we need hoe fur they"], drafting)
   expect captions.feed("is is what we need over there") is :joined(Overlap { dropped: 3, .. })
   expect captions.settled == "so this " and captions.tail() == "is what we need over there"
@@ -1013,7 +1013,7 @@ test "a remark that's said again after a cancelled one isn't a repeat" {
 }
 
 // Few enough that pieces overlap, and put together with or without anything between them.
-const scraps: List<Text> = [
+const snippets: List<Text> = [
   "a",
   "B",
   "ab ",
@@ -1037,18 +1037,18 @@ const scraps: List<Text> = [
   "” ",
 ]
 
-type Scrap = Size where it < scraps.size
+type Snippet = Size where it < snippets.size
 
 // The source grows by `back`, and its ending is shown as it is, and then with `front` before it.
-data Scroll { kept: u8, front: Scrap, back: [Scrap; 4] }
+data Scroll { kept: u8, front: Snippet, back: [Snippet; 4] }
 
 test "the written text splits back into the words that were kept" (scrolls: List<Scroll>) {
   var captions = Stitcher.new(Options { min_words: 1, min_agreement: 50, gap_marker: "|" })
   var source = List<Char>()
   for scroll in scrolls {
-    for scrap in scroll.back { source.extend(scraps[scrap].char_list()) }
+    for snippet in scroll.back { source.extend(snippets[snippet].char_list()) }
     shown = source.last_items(6 + Int(scroll.kept) % 16).map(c => "{c}").join("")
-    for piece in [shown, scraps[scroll.front] + shown] {
+    for piece in [shown, snippets[scroll.front] + shown] {
       _ = captions.feed(piece)
       since_gap = (captions.gaps.last() else -1) + 1
       expect words.split(captions.text()[since_gap..]).keys == captions.passage

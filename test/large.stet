@@ -23,7 +23,7 @@ fn check_first_words(piece_size: Size, parts: Size) {
   speech = List.filled_by(piece_size, i => "word{i}").join(" ")
   var captions = Stitcher.new()
   for piece in ["quick {speech}", speech, "ick {speech}"] { _ = captions.feed(piece) }
-  if captions.text() != "quick {speech}" { panic("scrolling back left a scrap") }
+  if captions.text() != "quick {speech}" { panic("scrolling back left a word's ending") }
 
   closed = "a".repeat(parts)
   captions = Stitcher.new()
@@ -48,7 +48,7 @@ fn check_starts(starts: [Text], speech: Str, expected: Str) {
   if captions.text() != expected + speech { panic("a revision garbled the text") }
 }
 
-// Opens up an open word, corrects a lone sign, removes two words, and opens up a settled word.
+// Breaks up an open word, corrects a lone sign, removes two words, and breaks up a settled word.
 fn revise(edit captions: Stitcher, n: Int) {
   rest = List.filled_by(8, i => "w{n}x{i}").join(" ")
   next = "cannot $ email um uh " + List.filled_by(8, i => "w{n + 1}x{i}").join(" ")

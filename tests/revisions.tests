@@ -8,7 +8,7 @@ import stitcher { Options, Stitcher }
 fn speech() -> List<Text> { List.filled_by(40, i => "xö{i}yx") }
 
 // Breaks a word into two or three parts, and may change its case.
-fn open_up(word: Str, edit rng: random.Rng) -> Text {
+fn break_up(word: Str, edit rng: random.Rng) -> Text {
   breaks = ["-", " ", ". ", ":"]
   var letters = word.chars.map(c => "{c}")
   for _ in 0..=rng.below(2) {
@@ -31,28 +31,28 @@ fn stitch(pieces: [Text], options: Options = Options {}) -> Stitcher {
   captions
 }
 
-test "opening up an open word changes no other, wherever the piece starts" (seed: u64) {
+test "breaking up an open word changes no other, wherever the piece starts" (seed: u64) {
   var rng = random.new(seed), said = speech()
   (at, settled) = (6, rng.below(7))
   start = at - rng.below(3)
   earlier: List<Text> = [said[..24].join(" "), said[settled..30].join(" ")]
-  said[at] = open_up(said[at], edit rng)
+  said[at] = break_up(said[at], edit rng)
   captions = stitch(earlier + [said[start..].join(" ")])
   expect captions.text() == said.join(" ")
   expect captions.tail() == said[max(start, settled)..].join(" ")
 }
 
-test "opening up a settled word changes nothing, wherever the piece starts" (seed: u64) {
+test "breaking up a settled word changes nothing, wherever the piece starts" (seed: u64) {
   var rng = random.new(seed), said = speech()
   (settled, at) = (20, 19 - rng.below(3))
 
   // The whole tail may be drafts that are dropped, which leaves only settled words to overlap. Then
-  // only the last of them can safely be opened up, as README.md says.
+  // only the last of them can safely be broken up, as README.md says.
   is_misheard = at == settled - 1 and rng.below(2) == 0
   tail = if is_misheard { "uh um er" } else { said[settled..].join(" ") }
   start = at - if is_misheard { 3 + rng.below(3) } else { rng.below(4) }
   earlier: List<Text> = ["{said[..settled].join(" ")} {tail}", tail]
-  said[at] = open_up(said[at], edit rng)
+  said[at] = break_up(said[at], edit rng)
   captions = stitch(earlier + [said[start..].join(" ")], Options { draft_words: 3 })
   expect captions.text() == speech().join(" ")
 }

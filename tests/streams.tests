@@ -127,7 +127,7 @@ fn Model.join(edit self, spellings: [Written], i: Int, j: Int, options: Options)
   start = text.size - i
   edits = plain_edits(text[start..], piece[..j])
 
-  // The piece's first words may open up an open word.
+  // The piece's first words may break up an open word.
   for k in reverse max(start, @settled.size)..text.size {
     for n in 2..=j {
       if piece[0] != text[start]
@@ -141,7 +141,7 @@ fn Model.join(edit self, spellings: [Written], i: Int, j: Int, options: Options)
     }
   }
 
-  // Or a row of its words may open up the last settled word.
+  // Or a row of its words may break up the last settled word.
   if @settled.last() is some(last) and i >= @tail.size {
     for first in 0..j {
       for end in first + 2..=piece.size {
