@@ -12,7 +12,7 @@ must only panic explicitly
 
 import unicode
 import ./distance
-import ./lone_sign
+import ./lone_sign { LastSettled }
 import ./overlap { Minimums }
 import ./placement { Join, Placement }
 import ./punctuation
@@ -53,9 +53,7 @@ pub type Stitcher {
   pub readonly gaps: List<Size> = [],
   // The words that a join last settled. The tail is written after these, and not after all of
   // `settled`, since finding the last letter of a Khmer or Burmese text can mean reading all of it.
-  last_settled: Text = "",
-  // Whether a lone sign after those words was corrected, so that it didn't settle with them.
-  is_sign_open: Bool = false,
+  last_settled: LastSettled = LastSettled.of(""),
   // The keys of the words since the last gap, end or cancel, which a piece can overlap.
   passage: List<Text> = [],
   // The spellings of those that are still open.
@@ -82,7 +80,7 @@ pub type Stitcher {
   claim every at in @gaps { appears_at(@settled, @options.gap_marker, at) }
 
   // The tail is written after what really comes before it.
-  claim if @open.size < @passage.size { @settled.ends_with(@last_settled) }
+  claim if @open.size < @passage.size { @settled.ends_with(@last_settled.text) }
 
   // The words that a piece is compared with end with the ones that are shown in the tail.
   claim every i, spelling in @open {
@@ -344,7 +342,7 @@ spec fn Stitcher.is_up_to_date(self, piece: Words) -> Bool {
   } else if left_out == 0 {
     punctuation.is_spelled_as(@open[0], piece.spellings[0]) and @open[1..] == piece.spellings[1..]
   } else {
-    @open == @spell_rest(piece, left_out)
+    @open == @last_settled.spell_rest(piece, left_out)
   }
 }
 
@@ -355,7 +353,6 @@ spec fn Stitcher.is_respelled(self, before: Stitcher, piece: Words) -> Bool {
     and @open.size == before.open.size
     and @latest_is_cut == before.latest_is_cut
     and @last_settled == before.last_settled
-    and @is_sign_open == before.is_sign_open
     and left_out >= 0
     and (@open == before.open or not before.is_up_to_date(piece))
     and if before.latest_is_cut {
@@ -363,7 +360,7 @@ spec fn Stitcher.is_respelled(self, before: Stitcher, piece: Words) -> Bool {
     } else if left_out == 0 {
       @is_spelled_like(before, before.tail_start(), piece)
     } else {
-      @open == before.spell_rest(piece, left_out)
+      @open == before.last_settled.spell_rest(piece, left_out)
     }
 }
 
@@ -384,7 +381,7 @@ spec fn Stitcher.is_joined(self, before: Stitcher, piece: Words, placement: Plac
     :left_out(count) => @tail_start() == before.tail_start()
       and count <= piece.keys.size
       and @passage == before.passage[..@tail_start()] + piece.keys[count..]
-      and @open == before.spell_rest(piece, count)
+      and @open == before.last_settled.spell_rest(piece, count)
   }
 }
 
@@ -403,7 +400,7 @@ spec fn Stitcher.has_settled(self, before: Stitcher, piece: Words) -> Bool {
   count = @tail_start() - before.tail_start()
   if count < 0 or count > before.open.size or piece.keys.is_empty() { return false }
   if count == 0 {
-    return @settled == before.settled and @is_sign_open == before.is_sign_open
+    return @settled == before.settled and @last_settled == before.last_settled
   }
 
   written = before.spell_open(count)
@@ -413,7 +410,7 @@ spec fn Stitcher.has_settled(self, before: Stitcher, piece: Words) -> Bool {
     lone_sign.without_corrected_sign(written, piece.spellings[0])
   }
 
-  @settled == before.settled + kept and @is_sign_open == (kept.size < written.size)
+  @settled == before.settled + kept and @last_settled.is_sign_open == (kept.size < written.size)
 }
 
 // The spelling of the open word whose key is passage[at].
@@ -440,7 +437,7 @@ fn Stitcher.spell_open(self, count: Size) -> Text {
       if @open.size == @passage.size {
         @open[0]
       } else {
-        punctuation.spell_after(@last_settled, @open[0])
+        punctuation.spell_after(@last_settled.text, @open[0])
       }
     )
   }
@@ -453,7 +450,11 @@ fn Stitcher.spell_open(self, count: Size) -> Text {
 
   // A gap marker isn't the text's punctuation, so a piece that starts like one is kept whole.
   starts_passage = @open.size == @passage.size
-  first = if starts_passage { @open[0] } else { punctuation.spell_after(@last_settled, @open[0]) }
+  first = if starts_passage {
+    @open[0]
+  } else {
+    punctuation.spell_after(@last_settled.text, @open[0])
+  }
 
   // A word that was kept whole and the next one also come from two pieces.
   rest = if @latest_is_cut and count > 1 {
@@ -493,7 +494,7 @@ fn Stitcher.respell(edit self, piece: Words) {
     prove words.key_of(first) == piece.keys[0]
     [first] + piece.spellings[1..]
   } else {
-    @spell_rest(piece, piece.keys.size - @open.size)
+    @last_settled.spell_rest(piece, piece.keys.size - @open.size)
   }
 }
 
@@ -534,9 +535,17 @@ fn Stitcher.join(edit self, take piece: Words, found: Overlap) {
 
   tail_start = @tail_start()
   placement = @join_of(piece.keys, found).place()
+  if placement is :cut(at) | :same_word(at) | :other_word(at) and at > tail_start {
+    var settling = LastSettled.of(@spell_open(at - tail_start))
+
+    // At a cut, the piece's first word isn't written, and nor is its sign.
+    if placement is not :cut(_) { settling.correct_sign(piece.spellings[0]) }
+    @settled.add(settling.text)
+    @last_settled = settling
+  }
+
   match placement {
     :cut(at) => {
-      @settle(at - tail_start, replacement: none)
       @passage.truncate(at + 1)
       @passage.extend(piece.keys[1..])
       @open = [@open[at - tail_start]] + piece.spellings[1..]
@@ -549,13 +558,12 @@ fn Stitcher.join(edit self, take piece: Words, found: Overlap) {
       }
 
       proof words.punctuation_is_ignored(first, piece.spellings[0])
-      @settle(at - tail_start, replacement: piece.spellings[0])
       @passage.truncate(at)
       @passage.extend(piece.keys)
       @open = [first] + piece.spellings[1..]
     }
     :left_out(count) => {
-      rest = @spell_rest(piece, count)
+      rest = @last_settled.spell_rest(piece, count)
       @passage.truncate(tail_start)
       @passage.extend(piece.keys[count..])
       @open = rest
@@ -578,49 +586,6 @@ fn Stitcher.join_of(self, piece: [Text], found: Overlap) -> Join {
   text = @remaining(found)
   start = text.size - found.text_words
   Join { text, tail_start: @tail_start(), start, piece, found, minimums: @options.minimums() }
-}
-
-// Adds the first `count` open words to the settled text. The piece's word that replaces the next
-// one, if any does, may correct a lone sign at their end.
-fn Stitcher.settle(edit self, count: Size, replacement: Str?) {
-  require count <= @open.size
-
-  if count == 0 { return }
-  written = @spell_open(count)
-  kept = if replacement is some(word) {
-    lone_sign.without_corrected_sign(written, word)
-  } else {
-    written
-  }
-
-  @settled.add(kept)
-  @is_sign_open = kept.size < written.size
-  @last_settled = kept
-}
-
-// Spells the piece's words after those that stand for settled text. A lone sign is spelled with the
-// word before it, so one that's still open has to be brought along.
-fn Stitcher.spell_rest(self, piece: Words, left_out: Size) -> List<Text> {
-  require left_out <= piece.spellings.size
-
-  // Every word is as the piece has it, but for that sign.
-  claim result.size == piece.spellings.size - left_out
-  claim if not @is_sign_open or left_out == 0 { result == piece.spellings[left_out..] }
-  claim if @is_sign_open and left_out > 0 and not result.is_empty() {
-    result[1..] == piece.spellings[left_out + 1..]
-      and result[0]
-        == lone_sign.lone_sign(piece.spellings[left_out - 1]) + piece.spellings[left_out]
-  }
-
-  claim every i, spelling in result { words.key_of(spelling) == piece.keys[left_out + i] }
-
-  var rest = copy piece.spellings[left_out..]
-  if @is_sign_open and 0 < left_out < piece.spellings.size {
-    rest[0] = lone_sign.lone_sign(piece.spellings[left_out - 1]) + rest[0]
-    proof words.punctuation_is_ignored(rest[0], piece.spellings[left_out])
-  }
-
-  rest
 }
 
 // Settles the tail, and leaves no words for a later piece to overlap.
