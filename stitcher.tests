@@ -1051,8 +1051,9 @@ test "the written text splits back into the words that were kept" (scrolls: List
     for piece in [shown, snippets[scroll.front] + shown] {
       _ = captions.feed(piece)
       since_gap = (captions.gaps.last() else -1) + 1
-      expect words.split(captions.text()[since_gap..]).keys == captions.passage
-      expect words.split(captions.tail()).keys == captions.passage.last_items(captions.open.size)
+      expect words.split(captions.text()[since_gap..]).keys == captions.passage.keys
+      expect words.split(captions.tail()).keys
+        == captions.passage.keys.last_items(captions.passage.open.size)
     }
   }
 }
