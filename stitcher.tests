@@ -13,8 +13,11 @@ test "rolling captions become one text" {
 }
 
 test "a caption that only grows stays open" {
-  captions = stitched(["good evening", "good evening and", "good evening and welcome"])
-  expect captions.settled == "" and captions.tail() == "good evening and welcome"
+  expect_joined(
+    ["good evening", "good evening and", "good evening and welcome"],
+    "",
+    "good evening and welcome",
+  )
 }
 
 test "newer case and punctuation win" {
@@ -105,18 +108,12 @@ test "a screen of similar lines joins where it scrolled to, and loses no line" {
 }
 
 test "a piece may start in settled text, and doesn't repeat it" {
-  captions = stitched(["a b c d e", "d e f", "b c d e f g"])
-  expect captions.settled == "a b c " and captions.tail() == "d e f g"
+  expect_joined(["a b c d e", "d e f", "b c d e f g"], "a b c ", "d e f g")
 }
 
-test "a correction comes too late for settled text, and still applies to the tail" {
-  late = each("A B C D", "a x c d", "a b c x", "a c d", "a b x c d")
-  var captions = stitched(["a b c d e f", "e f g h"])
-  expect captions.feed("{late} E f y h i") is :joined(_)
-  expect captions.settled == "a b c d " and captions.tail() == "E f y h i"
-
-  expect captions.feed("{late} E f y h i") == :repeated
-  expect captions.settled == "a b c d " and captions.tail() == "E f y h i"
+test "a piece's corrections are ignored in settled text, and still apply to the tail" {
+  start = each("A B C D", "a x c d", "a b c x", "a c d", "a b x c d")
+  expect_joined(["a b c d e f", "e f g h", "{start} E f y h i"], "a b c d ", "E f y h i")
 }
 
 test "a word that's added at the front of the tail is kept" {
@@ -168,7 +165,7 @@ test "a word that keeps its opening punctuation takes the rest of its newer spel
   expect captions.text() == `she said ("Go, home now") and left`
 }
 
-test "a repeat keeps the opening punctuation too" {
+test "a repeat keeps the opening punctuation that has scrolled off" {
   var captions = stitched(["-5 degrees out"])
   expect captions.feed("5 degrees out.") == :repeated
   expect captions.text() == "-5 degrees out."
@@ -316,23 +313,23 @@ test "a lone sign that was replaced before an end or a gap doesn't affect one af
 }
 
 test "a piece that starts in mid-word leaves the whole word open, even if it's fed again" {
-  var captions = stitched(["the quick brown fox jumps"])
-  expect captions.feed("ick brown fox jumps over")
-    == :joined(Overlap { text_words: 4, piece_words: 4, edits: 1 })
-  expect captions.settled == "the " and captions.tail() == "quick brown fox jumps over"
+  pieces = ["the quick brown fox jumps", "ick brown fox jumps over"]
+  expect_joined(pieces, "the ", "quick brown fox jumps over")
+  expect last_outcome(pieces) == :joined(Overlap { text_words: 4, piece_words: 4, edits: 1 })
 
-  expect captions.feed("ick brown fox jumps over") == :repeated
-  expect captions.settled == "the " and captions.tail() == "quick brown fox jumps over"
-
+  var captions = stitched([pieces[0], pieces[1], pieces[1]])
   expect captions.feed("ICK, Brown fox jumps over!") == :repeated
   expect captions.settled == "the " and captions.tail() == "quick Brown fox jumps over!"
 }
 
 test "a word that's cut twice settles whole" {
-  var captions = stitched(["the quick brown fox jumps", "ick brown fox jumps over"])
-  _ = captions.feed("k brown fox jumps over the")
-  _ = captions.feed("jumps over the dog")
-  expect captions.settled == "the quick brown fox " and captions.tail() == "jumps over the dog"
+  pieces = [
+    "the quick brown fox jumps",
+    "ick brown fox jumps over",
+    "k brown fox jumps over the",
+    "jumps over the dog",
+  ]
+  expect_joined(pieces, "the quick brown fox ", "jumps over the dog")
 }
 
 test "a word that was kept whole can still be corrected" {
@@ -408,20 +405,15 @@ test "a first word is a cut if it could as well replace the whole word as be add
 test "a word is kept whole even if what's left of it agrees with the word before" {
   // The second of these lets "at" settle first.
   earlier = each("at that big red bus", "that big red bus")
-  var captions = stitched(["look at that big red bus", earlier])
-  expect captions.feed("at big red bus go")
-    == :joined(Overlap { text_words: 5, piece_words: 4, edits: 1 })
-  expect captions.settled == "look at " and captions.tail() == "that big red bus go"
-
-  expect captions.feed("at big red bus go") == :repeated
-  _ = captions.feed("t big red bus go by")
-  expect captions.settled == "look at " and captions.tail() == "that big red bus go by"
+  pieces: List<Str> = ["look at that big red bus", earlier, "at big red bus go"]
+  expect_joined(pieces, "look at ", "that big red bus go")
+  expect last_outcome(pieces) == :joined(Overlap { text_words: 5, piece_words: 4, edits: 1 })
+  expect_joined(pieces + [pieces[2], "t big red bus go by"], "look at ", "that big red bus go by")
 }
 
 test "a word is kept whole if a loose overlap pairs what's left of it with one further back" {
-  captions =
-    stitched(["look at all that red paint", "at red paint go"], Options { min_agreement: 60 })
-  expect captions.settled == "look at all " and captions.tail() == "that red paint go"
+  pieces = ["look at all that red paint", "at red paint go"]
+  expect_joined(pieces, "look at all ", "that red paint go", Options { min_agreement: 60 })
 }
 
 test "a piece's second word can still be corrected, or removed if the first isn't its ending" {
@@ -434,29 +426,29 @@ test "a piece's second word can still be corrected, or removed if the first isn'
 }
 
 test "only a piece's first word can be a cut" {
-  captions = stitched(["and so she went", "she went back home", "and so he went back home"])
-  expect captions.settled == "and so " and captions.tail() == "he went back home"
+  pieces = ["and so she went", "she went back home", "and so he went back home"]
+  expect_joined(pieces, "and so ", "he went back home")
 }
 
 test "the ending of the last settled word is left out, even if it's fed again" {
-  var captions = stitched(["the quick brown fox", "brown fox jumps", "ick brown fox jumps over"])
-  expect captions.settled == "the quick " and captions.tail() == "brown fox jumps over"
+  pieces = ["the quick brown fox", "brown fox jumps", "ick brown fox jumps over"]
+  expect_joined(pieces, "the quick ", "brown fox jumps over")
 
-  expect captions.feed("ick brown fox jumps over") == :repeated
-  expect captions.settled == "the quick " and captions.tail() == "brown fox jumps over"
-
-  _ = captions.feed("…UICK, Brown fox jumps over it")
-  expect captions.settled == "the quick " and captions.tail() == "Brown fox jumps over it"
+  later = [pieces[2], "…UICK, Brown fox jumps over it"]
+  expect_joined(pieces[..] + later, "the quick ", "Brown fox jumps over it")
 }
 
-test "that ending is left out if it could as well be added as replace the first open word" {
+test "a settled word's ending is left out if it could as well be added as replace an open word" {
   (piece, tail) = each(
     ("is is what we all need now", "is what we all need now"),
     ("his was what we all need now", "was what we all need now"),
   )
 
-  captions = stitched(["so this is what", "is what we all need now please", "{piece} please"])
-  expect captions.settled == "so this " and captions.tail() == "{tail} please"
+  expect_joined(
+    ["so this is what", "is what we all need now please", "{piece} please"],
+    "so this ",
+    "{tail} please",
+  )
 }
 
 test "a first word that isn't only the ending of the last settled word is still added" {
@@ -466,8 +458,7 @@ test "a first word that isn't only the ending of the last settled word is still 
 
 test "an ending of the last settled word is kept if it agrees with an open word, or corrects one" {
   open = "{each("is", "was")} what we need"
-  captions = stitched(["so this {open}", open, "is what we need now"])
-  expect captions.settled == "so this " and captions.tail() == "is what we need now"
+  expect_joined(["so this {open}", open, "is what we need now"], "so this ", "is what we need now")
 }
 
 test "a word that's really added is dropped if it looks like the last settled word's ending" {
@@ -481,13 +472,9 @@ test "a first word is never the ending of a word before a gap" {
 }
 
 test "a first word that closes up several open words replaces them all, even if it's fed again" {
-  var captions = stitched(["send an e-mail to the office"])
-  expect captions.feed("email to the office today")
-    == :joined(Overlap { text_words: 4, piece_words: 4, edits: 1 })
-  expect captions.settled == "send an " and captions.tail() == "email to the office today"
-
-  expect captions.feed("email to the office today") == :repeated
-  expect captions.settled == "send an " and captions.tail() == "email to the office today"
+  pieces = ["send an e-mail to the office", "email to the office today"]
+  expect_joined(pieces, "send an ", "email to the office today")
+  expect last_outcome(pieces) == :joined(Overlap { text_words: 4, piece_words: 4, edits: 1 })
 }
 
 test "words are closed up whatever their number, case and punctuation" {
@@ -515,8 +502,8 @@ test "a first word doesn't close up words that have other letters" {
 }
 
 test "words aren't closed up if one of them has settled" {
-  captions = stitched(["the U. S. A. is a big", "S. A. is a big place", "USA is a big place now"])
-  expect captions.settled == "the U. S. " and captions.tail() == "USA is a big place now"
+  pieces = ["the U. S. A. is a big", "S. A. is a big place", "USA is a big place now"]
+  expect_joined(pieces, "the U. S. ", "USA is a big place now")
 }
 
 test "a word that's broken up doesn't agree with the closed one" {
@@ -528,9 +515,8 @@ test "first words that break up an open word replace it alone" {
   earlier = "Please do not email the report to the whole office"
   piece = "e-mail the report to the whole office today"
   expect_joined([earlier, piece], "Please do not ", piece)
-
-  var captions = stitched([earlier])
-  expect captions.feed(piece) == :joined(Overlap { text_words: 8, piece_words: 8, edits: 2 })
+  expect last_outcome([earlier, piece])
+    == :joined(Overlap { text_words: 8, piece_words: 8, edits: 2 })
   expect stitched(["do not email the report", "e-mail the report today"]).text()
     == "do not email the report [...] e-mail the report today"
 }
@@ -577,13 +563,13 @@ test "words that break up the last settled word are left out, with any before th
   }
 }
 
-test "they're left out even if the first is the ending of that word, or of an open one" {
+test "a settled word's parts are left out even if the first is its ending, or an open word's" {
   (word, parts, open) = each(("murmur", "mur mur", "a"), ("email", "e-mail", "the"))
   tail = "{open} b c d f g h"
   expect_joined(["{word} {tail}", tail, "{parts} {tail} i"], "{word} ", "{tail} i")
 }
 
-test "they're left out even if the overlap ends among them" {
+test "a settled word's parts are left out even if the overlap ends among them" {
   expect_joined(
     ["She said that I cannot uh um", "uh um", "She said that I can not come"],
     "She said that I cannot ",
@@ -592,13 +578,13 @@ test "they're left out even if the overlap ends among them" {
   )
 }
 
-test "they're kept if they break up an open word, or it takes fewer edits" {
+test "a settled word's parts are kept if they break up an open word, or that takes fewer edits" {
   tail = "{each("cannot", "can not", "will not", "can")} b c d f g h"
   piece = "can not b c d f g h i"
   expect_joined(["I cannot {tail}", tail, piece], "I cannot ", piece)
 }
 
-test "they're kept after a gap, an end or a cancel" {
+test "a settled word's parts are kept after a gap, an end or a cancel" {
   tail = "b c d f g h"
   var captions = stitched(["I cannot uh um", "uh um"])
   if each(true, false) {
@@ -617,12 +603,11 @@ test "a first word isn't doubled when the two words after it are removed" {
   earlier = "We paid twenty five dollars for the two tickets to the show last week"
   piece = "paid $25 for the two tickets to the show last week too"
   expect_joined([earlier, piece], "We ", piece)
-
-  var captions = stitched([earlier])
-  expect captions.feed(piece) == :joined(Overlap { text_words: 11, piece_words: 11, edits: 2 })
+  expect last_outcome([earlier, piece])
+    == :joined(Overlap { text_words: 11, piece_words: 11, edits: 2 })
 }
 
-test "that first word keeps its opening punctuation, and can correct a lone one" {
+test "the word before two that are removed keeps its punctuation, and can correct a lone sign" {
   (older, newer, kept) = each(("", "", ""), ("“", "", "“"), ("“", "(", "("))
   piece = "I think we should all go home now"
   expect_joined(["{older}I um uh think we should all go home", newer + piece], "", kept + piece)
@@ -740,14 +725,13 @@ test "an utterance can be ended when its whole tail has been taken back" {
 }
 
 test "drafts are dropped until the piece overlaps what's left, even if it's fed again" {
-  piece = "meet at the station at two forty three today"
-  var captions = stitched(["we will meet at the station at tea for tree"], drafting)
-  expect captions.feed(piece)
+  pieces = [
+    "we will meet at the station at tea for tree",
+    "meet at the station at two forty three today",
+  ]
+  expect_joined(pieces, "we will ", pieces[1], drafting)
+  expect last_outcome(pieces, drafting)
     == :joined(Overlap { text_words: 6, piece_words: 6, edits: 1, dropped: 2 })
-  expect captions.settled == "we will " and captions.tail() == piece
-
-  expect captions.feed(piece) == :repeated
-  expect captions.settled == "we will " and captions.tail() == piece
 }
 
 test "if there are too few drafts to drop, both pieces are kept whole" {
@@ -770,32 +754,15 @@ test "drafts are kept at a gap, and at an end" {
 }
 
 test "the rules for punctuation, cuts and closed-up words apply once drafts are dropped" {
-  (earlier, piece, dropped, expected) = each(
-    (
-      "It was -5 degrees out at tea for tree",
-      "5 degrees out at two forty three",
-      2,
-      "It was -5 degrees out at two forty three",
-    ),
-    (
-      "the quick brown fox jumps hoe fur they",
-      "ick brown fox jumps over the dog",
-      3,
-      "the quick brown fox jumps over the dog",
-    ),
-    (
-      "an e-mail to the office to they no",
-      "email to the office today now",
-      3,
-      "an email to the office today now",
-    ),
+  (settled, open, piece, kept, dropped) = each(
+    ("It was ", "-5 degrees out at tea for tree", "5 degrees out at two forty three", "-", 2),
+    ("the ", "quick brown fox jumps hoe fur they", "ick brown fox jumps over the dog", "qu", 3),
+    ("an ", "e-mail to the office to they no", "email to the office today now", "", 3),
   )
 
-  var captions = stitched([earlier], drafting)
-  expect captions.feed(piece) is :joined(used) and used.dropped == dropped
-  expect captions.text() == expected
-  expect captions.feed(piece) == :repeated
-  expect captions.text() == expected
+  expect_joined([settled + open, piece], settled, kept + piece, drafting)
+  expect last_outcome([settled + open, piece], drafting) is :joined(used)
+    and used.dropped == dropped
 }
 
 test "a word can be broken up, or a lone sign replaced, once drafts are dropped" {
@@ -815,9 +782,9 @@ test "a word can be broken up, or a lone sign replaced, once drafts are dropped"
 }
 
 test "the ending of the last settled word is left out once drafts are dropped" {
-  var captions = stitched(["so this is what", "is what we need hoe fur they"], drafting)
-  expect captions.feed("is is what we need over there") is :joined(Overlap { dropped: 3, .. })
-  expect captions.settled == "so this " and captions.tail() == "is what we need over there"
+  pieces = ["so this is what", "is what we need hoe fur they", "is is what we need over there"]
+  expect_joined(pieces, "so this ", "is what we need over there", drafting)
+  expect last_outcome(pieces, drafting) is :joined(Overlap { dropped: 3, .. })
 }
 
 test "the whole tail can be dropped, but a settled word is never a draft" {
