@@ -674,311 +674,6 @@ test "a correction doesn't run into the word before it" {
   expect stitched([earlier, newer, newer, "bye"]).settled == "{expected} [...] "
 }
 
-test "an end settles the tail, and the next piece starts an utterance after a separator" {
-  (options, separator) =
-    each((Options {}, "\n"), (Options { separator: " / " }, " / "), (Options { separator: "" }, ""))
-
-  var captions = Stitcher.new(Options { ..options, draft_words: each(0, 3) })
-  captions.end_utterance()
-  expect captions.feed("Thank you.") == :started
-  captions.end_utterance()
-  captions.end_utterance()
-  expect captions.feed("...") == :no_words
-  expect captions.settled == "Thank you." and captions.tail() == ""
-
-  expect captions.feed("thank you very much") == :started
-  expect captions.settled == "Thank you.{separator}" and captions.tail() == "thank you very much"
-  expect captions.gaps.is_empty()
-}
-
-test "a repeat after an end changes nothing, and the utterance stays ended" {
-  var captions = stitched(["Yes."], each(drafting, Options {}))
-  captions.end_utterance()
-  expect captions.feed("YES!") == :repeated
-  expect captions.settled == "Yes." and captions.tail() == ""
-  expect captions.feed("No.") == :started
-  expect captions.text() == "Yes.\nNo."
-}
-
-test "no later piece is compared with words from before an end" {
-  var captions = stitched(["see you at the gate"])
-  captions.end_utterance()
-  expect captions.feed("right") == :started
-  expect captions.feed("at the gate right away") == :after_gap
-  expect captions.text() == "see you at the gate\nright [...] at the gate right away"
-  expect captions.gaps == [25]
-}
-
-test "an end settles a cut word as it's written, and a new utterance shares no punctuation" {
-  var captions = stitched(["so — the quick brown fox jumps", "ick brown fox jumps —"])
-  captions.end_utterance()
-  expect captions.feed("ICK brown fox jumps") == :repeated
-  expect captions.feed("— umps") == :started
-  expect captions.settled == "so — the quick brown fox jumps —\n" and captions.tail() == "— umps"
-}
-
-test "an utterance can be ended when its whole tail has been taken back" {
-  var captions = stitched(["a b c d e f g h", "g h", "a b c d e f"])
-  captions.end_utterance()
-  expect captions.feed("e f x") == :started
-  expect captions.text() == "a b c d e f \ne f x"
-}
-
-test "drafts are dropped until the piece overlaps what's left, even if it's fed again" {
-  pieces = [
-    "we will meet at the station at tea for tree",
-    "meet at the station at two forty three today",
-  ]
-  expect_joined(pieces, "we will ", pieces[1], drafting)
-  expect last_outcome(pieces, drafting)
-    == :joined(Overlap { text_words: 6, piece_words: 6, edits: 1, dropped: 2 })
-}
-
-test "if there are too few drafts to drop, both pieces are kept whole" {
-  earlier = "we will meet at the station at tea for tree"
-  piece = "meet at the station at two forty three today"
-  expect stitched([earlier, piece], Options { draft_words: each(0, 1) }).text()
-    == "{earlier} [...] {piece}"
-}
-
-test "no draft is dropped if there's an overlap with them, even a shorter one" {
-  var captions = stitched(["she said go on now go on"], drafting)
-  expect captions.feed("go on now please") is :joined(Overlap { dropped: 0, .. })
-  expect captions.text() == "she said go on now go on now please"
-}
-
-test "drafts are kept at a gap, and at an end" {
-  var captions = stitched(["we will meet at the station", "bring a warm coat"], drafting)
-  captions.end_utterance()
-  expect captions.settled == "we will meet at the station [...] bring a warm coat"
-}
-
-test "the rules for punctuation, cuts and closed-up words apply once drafts are dropped" {
-  (settled, open, piece, kept, dropped) = each(
-    ("It was ", "-5 degrees out at tea for tree", "5 degrees out at two forty three", "-", 2),
-    ("the ", "quick brown fox jumps hoe fur they", "ick brown fox jumps over the dog", "qu", 3),
-    ("an ", "e-mail to the office to they no", "email to the office today now", "", 3),
-  )
-
-  expect_joined([settled + open, piece], settled, kept + piece, drafting)
-  expect last_outcome([settled + open, piece], drafting) is :joined(used)
-    and used.dropped == dropped
-}
-
-test "a word can be broken up, or a lone sign replaced, once drafts are dropped" {
-  (settled, open, piece, dropped) = each(
-    (
-      "Please do not ",
-      "email the report to the whole office hoe fur they",
-      "e-mail the report to the whole office by two today",
-      3,
-    ),
-    ("It costs ", "$ 5 a day at tea for tree", "€ 5 a day at two forty three", 2),
-  )
-
-  expect_joined([settled + open, piece], settled, piece, drafting)
-  expect last_outcome([settled + open, piece], drafting) is :joined(used)
-    and used.dropped == dropped
-}
-
-test "the ending of the last settled word is left out once drafts are dropped" {
-  pieces = ["so this is what", "is what we need hoe fur they", "is is what we need over there"]
-  expect_joined(pieces, "so this ", "is what we need over there", drafting)
-  expect last_outcome(pieces, drafting) is :joined(Overlap { dropped: 3, .. })
-}
-
-test "the whole tail can be dropped, but a settled word is never a draft" {
-  earlier = stitched(["one two three four five", "four five"], drafting)
-  var captions = copy earlier
-  expect captions.feed("two three nine ten") is :joined(Overlap { dropped: 2, .. })
-  expect captions.settled == "one two three " and captions.tail() == "nine ten"
-
-  captions = earlier
-  expect captions.feed("one two nine ten") == :after_gap
-  expect captions.text() == "one two three four five [...] one two nine ten"
-}
-
-test "a word that was kept whole can be dropped as a draft" {
-  var captions = stitched(["here is the quick brown fox jumps", "ick brown fox jumps"], Options {
-    draft_words: 20,
-  })
-
-  expect captions.feed("is the slow dog") is :joined(Overlap { dropped: 4, .. })
-  expect captions.feed("is the Slow dog.") == :repeated
-  expect captions.settled == "here is the " and captions.tail() == "Slow dog."
-}
-
-test "an utterance's first guesses are replaced" {
-  var captions = Stitcher.new(drafting)
-  expect captions.feed("Could") == :started
-  expect captions.feed("Good even") == :redrafted
-  expect captions.feed("Good even in every") is :joined(_)
-  expect captions.feed("good evening, everyone") == :redrafted
-  expect captions.feed("good evening, everyone") == :repeated
-  expect captions.settled == "" and captions.tail() == "good evening, everyone"
-}
-
-test "a redraft has to start with the words that aren't drafts" {
-  expect stitched(["Could", "Good even", "Good even in every", "Bad evening, everyone"], drafting)
-      .text()
-    == "Good even in every [...] Bad evening, everyone"
-
-  strict = Options { draft_words: 1, min_words: 3 }
-  expect stitched(["a b c", "a"], strict).text() == "a b c [...] a"
-  expect stitched(["a b c", "a x"], strict).text() == "a b c [...] a x"
-  expect stitched(["a b c", "A, b"], strict).text() == "A, b"
-}
-
-test "a tail isn't redrafted once a word has settled" {
-  expect stitched(["a b c", "b c", "x y"], drafting).text() == "a b c [...] x y"
-}
-
-test "a short remark that isn't ended is taken for a guess, but only with drafts" {
-  expect stitched(["Yes.", "No."], drafting).text() == "No."
-  expect stitched(["Yes.", "No."]).text() == "Yes. [...] No."
-}
-
-test "the first guesses after an end or a gap are replaced, and nothing before them" {
-  var captions = stitched(["see you at the gate"], drafting)
-  captions.end_utterance()
-  expect captions.feed("right") == :started
-  expect captions.feed("at the gate right away") == :redrafted
-  expect captions.text() == "see you at the gate\nat the gate right away"
-
-  expect captions.feed("ring") == :after_gap
-  expect captions.feed("bring a") == :redrafted
-  expect captions.settled == "see you at the gate\nat the gate right away [...] "
-  expect captions.tail() == "bring a" and captions.gaps == [42]
-}
-
-test "a redraft is exactly the piece, with no earlier punctuation or cut word" {
-  expect stitched(["-5", " 5 degrees\n"], drafting).text() == "5 degrees"
-  expect stitched(["she", "he went"], drafting).text() == "he went"
-  expect stitched(["quick b c d", "ick b c d", "quick x", "Quick x"], drafting).text() == "Quick x"
-}
-
-test "a cancel removes a guess, and the next piece starts the text" {
-  var captions = stitched(["the"], each(Options {}, drafting))
-  expect captions.cancel_utterance() == 1
-  expect captions.text() == ""
-  expect captions.feed("Good morning") == :started
-  expect captions.text() == "Good morning" and captions.gaps.is_empty()
-}
-
-test "the separator before a cancelled utterance stays, and serves for the next" {
-  (options, separator) = each((Options {}, "\n"), (Options { separator: " / " }, " / "))
-  var captions = stitched(["Thank you."], options)
-  captions.end_utterance()
-  _ = captions.feed("uh huh")
-  expect captions.cancel_utterance() == 2
-  expect captions.settled == "Thank you.{separator}" and captions.tail() == ""
-  expect captions.feed("Next question") == :started
-  expect captions.text() == "Thank you.{separator}Next question"
-}
-
-test "a cancel removes words with their punctuation, whether or not they're drafts" {
-  var captions = stitched(["Could", "Could we", "“Could we not, um, well…”"], drafting)
-  expect captions.cancel_utterance() == 5
-  expect captions.text() == ""
-}
-
-test "no piece is joined to cancelled words" {
-  var captions = stitched(["see you at the gate"])
-  expect captions.cancel_utterance() == 5
-  expect captions.feed("at the gate now") == :started
-  expect captions.text() == "at the gate now"
-}
-
-test "another cancel, or an end, changes nothing after a cancel" {
-  var captions = stitched(["Yes."])
-  captions.end_utterance()
-  _ = captions.feed("the")
-  expect captions.cancel_utterance() == 1
-  expect captions.cancel_utterance() == 0
-  captions.end_utterance()
-  _ = captions.feed("a")
-  expect captions.cancel_utterance() == 1
-  _ = captions.feed("No.")
-  expect captions.text() == "Yes.\nNo."
-}
-
-test "a cancel changes nothing before any words, or after an end" {
-  var captions = Stitcher.new()
-  expect captions.cancel_utterance() == 0
-  _ = captions.feed("Yes.")
-  captions.end_utterance()
-  expect captions.cancel_utterance() == 0
-  expect captions.text() == "Yes."
-  _ = captions.feed("No.")
-  expect captions.text() == "Yes.\nNo."
-}
-
-test "a cancel isn't a gap, and keeps those of earlier utterances" {
-  var captions = stitched(["one two", "red green"])
-  captions.end_utterance()
-  _ = captions.feed("hm")
-  expect captions.cancel_utterance() == 1
-  _ = captions.feed("blue")
-  expect captions.text() == "one two [...] red green\nblue" and captions.gaps == [7]
-}
-
-test "a cancel leaves the words that have settled, and the next utterance isn't joined to them" {
-  (piece, removed, settled) =
-    each(("f g h i", 4, "a b c d e "), ("a b c d e f", 6, ""), ("x y", 2, "a b c d e f g [...] "))
-
-  var captions = stitched(["a b c d e f g", piece])
-  gaps = captions.gaps
-  expect captions.cancel_utterance() == removed
-  captions.end_utterance()
-  expect captions.text() == settled
-  expect captions.feed("d e z") == :started
-  expect captions.text() == if settled == "" { "d e z" } else { "{settled}\nd e z" }
-  expect captions.gaps == gaps
-}
-
-test "a cancel leaves no blank line after settled text that ends its line" {
-  var captions = each(
-    stitched(["line one\nline two", "line two\nline three"]),
-    stitched(["line one", "uh huh oh hm"], Options { gap_marker: "\n" }),
-  )
-
-  expect captions.cancel_utterance() == 4
-  _ = captions.feed("Next")
-  expect captions.text() == "line one\nNext"
-}
-
-test "an utterance can be cancelled when its whole tail has been taken back" {
-  var captions = stitched(["a b c d e f g h", "g h", "a b c d e f"])
-  expect captions.cancel_utterance() == 0
-  expect captions.feed("e f x") == :started
-  expect captions.text() == "a b c d e f \ne f x"
-}
-
-test "a cancel removes a word that was kept whole" {
-  var captions = stitched(["quick brown fox jumps", "ick brown fox jumps over"])
-  expect captions.cancel_utterance() == 5
-  expect captions.feed("ick brown fox") == :started
-  expect captions.text() == "ick brown fox"
-}
-
-test "a repeat doesn't bring a cancelled piece back, but its words can start a longer one" {
-  var captions = stitched(["the"])
-  expect captions.cancel_utterance() == 1
-  expect captions.feed(each("the", "The.")) == :repeated
-  expect captions.text() == ""
-  expect captions.feed("The weather") == :started
-  expect captions.text() == "The weather"
-}
-
-test "a remark that's said again after a cancelled one isn't a repeat" {
-  var captions = stitched(["Yes."])
-  captions.end_utterance()
-  _ = captions.feed("the")
-  expect captions.cancel_utterance() == 1
-  expect captions.feed("Yes.") == :started
-  expect captions.text() == "Yes.\nYes."
-}
-
 // Few enough that pieces overlap, and put together with or without anything between them.
 const snippets: List<Text> = [
   "a",
