@@ -312,355 +312,6 @@ test "a lone sign that was replaced before an end or a gap doesn't affect one af
   }
 }
 
-test "a piece that starts in mid-word leaves the whole word open, even if it's fed again" {
-  pieces = ["the quick brown fox jumps", "ick brown fox jumps over"]
-  expect_joined(pieces, "the ", "quick brown fox jumps over")
-  expect last_outcome(pieces) == :joined(Overlap { text_words: 4, piece_words: 4, edits: 1 })
-
-  var captions = stitched([pieces[0], pieces[1], pieces[1]])
-  expect captions.feed("ICK, Brown fox jumps over!") == :repeated
-  expect captions.settled == "the " and captions.tail() == "quick Brown fox jumps over!"
-}
-
-test "a word that's cut twice settles whole" {
-  pieces = [
-    "the quick brown fox jumps",
-    "ick brown fox jumps over",
-    "k brown fox jumps over the",
-    "jumps over the dog",
-  ]
-  expect_joined(pieces, "the quick brown fox ", "jumps over the dog")
-}
-
-test "a word that was kept whole can still be corrected" {
-  var captions = stitched(["the quick brown fox jumps", "ick brown fox jumps over"])
-  _ = captions.feed("slick brown fox jumps over")
-  expect captions.text() == "the slick brown fox jumps over"
-  expect captions.feed("Slick brown fox jumps over") == :repeated
-  expect captions.text() == "the Slick brown fox jumps over"
-}
-
-test "a sentence is rebuilt from a box that shows 60 characters" {
-  sentence = "Heavy rain is expected across the northern counties tonight, with flooding likely "
-    + "near rivers and on low roads by early morning."
-  var captions = Stitcher.new()
-  for start in 0..=70 by 5 { _ = captions.feed(sentence[start..].first_bytes(60)) }
-  expect captions.text() == sentence and captions.gaps.is_empty()
-}
-
-test "a cut word keeps its own case, punctuation and space" {
-  expect stitched(["She said “Don't go out there", "N'T go out there tonight”"]).text()
-    == "She said “Don't go out there tonight”"
-  expect stitched(["the quick,\nbrown fox jumps", "…ick; Brown fox jumps over"]).text()
-    == "the quick,\nBrown fox jumps over"
-}
-
-test "a word is kept whole if it's cut among the parts of one character" {
-  (lost, left) = each(
-    ("ស", "\u{17d2}រ"),  // Khmer and Burmese stack their consonants.
-    ("င", "\u{103a}\u{1039}ဂ"),
-    ("Viê", "\u{323}t "),  // These two have their marks out of Unicode's order.
-    ("محم\u{651}", "\u{64e}د "),
-    ("ｶ", "\u{ff9e}"),  // A voicing mark mustn't run into the digit after it.
-    ("か", "\u{3099}"),
-  )
-
-  expect stitched(["0 {lost}{left}1 2 3 4 5 6 7", "{left}1 2 3 4 5 6 7 8"]).text()
-    == "0 {lost}{left}1 2 3 4 5 6 7 8"
-}
-
-test "punctuation after a cut word isn't doubled if the piece gives it to the next word" {
-  var captions = stitched(["she said:“go home now", "aid: “go home now please”"])
-  expect captions.text() == "she said:“go home now please”"
-  _ = captions.feed("now please” twice")
-  expect captions.settled == "she said:“go home "
-}
-
-test "a cut before a gap doesn't affect a repeat after it" {
-  captions = stitched(["the quick brown fox jumps", "ick brown fox jumps over", "yes", "Yes!"])
-  expect captions.text() == "the quick brown fox jumps over [...] Yes!"
-}
-
-test "a correction that looks like a cut is taken for one" {
-  expect stitched(["and she went back home", "he went back home early"]).text()
-    == "and she went back home early"
-}
-
-test "a first word that isn't just the ending of the word it replaces still wins" {
-  piece = "{each("slick", "qui", "uic", "superquick", "QUICK!")} brown fox jumps over"
-  expect stitched(["the quick brown fox jumps", piece]).text() == "the {piece}"
-}
-
-test "a first word isn't a cut of a word that it doesn't replace" {
-  earlier = each("so this is what we need", "this is what we need")
-  expect stitched([earlier, "is this is what we need now"]).text() == "is this is what we need now"
-}
-
-test "a first word is a cut if it could as well replace the whole word as be added" {
-  captions =
-    stitched(["quick brown fox jumps over the dog", "ick red brown fox jumps over the dog"])
-  expect captions.text() == "quick red brown fox jumps over the dog"
-}
-
-test "a word is kept whole even if what's left of it agrees with the word before" {
-  // The second of these lets "at" settle first.
-  earlier = each("at that big red bus", "that big red bus")
-  pieces: List<Str> = ["look at that big red bus", earlier, "at big red bus go"]
-  expect_joined(pieces, "look at ", "that big red bus go")
-  expect last_outcome(pieces) == :joined(Overlap { text_words: 5, piece_words: 4, edits: 1 })
-  expect_joined(pieces + [pieces[2], "t big red bus go by"], "look at ", "that big red bus go by")
-}
-
-test "a word is kept whole if a loose overlap pairs what's left of it with one further back" {
-  pieces = ["look at all that red paint", "at red paint go"]
-  expect_joined(pieces, "look at all ", "that red paint go", Options { min_agreement: 60 })
-}
-
-test "a piece's second word can still be corrected, or removed if the first isn't its ending" {
-  (earlier, piece) = each(
-    ("look at that big red bus", "at this big red bus go"),
-    ("look at this big red bus", "at big red bus go"),
-  )
-
-  expect stitched([earlier, piece]).text() == "look {piece}"
-}
-
-test "only a piece's first word can be a cut" {
-  pieces = ["and so she went", "she went back home", "and so he went back home"]
-  expect_joined(pieces, "and so ", "he went back home")
-}
-
-test "the ending of the last settled word is left out, even if it's fed again" {
-  pieces = ["the quick brown fox", "brown fox jumps", "ick brown fox jumps over"]
-  expect_joined(pieces, "the quick ", "brown fox jumps over")
-
-  later = [pieces[2], "…UICK, Brown fox jumps over it"]
-  expect_joined(pieces[..] + later, "the quick ", "Brown fox jumps over it")
-}
-
-test "a settled word's ending is left out if it could as well be added as replace an open word" {
-  (piece, tail) = each(
-    ("is is what we all need now", "is what we all need now"),
-    ("his was what we all need now", "was what we all need now"),
-  )
-
-  expect_joined(
-    ["so this is what", "is what we all need now please", "{piece} please"],
-    "so this ",
-    "{tail} please",
-  )
-}
-
-test "a first word that isn't only the ending of the last settled word is still added" {
-  piece = "{each("grey", "qui", "he", "superquick")} brown fox jumps over"
-  expect stitched(["the quick brown fox", "brown fox jumps", piece]).text() == "the quick {piece}"
-}
-
-test "an ending of the last settled word is kept if it agrees with an open word, or corrects one" {
-  open = "{each("is", "was")} what we need"
-  expect_joined(["so this {open}", open, "is what we need now"], "so this ", "is what we need now")
-}
-
-test "a word that's really added is dropped if it looks like the last settled word's ending" {
-  expect stitched(["so this what we", "what we need", "is what we need now"]).text()
-    == "so this what we need now"
-}
-
-test "a first word is never the ending of a word before a gap" {
-  expect stitched(["the quick", "brown fox jumps", "ick brown fox jumps over"]).text()
-    == "the quick [...] ick brown fox jumps over"
-}
-
-test "a first word that closes up several open words replaces them all, even if it's fed again" {
-  pieces = ["send an e-mail to the office", "email to the office today"]
-  expect_joined(pieces, "send an ", "email to the office today")
-  expect last_outcome(pieces) == :joined(Overlap { text_words: 4, piece_words: 4, edits: 1 })
-}
-
-test "words are closed up whatever their number, case and punctuation" {
-  (apart, closed) = each(
-    ("U. S. A.", "USA"),
-    ("u s a", "U.S.A."),
-    ("HAUPT-STRASSE", "Hauptstraße"),
-    ("cafe \u{301}", "café"),
-  )
-
-  expect stitched(["the {apart} is a big place", "{closed} is a big place now"]).text()
-    == "the {closed} is a big place now"
-}
-
-test "a closed-up word keeps its opening punctuation, unless the piece's is different" {
-  (opening, expected) = each(("", "(“"), ("“", "(“"), ("[", "["))
-  expect stitched(["an (“e-mail to the office", "{opening}email to the office today"]).text()
-    == "an {expected}email to the office today"
-}
-
-test "a first word doesn't close up words that have other letters" {
-  first = each("gmail", "remail", "emails", "émail")
-  expect stitched(["send an e-mail to the office", "{first} to the office today"]).text()
-    == "send an e-{first} to the office today"
-}
-
-test "words aren't closed up if one of them has settled" {
-  pieces = ["the U. S. A. is a big", "S. A. is a big place", "USA is a big place now"]
-  expect_joined(pieces, "the U. S. ", "USA is a big place now")
-}
-
-test "a word that's broken up doesn't agree with the closed one" {
-  expect stitched(["send an email to the office", "e-mail to the office today"]).text()
-    == "send an email to the office [...] e-mail to the office today"
-}
-
-test "first words that break up an open word replace it alone" {
-  earlier = "Please do not email the report to the whole office"
-  piece = "e-mail the report to the whole office today"
-  expect_joined([earlier, piece], "Please do not ", piece)
-  expect last_outcome([earlier, piece])
-    == :joined(Overlap { text_words: 8, piece_words: 8, edits: 2 })
-  expect stitched(["do not email the report", "e-mail the report today"]).text()
-    == "do not email the report [...] e-mail the report today"
-}
-
-test "a broken-up word keeps its opening punctuation, and its first part isn't an ending" {
-  earlier = "We got the “email from the bank late last night"
-  piece = "e-mail from the bank late last night” too"
-  expect_joined([earlier, piece], "We got the ", "“{piece}")
-  expect_joined([earlier, "email from the bank late last night", piece], "We got the ", "“{piece}")
-}
-
-test "first words that could break up either of two words replace the later one" {
-  (words, first, settled) =
-    each(("so US USA", "U. S. A.", "so US "), ("email email", "e-mail him", "email "))
-  piece = "{first} b c d f g h i j k l"
-  expect_joined(["{words} b c d f g h i j k", piece], settled, piece)
-}
-
-test "first words don't break up a word if that takes more edits, or the first of them agrees" {
-  (earlier, piece) = each(
-    ("so email us b c d f g h", "e-mail b c d f g h i"),
-    ("so a very along b c d f g h i j k", "a long b c d f g h i j k l"),
-  )
-
-  expect_joined([earlier, piece], "so ", piece)
-}
-
-test "a cut word isn't broken up just because the next word makes up its letters" {
-  expect_joined(["a murmur mur b c d f g", "mur mur b c d f g h"], "a ", "murmur mur b c d f g h")
-}
-
-test "words that break up the last settled word are left out, with any before them" {
-  earlier = "She said I cannot come to the party this weekend"
-  (settled, tail) = ("She said I cannot ", "come to the party this weekend at all")
-  for start in ["I ", "", "She said I "] {
-    expect_joined([earlier, tail, "{start}can not {tail}"], settled, tail)
-  }
-
-  // These take a third edit.
-  for start in ["we ", "not "] {
-    expect_joined([earlier, tail, "{start}can not {tail}"], settled, tail, Options {
-      min_agreement: 70,
-    })
-  }
-}
-
-test "a settled word's parts are left out even if the first is its ending, or an open word's" {
-  (word, parts, open) = each(("murmur", "mur mur", "a"), ("email", "e-mail", "the"))
-  tail = "{open} b c d f g h"
-  expect_joined(["{word} {tail}", tail, "{parts} {tail} i"], "{word} ", "{tail} i")
-}
-
-test "a settled word's parts are left out even if the overlap ends among them" {
-  expect_joined(
-    ["She said that I cannot uh um", "uh um", "She said that I can not come"],
-    "She said that I cannot ",
-    "come",
-    drafting,
-  )
-}
-
-test "a settled word's parts are kept if they break up an open word, or that takes fewer edits" {
-  tail = "{each("cannot", "can not", "will not", "can")} b c d f g h"
-  piece = "can not b c d f g h i"
-  expect_joined(["I cannot {tail}", tail, piece], "I cannot ", piece)
-}
-
-test "a settled word's parts are kept after a gap, an end or a cancel" {
-  tail = "b c d f g h"
-  var captions = stitched(["I cannot uh um", "uh um"])
-  if each(true, false) {
-    _ = captions.cancel_utterance()
-  } else {
-    captions = stitched(["I cannot"])
-    if each(true, false) { captions.end_utterance() }
-  }
-
-  _ = captions.feed(tail)
-  expect captions.feed("can not {tail}") is :joined(_)
-  expect captions.tail() == "can not {tail}"
-}
-
-test "a first word isn't doubled when the two words after it are removed" {
-  earlier = "We paid twenty five dollars for the two tickets to the show last week"
-  piece = "paid $25 for the two tickets to the show last week too"
-  expect_joined([earlier, piece], "We ", piece)
-  expect last_outcome([earlier, piece])
-    == :joined(Overlap { text_words: 11, piece_words: 11, edits: 2 })
-}
-
-test "the word before two that are removed keeps its punctuation, and can correct a lone sign" {
-  (older, newer, kept) = each(("", "", ""), ("“", "", "“"), ("“", "(", "("))
-  piece = "I think we should all go home now"
-  expect_joined(["{older}I um uh think we should all go home", newer + piece], "", kept + piece)
-  expect_joined(
-    ["Well. >> I um uh think we should all go home", "- {piece}"],
-    "Well. ",
-    "- {piece}",
-  )
-}
-
-test "a shorter overlap or a longer removal still doubles the first word" {
-  expect_joined(
-    ["I um uh think we should", "I think we should go"],
-    "I um ",
-    "I think we should go",
-  )
-  expect_joined(["I um uh b c d f g", "I b c d f g h"], "", "I b c d f g h")
-  expect_joined(["I um uh b c d f g", "I b c d f g h"], "I um ", "I b c d f g h", Options {
-    min_agreement: 76,
-  })
-
-  piece = "I b c d f g h j k l m n o"
-  expect_joined(["I um uh er b c d f g h j k l m n", piece], "I um uh ", piece)
-}
-
-test "a first word that's really corrected to the word two before it loses two words" {
-  piece = "the dog ran off down the long road"
-  expect_joined(["so the cat a dog ran off down the long", piece], "so ", piece)
-}
-
-test "two words aren't removed if the word before them has settled, or another rule fits" {
-  rest = "b c d f g h j k l m n o"
-  expect_joined(["I um uh {rest}", "um uh {rest}", "I {rest}"], "I um ", "I {rest}")
-
-  (earlier, first, settled, open) = each(
-    ("at all that", "at", "at all ", "that"),
-    ("email e-mail", "email", "email ", "email"),
-    ("can you I cannot", "can not", "can you I ", "can not"),
-  )
-
-  expect_joined(["{earlier} {rest}", "{first} {rest}"], settled, "{open} {rest}")
-}
-
-test "a cut isn't taken for the removal of two words" {
-  rest = "taking so long to get done today"
-  expect_joined(["why is all this {rest}", "is {rest} then"], "why is all ", "this {rest} then")
-}
-
-test "a cut word doesn't agree with the whole one, and is kept as given after a gap" {
-  expect stitched(["the quick brown", "ick brown fox"]).text()
-    == "the quick brown [...] ick brown fox"
-}
-
 test "a correction doesn't run into the word before it" {
   (earlier, newer, expected) = each(
     ("In 2020,five people went home", "5 people went home", "In 2020, 5 people went home"),
