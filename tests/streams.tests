@@ -104,7 +104,12 @@ fn Model.feed(edit self, spellings: [Written], options: Options) {
     left = copy @tail[..@tail.size - dropped]
     (i, j) = plain_best(bare(@settled + left), left.size, piece, options) else continue
     @tail = left
-    @join(spellings, i, j, options)
+    text = bare(@settled + left)
+    @join(
+      spellings,
+      Match { text, settled: @settled.size, start: text.size - i, piece, end: j },
+      options,
+    )
     return
   }
 
@@ -120,97 +125,122 @@ fn Model.feed(edit self, spellings: [Written], options: Options) {
   @tail = spellings
 }
 
-// Joins a piece whose first j words overlap the last i of the text.
-fn Model.join(edit self, spellings: [Written], i: Int, j: Int, options: Options) {
+// Writes the piece by the first rule that fits.
+fn Model.join(edit self, spellings: [Written], found: Match, options: Options) {
   written = @settled + @tail
-  (text, piece) = (bare(written), bare(spellings))
-  start = text.size - i
-  edits = plain_edits(text[start..], piece[..j])
-
-  // The piece's first words may break up an open word.
-  for k in reverse max(start, @settled.size)..text.size {
-    for n in 2..=j {
-      if piece[0] != text[start]
-          and closed_up(piece[..n]) == text[k].name
-          and plain_edits(text[start..k + 1], piece[..n]) + plain_edits(text[k + 1..], piece[n..j])
-            <= edits {
-        @settled = written[..k]
-        @tail = [with_opening_of(written[k], spellings[0])] + spellings[1..]
-        return
-      }
-    }
-  }
-
-  // Or a row of its words may break up the last settled word.
-  if @settled.last() is some(last) and i >= @tail.size {
-    for first in 0..j {
-      for end in first + 2..=piece.size {
-        k = min(end, j)
-        cost =
-          plain_edits(bare(@settled[start..]), piece[..k]) + plain_edits(bare(@tail), piece[k..j])
-        if closed_up(piece[first..end]) == last.word.name and cost <= edits {
-          @tail = spellings[end..]
-          return
-        }
-      }
-    }
-  }
-
-  // The open words that the piece's first word would replace.
-  var replaced = List<Int>()
-  for k in max(start, @settled.size)..text.size {
-    first_edits = plain_edits(text[start..k + 1], piece[..1])
-    if first_edits + plain_edits(text[k + 1..], piece[1..j]) == edits { replaced.push(k) }
-  }
-
-  for k in reverse replaced {
-    if is_only_ending(piece[0], text[k]) {
-      @settled = written[..k]
-      @tail = [written[k]] + spellings[1..]
-      @is_first_kept = true
-      return
-    }
-  }
-
-  could_be_added = 1 + plain_edits(text[start..], piece[1..j]) == edits
-  if i <= @tail.size
-      and could_be_added
-      and start > 0
-      and is_only_ending(piece[0], text[start - 1]) {
-    @settled = written[..start]
+  if found.broken_open_word() is some(k) {
+    @replace_from(k, with_opening_of(written[k], spellings[0]), spellings[1..])
+  } else if found.end_of_settled_parts() is some(end) {
+    @tail = spellings[end..]
+  } else if found.cut_open_word() is some(k) {
+    @replace_from(k, written[k], spellings[1..])
+    @is_first_kept = true
+  } else if found.start < @settled.size {
+    @tail = spellings[found.cheapest_division()..]
+  } else if found.cuts_word_before() {
+    @settled = written[..found.start]
     @tail = spellings[1..]
-  } else if i <= @tail.size {
-    // Where each row of open words starts that has the first word's letters, and ends with one that
-    // it replaces.
-    var rows = List<Int>()
-    for last in replaced {
-      for first in @settled.size..=last {
-        if closed_up(text[first..last + 1]) == piece[0].name { rows.push(first) }
-      }
-    }
-
-    // Failing that, two words may have been removed after the first.
-    if rows.is_empty()
-        and i + 2 <= @tail.size
-        and piece[0] != text[start]
-        and piece[0] == text[start - 2]
-        and meets(max(i + 2, j), plain_edits(text[start - 2..], piece[..j]), options) {
-      rows.push(start - 2)
-    }
-
-    @settled = written[..min(start, rows.min() else start)]
-    @tail = spellings
-    if rows.min() is some(first) { @tail[0] = with_opening_of(written[first], spellings[0]) }
+  } else if (found.closed_row() else found.word_before_removal(options)) is some(k) {
+    @replace_from(min(k, found.start), with_opening_of(written[k], spellings[0]), spellings[1..])
   } else {
-    (late, open) = (bare(@settled[text.size - i..]), bare(@tail))
-    costs =
-      List.filled_by(j + 1, k => plain_edits(late, piece[..k]) + plain_edits(open, piece[k..j]))
-    cut = costs.find_min_by(cost => cost) else panic("there's always a place to cut")
-    @tail = spellings[cut..]
+    @replace_from(found.start, spellings[0], spellings[1..])
   }
 }
 
-fn closed_up(parts: [Word]) -> Text { parts.map(word => word.name).join("") }
+// Settles the text's first k words, and puts these in place of the others.
+fn Model.replace_from(edit self, k: Int, first: Written, rest: [Written]) {
+  @settled = (@settled + @tail)[..k]
+  @tail = [first] + rest
+}
+
+// An overlap of text[start..] with piece[..end]. The text's first `settled` words can't change.
+data Match { text: List<Word>, settled: Int, start: Int, piece: List<Word>, end: Int }
+
+fn Match.edits(self) -> Int { plain_edits(@text[@start..], @piece[..@end]) }
+
+// The edits that it takes if the piece's first n words stand for the overlap's words before
+// text[k].
+fn Match.edits_if_divided(self, k: Int, n: Int) -> Int {
+  plain_edits(@text[@start..k], @piece[..n]) + plain_edits(@text[k..], @piece[n..@end])
+}
+
+// The last open word that the piece's first words break up.
+fn Match.broken_open_word(self) -> Int? {
+  if @piece[0] == @text[@start] { return none }
+  for k in reverse max(@start, @settled)..@text.size {
+    for n in 2..=@end {
+      if spells(@piece[..n], @text[k]) and @edits_if_divided(k + 1, n) <= @edits() { return k }
+    }
+  }
+
+  none
+}
+
+// Where the piece's first row ends that breaks up the last settled word.
+fn Match.end_of_settled_parts(self) -> Int? {
+  if @settled == 0 or @start > @settled { return none }
+  for first in 0..@end {
+    for end in first + 2..=@piece.size {
+      if spells(@piece[first..end], @text[@settled - 1])
+          and @edits_if_divided(@settled, min(end, @end)) <= @edits() {
+        return end
+      }
+    }
+  }
+
+  none
+}
+
+// The open words that the piece's first word could replace.
+fn Match.replaced(self) -> List<Int> {
+  var found = List<Int>()
+  for k in max(@start, @settled)..@text.size {
+    if @edits_if_divided(k + 1, 1) == @edits() { found.push(k) }
+  }
+
+  found
+}
+
+// The last of those that the first word is only the ending of.
+fn Match.cut_open_word(self) -> Int? {
+  @replaced().filter(k => is_only_ending(@piece[0], @text[k])).max()
+}
+
+// How many of the piece's words stand for settled text. A tie goes to the fewest.
+fn Match.cheapest_division(self) -> Int {
+  costs = List.filled_by(@end + 1, n => @edits_if_divided(@settled, n))
+  costs.find_min_by(cost => cost) else panic("there's always a place to divide it")
+}
+
+// Whether the first word could be added, and is only the ending of the word before the overlap.
+fn Match.cuts_word_before(self) -> Bool {
+  @start > 0
+    and is_only_ending(@piece[0], @text[@start - 1])
+    and 1 + plain_edits(@text[@start..], @piece[1..@end]) == @edits()
+}
+
+// Where the first row of open words starts that spells the piece's first word, and ends with one
+// that it replaces.
+fn Match.closed_row(self) -> Int? {
+  var starts = List<Int>()
+  for last in @replaced() {
+    for first in @settled..=last {
+      if spells(@text[first..last + 1], @piece[0]) { starts.push(first) }
+    }
+  }
+
+  starts.min()
+}
+
+// The open word that the piece starts with, if it removes the two after that one.
+fn Match.word_before_removal(self, options: Options) -> Int? {
+  k = @start - 2
+  if k < @settled or @piece[0] != @text[k] or @piece[0] == @text[@start] { return none }
+  edits = plain_edits(@text[k..], @piece[..@end])
+  if meets(max(@text.size - k, @end), edits, options) { k } else { none }
+}
+
+fn spells(row: [Word], whole: Word) -> Bool { row.map(word => word.name).join("") == whole.name }
 
 fn is_only_ending(part: Word, whole: Word) -> Bool {
   part != whole and whole.name.ends_with(part.name)
