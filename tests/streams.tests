@@ -33,15 +33,16 @@ data Spelling { word: Word, opening: Opening, style: Style, is_upper: Bool }
 
 // The model's time grows with the fourth power of the number of words.
 type Piece = List<Spelling> where it.size <= 12
-type Pieces = List<Piece> where it.size <= 12
+type Stream = List<Piece> where it.size <= 12
 
-// A piece, and what the speaker does after it.
-data Turn { piece: Piece, is_ended: Bool, is_repeated: Bool }
-type Turns = List<Turn> where it.size <= 12
+// The other calls that a recognizer can make between two pieces.
+type Call = repeat | end | cancel
 
-// The calls that a recognizer can make, in any order.
-type Call = feed(Piece) | repeat | end | cancel
-type Calls = List<Call> where it.size <= 24
+// Up to three of the calls that are allowed, in any order. It's often none.
+fn draw_calls(allowed: [Call], edit rng: random.Rng) -> List<Call> {
+  if allowed.is_empty() or rng.below(2) == 0 { return [] }
+  List.filled_by(1 + rng.below(3), _ => allowed[rng.below(allowed.size)])
+}
 
 fn write(piece: [Spelling]) -> List<Written> {
   var words = List<Written>()
@@ -69,78 +70,94 @@ fn expect_same(captions: Stitcher, model: Model) {
   expect captions.tail() == model.tail_text()
 }
 
-test "it agrees with the model" (pieces: Pieces, min_words: Few, min_agreement: Percent) {
-  options = Options { min_words, min_agreement }
-  var captions = Stitcher.new(options), model = Model.new()
-  for piece in pieces { feed_both(edit captions, edit model, piece) }
-}
+// Feeds every piece, and follows some with calls that are among `allowed`.
+fn expect_agrees(stream: Stream, options: Options, allowed: [Call] = [], seed: u64 = 0) {
+  var captions = Stitcher.new(options), model = Model.new(), rng = random.new(seed)
+  for piece in stream {
+    feed_both(edit captions, edit model, piece)
+    for call in draw_calls(allowed, edit rng) {
+      match call {
+        :repeat => feed_both(edit captions, edit model, piece)
+        :end => {
+          captions.end_utterance()
+          model.end_utterance()
+        }
+        :cancel => expect captions.cancel_utterance() == model.cancel_utterance()
+      }
 
-test "it agrees with the model on live speech" (
-  turns: Turns,
-  min_words: Few,
-  min_agreement: Percent,
-  draft_words: DraftCount,
-) {
-  options = Options { min_words, min_agreement, draft_words }
-  var captions = Stitcher.new(options), model = Model.new()
-  for turn in turns {
-    feed_both(edit captions, edit model, turn.piece)
-    if turn.is_ended {
-      captions.end_utterance()
-      model.end_utterance()
       expect_same(captions, model)
     }
-
-    if turn.is_repeated { feed_both(edit captions, edit model, turn.piece) }
   }
 }
 
-test "it agrees with the model when utterances are cancelled" (
-  calls: Calls,
+// Most generated streams have only a few words, too few to break one up or remove two.
+fn draw_long_stream(seed: u64) -> Stream {
+  var rng = random.new(seed)
+  List.filled_by(12, _ => List.filled_by(1 + rng.below(6), _ => draw_spelling(edit rng)))
+}
+
+fn draw_spelling(edit rng: random.Rng) -> Spelling {
+  Spelling {
+    word: Word.all[rng.below(Word.all.size)],
+    opening: Opening.all[rng.below(Opening.all.size)],
+    style: Style.all[rng.below(Style.all.size)],
+    is_upper: rng.below(2) == 0,
+  }
+}
+
+// Ends and cancels keep utterances short, so long runs of plain feeds get streams of their own.
+test "plain feeds agree with the model" (
+  stream: Stream,
+  min_words: Few,
+  min_agreement: Percent,
+  seed: u64,
+) {
+  options = Options { min_words, min_agreement }
+  expect_agrees(stream, options)
+  expect_agrees(draw_long_stream(seed), options)
+}
+
+test "live speech agrees with the model" (
+  stream: Stream,
   min_words: Few,
   min_agreement: Percent,
   draft_words: DraftCount,
+  seed: u64,
 ) {
   options = Options { min_words, min_agreement, draft_words }
-  var captions = Stitcher.new(options), model = Model.new(), latest = List<Spelling>()
-  for call in calls {
-    match call {
-      :feed(piece) => {
-        feed_both(edit captions, edit model, piece)
-        latest = piece
-      }
-      :repeat => feed_both(edit captions, edit model, latest)
-      :end => {
-        captions.end_utterance()
-        model.end_utterance()
-      }
-      :cancel => expect captions.cancel_utterance() == model.cancel_utterance()
-    }
-
-    expect_same(captions, model)
-  }
+  expect_agrees(stream, options, [:repeat], seed)
+  expect_agrees(stream, options, [:repeat, :end], seed)
+  expect_agrees(stream, options, Call.all, seed)
+  expect_agrees(draw_long_stream(seed), options, Call.all, seed)
 }
 
 test "no calls put a separator at the text's start, or straight after another" (
-  calls: Calls,
+  stream: Stream,
   min_words: Few,
   draft_words: DraftCount,
+  seed: u64,
 ) {
   var captions = Stitcher.new(Options { min_words, draft_words, min_agreement: 50 })
-  for call in calls {
-    match call {
-      :feed(piece) => _ = captions.feed(spelled(write(piece)))
-      :repeat => _ = captions.feed(captions.tail())
-      :end => captions.end_utterance()
-      :cancel => _ = captions.cancel_utterance()
-    }
+  var rng = random.new(seed)
+  for piece in stream {
+    _ = captions.feed(spelled(write(piece)))
+    expect not has_blank_line(captions.text())
+    for call in draw_calls(Call.all, edit rng) {
+      match call {
+        :repeat => _ = captions.feed(captions.tail())
+        :end => captions.end_utterance()
+        :cancel => _ = captions.cancel_utterance()
+      }
 
-    expect not captions.text().starts_with("\n") and not captions.text().contains("\n\n")
+      expect not has_blank_line(captions.text())
+    }
   }
 }
 
+fn has_blank_line(text: Str) -> Bool { text.starts_with("\n") or text.contains("\n\n") }
+
 test "case, spaces and punctuation don't change what becomes of a piece" (
-  pieces: Pieces,
+  stream: Stream,
   min_words: Few,
   min_agreement: Percent,
   seed: u64,
@@ -148,7 +165,7 @@ test "case, spaces and punctuation don't change what becomes of a piece" (
   options = Options { min_words, min_agreement }
   openings = ["", " ", " “", "\n>> ", " (", "¿", " — ", "\u{a0}$"]
   var plain = Stitcher.new(options), styled = Stitcher.new(options), rng = random.new(seed)
-  for piece in pieces {
+  for piece in stream {
     var text = ""
     for word in write(piece) {
       text.add(openings[rng.below(openings.size)] + spelled([word]))
