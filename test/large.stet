@@ -83,49 +83,58 @@ fn scroll(edit captions: Stitcher, n: Int) {
   if n > 0 and (outcome is not :joined(used) or used.dropped != 3) { panic("it kept drafts") }
 }
 
-// The least time that 200 steps of live speech take in three tries, after `earlier` steps.
-fn live_time_after(earlier: Size, step: fn(edit Stitcher, Int)) -> Duration {
-  var captions = Stitcher.new(Options { draft_words: 3 }), times = List<Duration>()
-  for n in 0..earlier { step(edit captions, n) }
+// Takes `steps` steps three times, and returns the least time, so that a busy machine doesn't
+// count.
+fn least_time(
+  take captions: Stitcher,
+  first: Size,
+  steps: Size,
+  step: fn(edit Stitcher, Int),
+) -> Duration {
+  var times = List<Duration>()
   for attempt in 0..3 {
     began = Clock.monotonic()
-    for n in 0..200 { step(edit captions, earlier + attempt * 200 + n) }
+    for n in 0..steps { step(edit captions, first + attempt * steps + n) }
     times.push(Clock.monotonic() - began)
   }
 
   times.min() else panic("there were three tries")
 }
 
-// Nor may a feed's time grow after many utterances, or within a long one.
+// A step's time mustn't grow with the text so far. `long` is `earlier` steps on from `short`.
+fn check_steady(
+  what: Str,
+  take short: Stitcher,
+  take long: Stitcher,
+  earlier: Size,
+  steps: Size,
+  step: fn(edit Stitcher, Int),
+) {
+  if least_time(long, earlier, steps, step) > least_time(short, 0, steps, step) * 10 {
+    panic("{what} slow down as the text grows")
+  }
+}
+
+fn live_speech(steps: Size, step: fn(edit Stitcher, Int)) -> Stitcher {
+  var captions = Stitcher.new(Options { draft_words: 3 })
+  for n in 0..steps { step(edit captions, n) }
+  captions
+}
+
 fn check_steady_live(step: fn(edit Stitcher, Int), earlier: Size = 100_000) {
-  if live_time_after(earlier, step) > live_time_after(0, step) * 10 {
-    panic("feeds slow down in a long live speech")
-  }
+  (short, long) = (live_speech(0, step), live_speech(earlier, step))
+  check_steady("feeds of live speech", short, long, earlier, steps: 200, step: step)
 }
 
-// The least time that 2,000 noises take to be fed and cancelled in three tries, after `earlier`
-// utterances.
-fn cancel_time_after(earlier: Size) -> Duration {
-  var captions = Stitcher.new(Options { draft_words: 3 }), times = List<Duration>()
-  for n in 0..earlier { say(edit captions, n) }
-  for _ in 0..3 {
-    began = Clock.monotonic()
-    for n in 0..2_000 {
-      _ = captions.feed("uh{n}")
-      if captions.cancel_utterance() != 1 { panic("the noise wasn't removed") }
-    }
-
-    times.push(Clock.monotonic() - began)
-  }
-
-  times.min() else panic("there were three tries")
-}
-
-// A cancel's time mustn't grow with the text so far.
 fn check_steady_cancels() {
-  if cancel_time_after(100_000) > cancel_time_after(0) * 10 {
-    panic("cancels slow down in a long live speech")
-  }
+  earlier = 100_000
+  (short, long) = (live_speech(0, say), live_speech(earlier, say))
+  check_steady("cancels", short, long, earlier, steps: 2_000, step: cancel_noise)
+}
+
+fn cancel_noise(edit captions: Stitcher, n: Int) {
+  _ = captions.feed("uh{n}")
+  if captions.cancel_utterance() != 1 { panic("the noise wasn't removed") }
 }
 
 fn check_long_cancel(piece_size: Size) {
@@ -153,32 +162,19 @@ fn check_unspaced(total: Size, first_letter: u32, letters: Size, mark: Str) {
   if captions.text() != speech.join("") { panic("the unspaced text wasn't rebuilt") }
 }
 
-// The time that 200 short pieces take after `earlier` words. It's the least of three tries, so that
-// a busy machine doesn't count.
-fn time_after(earlier: Size, speech: [Text]) -> Duration {
-  var captions = Stitcher.new()
-  _ = captions.feed(speech[..earlier + 16].join(""))
-
-  var times = List<Duration>(), start = earlier
-  for _ in 0..3 {
-    began = Clock.monotonic()
-    for _ in 0..200 {
-      start += 4
-      if captions.feed(speech[start..start + 16].join("")) is :after_gap { panic("it left a gap") }
-    }
-
-    times.push(Clock.monotonic() - began)
-  }
-
-  times.min() else panic("there were three tries")
-}
-
-// A feed's time mustn't grow with the text so far.
-fn check_steady(first_letter: Char, mark: Str) {
+// Each step scrolls on by four words.
+fn check_steady_unspaced(first_letter: Char, mark: Str) {
   speech = draw_speech(30_000, u32(first_letter), 20, mark)
-  if time_after(25_000, speech) > time_after(0, speech) * 10 {
-    panic("feeds slow down in a long text of words like {first_letter}{mark}")
-  }
+  earlier = 6_250
+  var short = Stitcher.new(), long = Stitcher.new()
+  _ = short.feed(speech[..16].join(""))
+  _ = long.feed(speech[..4 * earlier + 16].join(""))
+
+  what = "feeds of words like {first_letter}{mark}"
+  check_steady(what, short, long, earlier, steps: 200, step: (edit captions, n) => {
+    start = 4 * (n + 1)
+    if captions.feed(speech[start..start + 16].join("")) is :after_gap { panic("it left a gap") }
+  })
 }
 
 // Each mark of the letter's script, some that any script can take, and none at all.
@@ -199,7 +195,7 @@ fn marks_for(letter: Char) -> List<Text> {
 fn main() {
   // Only in these scripts can letters run on from one word to the next.
   for first_letter in "一あアกກកက".chars {
-    for mark in marks_for(first_letter) { check_steady(first_letter, mark) }
+    for mark in marks_for(first_letter) { check_steady_unspaced(first_letter, mark) }
   }
 
   check_unspaced(total: 200_000, first_letter: u32('一'), letters: 3_000, mark: "")
