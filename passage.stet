@@ -241,7 +241,7 @@ spec fn Passage.is_spelled_like(self, before: Passage, at: Int, piece: Words) ->
     and @open[1..] == piece.spellings[1..]
 }
 
-// The spelling of the open word whose key is passage[at].
+// The spelling of the open word whose key is keys[at].
 spec fn Passage.spelling_at(self, at: Int) -> Str {
   require @tail_start() <= at < @keys.size
 

@@ -49,6 +49,7 @@ pub fn Join.place(self) -> Placement {
     }
   }
 
+  // Each rule applies just if none before it does.
   claim if @find_broken_open_word() is some(at) {
     result == :same_word(at)
   } else if @find_broken_settled_word() is some(end) {

@@ -14,6 +14,7 @@ pub fn Rows.of(keys: [Text]) -> Rows {
 
   parts = decomposed(keys)
   var joined = List<u8>(), offsets: List<Size> = [0]
+  offsets.reserve(parts.size)
   for at, part in parts {
     invariant joined == parts[..at].join("") and offsets.size == at + 1
     invariant every k, offset in offsets { offset == parts[..k].join("").size }

@@ -100,6 +100,7 @@ pub fn Stitcher.text(self) -> Text {
 // Adds the next piece.
 pub fn Stitcher.feed(edit self, piece: Str) -> Outcome {
   spec given = words.split(piece)
+  spec separator = if old @needs_separator { (old @options).separator } else { "" }
 
   // Nothing that has settled ever changes, and nor do the options that the user chose.
   claim @settled.starts_with(old @settled) and @options == old @options
@@ -146,18 +147,15 @@ pub fn Stitcher.feed(edit self, piece: Str) -> Outcome {
     result is :after_gap
   }
 
-  // This is what each of those does to the text that was there.
+  // This is what each of those does to the text that was there. The rules for a join are in
+  // placement.stet, in order.
   claim match result {
     :no_words => identical(self, old self) and words.letters(unicode.trim(piece)).is_empty()
     :repeated => @settled == old @settled and @passage.is_respelled(old @passage, given)
-    :started => @settled
-      == old @settled + if old @needs_separator { @options.separator } else { "" }
+    :started => @settled == old @settled + separator
     :joined(used) => @passage.has_settled(old @passage, given, @settled.bytes[old @settled.size..])
       and @passage.is_joined(old @passage, given, (old self).join_of(given.keys, used).place())
-    :redrafted => @settled == old @settled
-      and (old @passage.keys)[..max(0, old @passage.keys.size - @options.draft_words)].is_prefix_of(
-        @passage.keys
-      )
+    :redrafted => @settled == old @settled and (old self).firm_words().is_prefix_of(@passage.keys)
     :after_gap => @settled == (old self).text() + @options.gap_marker
       and @gaps == old @gaps + [(old self).text().size]
   }
@@ -392,9 +390,13 @@ spec fn covers(used: Overlap, exact: Overlap) -> Bool {
 
 // Whether nothing has settled, and the words that aren't drafts are few and start the piece.
 spec fn Stitcher.is_first_guess_at(self, piece: [Text]) -> Bool {
-  firm_words = max(0, @passage.open.size - @options.draft_words)
   @options.draft_words > 0
     and @passage.open.size == @passage.keys.size
-    and firm_words < @options.min_words
-    and @passage.keys[..firm_words].is_prefix_of(piece)
+    and @firm_words().size < @options.min_words
+    and @firm_words().is_prefix_of(piece)
+}
+
+// The words of the passage that are too far from its end to be drafts.
+spec fn Stitcher.firm_words(self) -> [Text] {
+  @passage.keys[..max(0, @passage.keys.size - @options.draft_words)]
 }
