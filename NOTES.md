@@ -17,32 +17,23 @@
 14. A feed's time doesn't grow with the text so far.
 
 ## Other rules
-- Words settle once a newer piece starts after them, a gap follows them, or their utterance is ended.
-- A repeat of the latest piece adds nothing, even if it's shorter than the minimum overlap, or its case or punctuation differs. So "No." and then "No!" give "No!". After an end or a cancel, it changes nothing at all.
-- The minimum also applies to any other short piece. So by default "Good" and then "Good evening" have a gap between them. With drafts, the second is a redraft.
-- A redraft can replace the first guesses after a gap too, and the marker stays.
+- A repeat of the latest piece adds nothing, even if it's shorter than the minimum overlap. It brings its case and punctuation to every open word, except where README.md keeps the earlier ones. So "No." and then "No!" give "No!".
+- A gap marker stays when the guesses after it are redrafted.
 - A word that was kept whole at a cut is open, so it can be a draft.
-- An end settles the text just as it's written. If the whole tail was taken back, the space after the last settled word stays before the separator.
+- If the whole tail was taken back before an end, the space after the last settled word stays before the separator.
 - What a cancel leaves of an utterance stays just as it settled, with its last space or gap marker, and a separator comes between it and the next. But if it already ends with the separator's text, such as a piece's own line feed, that serves.
-- A piece that stops a little before the text's end takes those words back, as newer wording, if the overlap still meets the minimums.
 - An overlap's agreeing words are the words of its longer side, less one for each word that's replaced, added or removed. Its length is that number, and its agreement is their share of the longer side.
-- The best overlap has the highest agreeing words ÷ (edits + 1), to a thousandth. A tie goes to one within the tail, and then to the longer. So a phrase that's really said twice at a join may be kept once.
-- The rules for revisions apply to the best overlap, even where the pieces also have a shorter, exact one.
-- An overlap may reach into settled text, where its corrections are ignored, but never across a gap, an end or a cancel.
+- The best overlap has the highest agreeing words ÷ (edits + 1), to a thousandth. A tie goes to one within the tail, and then to the longer.
 - Words agree whole or not at all, and accents count. A word that's cut off at a piece's end counts as newer wording.
 - "I", "i", "İ" and "ı" all agree, since Turkish pairs them differently from other languages. So "kır" agrees with "kir".
 - Unless README.md's rules for broken-up or removed words fit, a piece's first word replaces the first word of the text's side of the overlap, or is added if that takes fewer edits. It also replaces any words that are removed straight after that one, so it can be a cut of them. If it's the ending of several, the last stays open and the others settle.
-- But a first word that's the ending of the last settled word counts as added on a tie too, and is left out with its punctuation. It's kept if it takes fewer edits to replace an open word, so after a settled "this", "is" can still correct "was". On a tie, a piece that corrects that "was" to "is not" loses its "is".
+- But a first word that's the ending of the last settled word counts as added on a tie too, and is left out with its punctuation. It's kept if it takes fewer edits to replace an open word, so after a settled "this", "is" can still correct "was".
 - Accents at the very start of a piece have lost their letter, so they aren't compared when telling whether its first word is an ending.
 - Such an accent may be all that's left of a word in a script without spaces, so a number straight after it takes its sign as it would there.
 - When telling whether a word's newer opening punctuation is only the ending of the earlier, any run of whitespace matches any other. If that's their only difference, the newer wins.
-- A sign only replaces a lone one if whitespace follows it, since "-5" may be what's left of "$ -5". So "$ 5" and then "€5" give "$ €5".
 - The sign that replaces a lone one is the next word's opening punctuation, and stays open. It can be corrected again, even by a piece that scrolls back, and it goes if that word is corrected without it. It isn't written if the text already ends with it, so "- $ 5" and then "- 5" give "- 5".
-- A first word that closes up several words keeps the opening punctuation of the first of them, just as if it agreed with that one.
-- Words aren't closed up if the piece also adds a word straight after them, since that's what replaces the last part. So "the U. S. A. is a big place for us all" and then "USA really is a big place for us all now" give "the U. USA really is a big place for us all now".
 - If a piece's first words could break up any of several open words, they replace the last of them, and the others settle.
 - If several rows of a piece could stand for the last settled word, the first does. A row has to start within the overlap, and is left out whole even if the overlap ends inside it, as it does when no open word is left.
-- A repeat brings its case and punctuation to every open word, except a word that was kept whole and opening punctuation that has scrolled off.
 - Spaces and punctuation separate words, except an apostrophe or a period inside a word, and a comma between digits of any script. So "well-known" agrees with "well known", but "e-mail" doesn't with "email", even where that closes it up.
 - An apostrophe may be typed as ', ’, ‘, ´, ＇ or a backtick. "ʼ" (U+02BC) is a letter.
 - Symbols such as `>`, `+` and `$` count as punctuation. A run of pictures, such as emoji or `♪`, is one word.
@@ -50,5 +41,5 @@
 - In Chinese, Japanese, Thai, Lao, Khmer and Burmese, each character is a word, along with its marks and any letters that are stacked under it.
 - A piece with no words changes nothing, and leaves no gap.
 - Whitespace inside a piece is kept, and whitespace around it is dropped.
-- Punctuation that both sides of a join share is written once, even if they wrap it differently. A space still has to match a space, so "wait... go home" and then "...go home" keep both sets of dots.
+- Punctuation that both sides of a join share is written once, even if they wrap it differently. A space still has to match a space.
 - A space is added at a join only if two words would otherwise read as one. So when "5" corrects the "five" of "2020,five", the text has "2020, 5".
