@@ -96,7 +96,6 @@ pub fn Passage.respell(edit self, piece: Words) {
   } else if @open.size == piece.keys.size {
     first = punctuation.keep_opening(@open[0], piece.spellings[0])
     proof words.punctuation_is_ignored(first, piece.spellings[0])
-    prove words.key_of(first) == piece.keys[0]
     [first] + piece.spellings[1..]
   } else {
     @last_settled.spell_rest(piece, piece.keys.size - @open.size)

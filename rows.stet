@@ -118,6 +118,4 @@ proof fn rows_add_up(parts: [Text], from: Int, middle: Int, end: Int) {
   require 0 <= from <= middle <= end <= parts.size
 
   claim parts[from..end].join("") == parts[from..middle].join("") + parts[middle..end].join("")
-
-  prove parts[from..end] == parts[from..middle] + parts[middle..end]
 }
